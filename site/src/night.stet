@@ -1,0 +1,82 @@
+// The five nights, and the row of footholds that each one lays out.
+import ./tremor { Region }
+
+// Footholds come in small groups whose tremors cancel each other if the steps are evenly spaced.
+// `beats` is how many of those spaces fit in one wobble.
+pub table Figure | size: Int | beats: Int {
+  pair           | 2         | 2
+  trio           | 3         | 3
+  button         | 3         | 2
+}
+
+pub type Trip = out | back
+
+// `place` counts from 0 within the foothold's figure.
+pub data Foothold { region: Region, trip: Trip, figure: Figure, place: Int }
+
+// `load` is the weight of a step with the loot, as a percentage of one without it. The candle lasts
+// for `candle` milliseconds, and a swift thief takes her last step within `par`.
+pub table Night | title: Str         | load: Int | candle: Int | par: Int {
+  spoon         | "The Silver Spoon" | 125       | 40_000      | 18_000
+  egg           | "The Golden Egg"   | 130       | 36_000      | 18_000
+  purse         | "The Fat Purse"    | 135       | 36_000      | 20_000
+  harp          | "The Singing Harp" | 145       | 36_000      | 24_000
+  moon          | "The Bottled Moon" | 150       | 36_000      | 22_000
+}
+
+pub fn Night.number(self) -> Int { Int(self) + 1 }
+
+pub fn Night.next(self) -> Night? { Night.all.get(@number()) }
+
+// On the last night the thief has only the ripples and the sound to go by.
+pub fn Night.has_dial(self) -> Bool { self != :moon }
+
+table figures(night: Night, region: Region) -> List<Figure> {
+  :spoon | :belly      => [:pair, :pair]
+  :spoon | :ribs       => [:pair, :pair]
+  :spoon | :collarbone => [:pair]
+  :egg   | :belly      => [:pair, :trio]
+  :egg   | :ribs       => [:trio, :pair]
+  :egg   | :collarbone => [:pair]
+  :purse | :belly      => [:pair, :button]
+  :purse | :ribs       => [:button, :pair]
+  :purse | :collarbone => [:pair, :pair]
+  :harp  | :belly      => [:trio, :button]
+  :harp  | :ribs       => [:button, :trio]
+  :harp  | :collarbone => [:trio]
+  :moon  | :belly      => [:pair, :pair, :pair]
+  :moon  | :ribs       => [:pair, :trio]
+  :moon  | :collarbone => [:pair, :pair]
+}
+
+// Every foothold of the night in order: up to the loot at his throat, and then down again.
+pub fn Night.route(self) -> List<Foothold> {
+  var route = List<Foothold>()
+  for region in Region.all {
+    for figure in figures(self, region) { route.append(lay(figure, region, :out)) }
+  }
+
+  for region in Region.all.reversed() {
+    for figure in figures(self, region).reversed() { route.append(lay(figure, region, :back)) }
+  }
+
+  route
+}
+
+fn lay(figure: Figure, region: Region, trip: Trip) -> List<Foothold> {
+  List.filled_by(figure.size, place => Foothold { region, trip, figure, place })
+}
+
+// The button is the middle foothold of its figure.
+pub fn Foothold.is_button(self) -> Bool { @figure == :button and @place == 1 }
+
+pub const plain_force = 1000
+
+// How hard a step on this foothold shakes him.
+pub fn Night.force_on(self, foothold: Foothold) -> u16 {
+  spec unloaded = if foothold.is_button() { 2 * plain_force } else { plain_force }
+  claim if foothold.trip == :out { result == unloaded } else { result > unloaded }
+
+  force = if foothold.is_button() { 2 * plain_force } else { plain_force }
+  u16(if foothold.trip == :back { force * @load / 100 } else { force })
+}

@@ -1,0 +1,22 @@
+fn spelled(night: Night) -> Text {
+  night.route().map(foothold => foothold.region.title.first_bytes(1)).join("")
+}
+
+test "a route crosses the belly, ribs and collarbone, and comes back over them" {
+  expect spelled(:spoon) == "BBBBRRRRCC" + "CCRRRRBBBB"
+  expect spelled(:harp) == "BBBBBBRRRRRRCCC" + "CCCRRRRRRBBBBBB"
+}
+
+test "the first half of a route is the trip out, and the rest the trip back" (night: Night) {
+  route = night.route()
+  for index, foothold in route { expect (foothold.trip == :out) == (index * 2 < route.size) }
+}
+
+test "a button rings twice as hard, and the purse adds 35% to every step back" {
+  forces = Night.purse.route().map(foothold => Night.purse.force_on(foothold))
+  expect forces[..5] == [1000, 1000, 1000, 2000, 1000]
+  expect forces[forces.size - 5..] == [1350, 2700, 1350, 1350, 1350]
+}
+
+expect Night.spoon.next() == some(Night.egg)
+expect Night.moon.next() is none
