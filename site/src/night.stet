@@ -14,14 +14,14 @@ pub type Trip = out | back
 // `place` counts from 0 within the foothold's figure.
 pub data Foothold { region: Region, trip: Trip, figure: Figure, place: Int }
 
-// `load` is the weight of a step with the loot, as a percentage of one without it. The candle lasts
-// for `candle` milliseconds, and a swift thief takes her last step within `par`.
-pub table Night | title: Str         | load: Int | candle: Int | par: Int {
-  spoon         | "The Silver Spoon" | 125       | 40_000      | 18_000
-  egg           | "The Golden Egg"   | 130       | 36_000      | 18_000
-  purse         | "The Fat Purse"    | 135       | 36_000      | 20_000
-  harp          | "The Singing Harp" | 145       | 36_000      | 24_000
-  moon          | "The Bottled Moon" | 150       | 36_000      | 22_000
+// `load` is the weight of a step with the loot, as a percentage of one without it. A swift thief
+// takes her last step within `par` milliseconds of her first.
+pub table Night | title: Str         | load: Int | par: Int {
+  spoon         | "The Silver Spoon" | 120       | 19_000
+  egg           | "The Golden Egg"   | 125       | 20_000
+  purse         | "The Fat Purse"    | 130       | 25_000
+  harp          | "The Singing Harp" | 135       | 23_000
+  moon          | "The Bottled Moon" | 140       | 27_000
 }
 
 pub fn Night.number(self) -> Int { Int(self) + 1 }

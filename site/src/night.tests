@@ -12,10 +12,10 @@ test "the first half of a route is the trip out, and the rest the trip back" (ni
   for index, foothold in route { expect (foothold.trip == :out) == (index * 2 < route.size) }
 }
 
-test "a button rings twice as hard, and the purse adds 35% to every step back" {
+test "a button rings twice as hard, and the purse adds 30% to every step back" {
   forces = Night.purse.route().map(foothold => Night.purse.force_on(foothold))
   expect forces[..5] == [1000, 1000, 1000, 2000, 1000]
-  expect forces[forces.size - 5..] == [1350, 2700, 1350, 1350, 1350]
+  expect forces[forces.size - 5..] == [1300, 2600, 1300, 1300, 1300]
 }
 
 expect Night.spoon.next() == some(Night.egg)

@@ -1,0 +1,112 @@
+// One attempt at one night. It changes in just two ways: the thief steps, or time passes.
+import ./night { Foothold, Night }
+import ./sleep { Stir, calm_limit, stir_after, waking_point }
+import ./tremor { Tremor, motion_at_ear }
+
+// Time passes in ticks of this many milliseconds, whatever the screen's frame rate is.
+pub const tick_time = 10
+
+// The candle is lit at the first step, and she can't find her footing once it has burned out.
+// Without it, she could just wait for every tremor to fade.
+pub const candle_time = 45_000
+
+// After her last step the thief has to climb the rope, and until she's up he can still wake.
+pub const climb_time = 2000
+
+pub type Stage = waiting | sneaking | climbing | escaped | woken | benighted
+
+pub fn Stage.takes_steps(self) -> Bool { self is :waiting | :sneaking }
+
+pub fn Stage.is_over(self) -> Bool { self is :escaped | :woken | :benighted }
+
+// There's a tremor for each step so far, which also says how far along the route the thief is.
+// `time` counts from her first step, and stops when the heist is over.
+pub type Heist {
+  pub readonly night: Night,
+  pub readonly route: List<Foothold>,
+  pub readonly stage: Stage = :waiting,
+  pub readonly time: Int = 0,
+  pub readonly tremors: List<Tremor> = [],
+  pub readonly stir: Stir = 0,
+  pub readonly worst_stir: Stir = 0,
+}
+  claim @tremors.size <= @route.size
+  // Nobody gets away without treading on every foothold.
+  claim if @stage is :climbing | :escaped { @tremors.size == @route.size }
+  // Each tremor rings at the rate of the foothold that made it, and as hard as that step was.
+  claim every step in 0..@tremors.size {
+    @tremors[step].region == @route[step].region
+      and @tremors[step].force == @night.force_on(@route[step])
+  }
+  claim (@stage == :woken) == (@stir == waking_point)
+  claim @stir <= @worst_stir
+
+pub fn Heist.new(night: Night) -> Heist { Heist { night, route: night.route() } }
+
+pub fn Heist.steps_taken(self) -> Int { @tremors.size }
+
+pub fn Heist.next_foothold(self) -> Foothold? { @route.get(@steps_taken()) }
+
+// The loot is at the last foothold of the trip out.
+pub fn Heist.has_loot(self) -> Bool { @steps_taken() * 2 >= @route.size }
+
+pub fn Heist.last_step_time(self) -> Int { @tremors.last()?.at else 0 }
+
+// What the meter reads, which is the sum of every tremor as it reaches his head.
+pub fn Heist.meter(self) -> Int {
+  claim result == @tremors.sum(tremor => tremor.at_ear(@time))
+
+  motion_at_ear(@tremors, @time)
+}
+
+// Answers one press, however soon it comes after the last.
+pub fn Heist.step(edit self) {
+  spec can_step = old (@stage.takes_steps() and @tremors.size < @route.size)
+  claim if can_step {
+    @tremors.size == old @tremors.size + 1
+      and @tremors[..@tremors.size - 1] == old @tremors
+      and @tremors[@tremors.size - 1].at == @time
+      and @stage == (if @tremors.size == @route.size { Stage.climbing } else { Stage.sneaking })
+  } else {
+    identical(self, old self)
+  }
+
+  // The step itself doesn't disturb him. Only its tremor can, once that has reached him.
+  claim identical(self, Heist { ..old self, tremors: @tremors, stage: @stage })
+
+  if not @stage.takes_steps() { return }
+  foothold = @next_foothold() else return
+  @tremors.push(Tremor { region: foothold.region, at: @time, force: @night.force_on(foothold) })
+  @stage = if @tremors.size == @route.size { :climbing } else { :sneaking }
+}
+
+pub fn Heist.tick(edit self) {
+  spec is_running = old @stage is :sneaking | :climbing
+  claim if is_running {
+    @time == old @time + tick_time and @stir == stir_after(old @stir, @meter())
+  } else {
+    identical(self, old self)
+  }
+
+  // Time never moves the thief, or takes a tremor away.
+  claim @tremors == old @tremors and @route == old @route and @night == old @night
+
+  // He's never stirred, let alone woken, while the meter shows calm.
+  claim if @meter().abs() <= calm_limit { @stir <= old @stir }
+
+  // The candle can't cost her the night early, or once she has reached the rope.
+  claim if is_running and @stage == :benighted { old @stage == :sneaking and @time >= candle_time }
+
+  if @stage is not :sneaking | :climbing { return }
+  @time += tick_time
+  @stir = stir_after(@stir, motion_at_ear(@tremors, @time))
+  @worst_stir = max(@worst_stir, @stir)
+  last_step = @tremors.last()?.at else 0
+  if @stir == waking_point {
+    @stage = :woken
+  } else if @stage == :climbing and @time >= last_step + climb_time {
+    @stage = :escaped
+  } else if @stage == :sneaking and @time >= candle_time {
+    @stage = :benighted
+  }
+}
