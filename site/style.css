@@ -23,6 +23,7 @@ body {
   display: grid;
   grid-template: auto minmax(14rem, 1fr) auto / minmax(0, 1fr);
   height: 100dvh;
+  background: var(--night);
   outline: none;
 }
 
@@ -47,4 +48,33 @@ h1 {
   position: absolute;
   width: 100%;
   height: 100%;
+}
+
+#scene, #step {
+  cursor: pointer;
+  touch-action: none;
+  user-select: none;
+  -webkit-tap-highlight-color: transparent;
+}
+
+.game > footer {
+  display: grid;
+  gap: 0.6rem;
+  padding: 0.6rem 1rem 1rem;
+}
+
+#step {
+  flex-direction: column;
+  gap: 0.1rem;
+  height: auto;
+  border-radius: 0.75rem;
+  font-variant-numeric: tabular-nums;
+}
+
+#step strong {
+  font: 700 1.75rem var(--font-heading);
+}
+
+#step small {
+  color: inherit;
 }

@@ -1,0 +1,31 @@
+// The page's canvases, each of which is painted afresh for every frame.
+import browser
+import ./game
+import ./picture/pen { fresh_sheet }
+import ./picture/scene { Shot }
+
+fn current_shot(now: F64) -> Shot {
+  Shot { heist: game.heist, time: game.heist.time + game.time_since_end, seconds: now / 1000.0 }
+}
+
+fn film_scene(canvas: HTMLCanvasElement) {
+  var last_frame = await Window.next_frame()
+  var focus = current_shot(last_frame).focus()
+  loop {
+    now = await Window.next_frame()
+    shot = current_shot(now)
+    focus += (shot.focus() - focus) * (1.0 - ((last_frame - now) / 350.0).exp())
+    last_frame = now
+    if fresh_sheet(canvas) is some(sheet) { scene.paint(sheet, shot, focus) }
+  }
+}
+
+pub view Scene() {
+  <canvas
+    id="scene"
+    role="img"
+    aria-label="A thief crossing a giant in a striped nightshirt"
+    on.pointerdown={if event.button == 0 { game.press(event.time_stamp) }}
+    on.mount={await film_scene(element)}
+  ></canvas>
+}

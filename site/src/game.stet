@@ -1,0 +1,31 @@
+// The heist that's being played, and the clock that drives it.
+import ./heist { Heist, tick_time }
+
+// A hidden tab gets no frames, so a longer gap than this is a pause, and counts as only this long.
+const longest_gap = 250.0
+
+pub var heist = Heist(:spoon)
+
+// How many milliseconds ago the heist ended.
+pub var time_since_end = 0
+
+// The browser's time, up to which the heist has been run.
+pub var clock = 0.0
+
+task keep_time {
+  loop { catch_up(await Window.next_frame()) }
+}
+
+fn catch_up(now: F64) {
+  @clock = max(@clock, now - longest_gap)
+  while @clock + F64(tick_time) <= now {
+    @clock += F64(tick_time)
+    if @heist.stage.is_over() { @time_since_end += tick_time } else { @heist.tick() }
+  }
+}
+
+// A press is timed by when it happened, and not by the last frame, so a slow screen is no handicap.
+pub fn press(time_stamp: F64) {
+  catch_up(time_stamp)
+  @heist.step()
+}
