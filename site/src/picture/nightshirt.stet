@@ -1,31 +1,51 @@
 // The giant's body, in its striped nightshirt.
 import browser
 import ./body { Spot, mattress_top }
-import ./pen { Pen, Point, begin_through, fill_downward, line, line_through, shape }
+import ./pen { Pen, Point, begin_through, fill_downward, line, line_through, placed, shape }
+import ./ripples { Ripple, Surface, flattening, sample_gap }
 
 const stripes = 9
 
 // A line along the body, at one depth.
-fn seam(depth: F64) -> List<Point> {
-  List.filled_by(126, column => Spot { x: 110.0 + F64(column) * 8.0, depth }.at_rest())
+fn seam(surface: Surface, depth: F64) -> List<Point> {
+  List.filled_by(126, column => surface.point(Spot { x: 110.0 + F64(column) * 8.0, depth }))
 }
 
-pub fn paint(pen: Pen) {
-  skyline = seam(0.0)
-  begin_through(pen, skyline + seam(1.0).reversed())
-  pen.fill_style = "#d5d8f0"
+pub fn paint(pen: Pen, surface: Surface) {
+  skyline = seam(surface, 0.0)
+  outline = skyline + seam(surface, 1.0).reversed()
+  begin_through(pen, outline)
+  pen.fill_style = "#c9cdec"
   pen.fill()
   for stripe in 0..stripes {
     depth = (F64(stripe) + 0.5) / F64(stripes)
-    begin_through(pen, seam(depth) + seam(depth + 0.04).reversed())
+    begin_through(pen, seam(surface, depth) + seam(surface, depth + 0.04).reversed())
     pen.fill_style = "#8c98d2"
     pen.fill()
   }
 
-  begin_through(pen, skyline + seam(1.0).reversed())
+  begin_through(pen, outline)
+  for ripple in surface.ripples { shade_rings(pen, ripple) }
   fill_downward(pen, "rgb(30 30 80 / 0.05)", 300.0, "rgb(30 30 80 / 0.62)", mattress_top)
   pen.fill()
   line_through(pen, "#f1f2ff", 3.0, skyline)
+}
+
+// Fills the current path with light on the ripple's crests, and shadow in its troughs.
+fn shade_rings(pen: Pen, ripple: Ripple) {
+  last = F64(ripple.heights.size - 1)
+  rings = pen.create_radial_gradient(0, 0, 0, 0, 0, last * sample_gap)
+  for sample, height in ripple.heights {
+    rgb = if height > 0.0 { "44 40 120" } else { "255 255 255" }
+    opacity = (height.abs() * if height > 0.0 { 0.5 } else { 1.1 }).tanh() * 0.85
+    rings.add_color_stop(F64(sample) / last, "rgb({rgb} / {opacity.to_fixed(3)})")
+  }
+
+  placed(pen, ripple.source, () => {
+    pen.scale(1, flattening)
+    pen.fill_style = rings
+    pen.fill()
+  })
 }
 
 pub fn paint_arm(pen: Pen) {

@@ -1,14 +1,17 @@
 // The main picture, painted from the back to the front.
 import browser
 import ../heist { Heist }
+import ../night { plain_force }
 import ../sleep { waking_point }
-import ./body { head_center }
+import ../tremor { motion_at_ear }
+import ./body { Spot, head_center }
 import ./camera { Camera }
 import ./footholds
 import ./head { Mood }
 import ./loot
 import ./nightshirt
 import ./pen { Pen, Point, Sheet, placed }
+import ./ripples { Surface }
 import ./room
 import ./thief
 
@@ -25,6 +28,14 @@ pub fn Shot.focus(self) -> F64 {
   footholds.spot_of(@heist.route, max(@heist.steps_taken() - 1, 0)).x
 }
 
+fn Shot.mood(self) -> Mood {
+  Mood {
+    stirred: F64(@heist.stir) / F64(waking_point),
+    shake: F64(motion_at_ear(@heist.tremors, @time)) / F64(plain_force),
+    seconds: @seconds,
+  }
+}
+
 pub fn paint(sheet: Sheet, shot: Shot, focus: F64) {
   (pen, heist) = (sheet.pen, shot.heist)
   camera = Camera(sheet.width, sheet.height, focus)
@@ -32,19 +43,21 @@ pub fn paint(sheet: Sheet, shot: Shot, focus: F64) {
   pen.scale(camera.scale, camera.scale)
 
   room.paint_behind(pen, shot.seconds)
-  nightshirt.paint(pen)
+  surface = Surface(heist, shot.time)
+  nightshirt.paint(pen, surface)
   room.paint_in_front(pen)
   nightshirt.paint_arm(pen)
-  head.paint(pen, Mood { stirred: F64(heist.stir) / F64(waking_point), seconds: shot.seconds })
-  if not heist.has_loot() { paint_prize(pen, shot) }
+  head.paint(pen, shot.mood())
+  if not heist.has_loot() { paint_prize(pen, heist, surface) }
 
   points =
-    List.filled_by(heist.route.size, index => footholds.spot_of(heist.route, index).at_rest())
+    List.filled_by(heist.route.size, index => surface.point(footholds.spot_of(heist.route, index)))
   footholds.paint(pen, heist, points)
   thief.paint_rope(pen)
   thief.paint(pen, heist, thief.pose_of(heist, points, shot.time), shot.seconds)
 }
 
-fn paint_prize(pen: Pen, shot: Shot) {
-  placed(pen, Point { x: 992.0, y: 362.0 }, () => loot.paint(pen, shot.heist.night), turn: 0.2)
+fn paint_prize(pen: Pen, heist: Heist, surface: Surface) {
+  at = surface.point(Spot { x: 985.0, depth: 0.0 }) - Point { y: 16.0 }
+  placed(pen, at, () => loot.paint(pen, heist.night), turn: 0.2)
 }
