@@ -59,6 +59,7 @@ h1 {
 
 .game > footer {
   display: grid;
+  grid-template: 8.5rem / 9rem minmax(0, 1fr) 13rem 12rem;
   gap: 0.6rem;
   padding: 0.6rem 1rem 1rem;
 }
@@ -77,4 +78,56 @@ h1 {
 
 #step small {
   color: inherit;
+}
+
+.instrument {
+  display: grid;
+  grid-template: auto minmax(0, 1fr) / minmax(0, 1fr);
+  gap: 0.25rem;
+  margin: 0;
+  padding: 0.5rem 0.75rem;
+  border: 1px solid var(--edge);
+  border-radius: 0.75rem;
+  background: var(--panel);
+}
+
+.instrument canvas {
+  width: 100%;
+  height: 100%;
+}
+
+.instrument figcaption, .gauge span {
+  margin: 0;
+  color: var(--dim);
+  font-size: 0.8rem;
+  white-space: nowrap;
+}
+
+.gauges {
+  grid-template-rows: auto auto;
+  align-content: space-evenly;
+}
+
+.gauge p {
+  display: flex;
+  justify-content: space-between;
+  align-items: baseline;
+  margin: 0 0 0.2rem;
+  font-variant-numeric: tabular-nums;
+}
+
+.track {
+  height: 0.6rem;
+  overflow: hidden;
+  border-radius: 1rem;
+  background: var(--night);
+}
+
+.track div {
+  height: 100%;
+  background: var(--gold);
+}
+
+.urgent .track div {
+  background: var(--alarm);
 }

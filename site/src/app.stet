@@ -1,6 +1,7 @@
 // The page's layout, and its keys.
 import ./canvases { Scene }
 import ./game
+import ./instruments { Instruments }
 
 // A key that's held down is still only one press.
 fn hear_key(event: KeyEvent) {
@@ -15,7 +16,10 @@ view Page() {
   <main class="game dark" on.keydown={hear_key(event)}>
     <header><h1>"Across the Sleeping Giant"</h1></header>
     <div class="stage"><Scene/></div>
-    <footer><StepButton/></footer>
+    <footer>
+      <StepButton/>
+      <Instruments/>
+    </footer>
   </main>
 }
 

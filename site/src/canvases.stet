@@ -1,8 +1,10 @@
 // The page's canvases, each of which is painted afresh for every frame.
 import browser
 import ./game
+import ./picture/meter
 import ./picture/pen { fresh_sheet }
 import ./picture/scene { Shot }
+import ./sleep { calm_limit }
 
 fn current_shot(now: F64) -> Shot {
   Shot { heist: game.heist, time: game.heist.time + game.time_since_end, seconds: now / 1000.0 }
@@ -27,5 +29,21 @@ pub view Scene() {
     aria-label="A thief crossing a giant in a striped nightshirt"
     on.pointerdown={if event.button == 0 { game.press(event.time_stamp) }}
     on.mount={await film_scene(element)}
+  ></canvas>
+}
+
+fn film_meter(canvas: HTMLCanvasElement) {
+  loop {
+    _ = await Window.next_frame()
+    if fresh_sheet(canvas) is some(sheet) { meter.paint(sheet, game.heist.meter()) }
+  }
+}
+
+pub view Meter() {
+  <canvas
+    id="meter"
+    role="img"
+    aria-label="The needle is in the {if game.heist.meter().abs() > calm_limit { "red" } else { "green" }}"
+    on.mount={await film_meter(element)}
   ></canvas>
 }

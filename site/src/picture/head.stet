@@ -1,5 +1,7 @@
 // The giant's head. It's drawn upright around the origin, and then laid on the pillow.
 import browser
+import ../night { plain_force }
+import ../sleep { calm_limit }
 import ./body { head_center }
 import ./colors
 import ./pen { Pen, Point, disc, glow, line, oval, placed, shape, write }
@@ -28,6 +30,7 @@ pub fn paint(pen: Pen, mood: Mood) {
     paint_beard(pen, mood)
     paint_nose(pen)
     paint_nightcap(pen, mood)
+    paint_rumble(pen, mood)
   })
 
   paint_snores(pen, mood)
@@ -43,6 +46,24 @@ fn mirrored(pen: Pen, side: F64, paint_half: fn()) {
 fn paint_ear(pen: Pen) {
   shape(pen, skin, "M98 -28 C112 -66 158 -58 154 -14 C151 16 136 44 116 44 C104 44 98 30 98 20 Z")
   line(pen, skin_shadow, 6.0, "M114 -20 C122 -44 144 -36 140 -12 C138 2 132 6 124 4 Q116 10 122 22")
+}
+
+// Arcs at his ear light up with the motion there, in red when it's enough to stir him.
+fn paint_rumble(pen: Pen, mood: Mood) {
+  loudness = mood.shake.abs() * F64(plain_force) / F64(calm_limit)
+  color = if loudness > 1.0 { colors.alarm } else { colors.calm }
+  for ring in 0..3 {
+    out = F64(ring)
+    pen.global_alpha = (loudness - out * 0.7 - 0.3).clamp(0.0, 1.0)
+    line(
+      pen,
+      color,
+      5.0,
+      "M{-166.0 - out * 13.0} {-26.0 - out * 9.0} q{-12.0 - out * 5.0} {24.0 + out * 9.0} 8 {48.0 + out * 18.0}",
+    )
+  }
+
+  pen.global_alpha = 1
 }
 
 // The eye nearer the thief begins to open when he's more than half stirred.

@@ -1,11 +1,12 @@
 // The main picture, painted from the back to the front.
 import browser
-import ../heist { Heist }
+import ../heist { Heist, candle_time }
 import ../night { plain_force }
 import ../sleep { waking_point }
 import ../tremor { motion_at_ear }
 import ./body { Spot, head_center }
 import ./camera { Camera }
+import ./candle
 import ./footholds
 import ./head { Mood }
 import ./loot
@@ -43,6 +44,7 @@ pub fn paint(sheet: Sheet, shot: Shot, focus: F64) {
   pen.scale(camera.scale, camera.scale)
 
   room.paint_behind(pen, shot.seconds)
+  candle.paint(pen, max(1.0 - F64(heist.time) / F64(candle_time), 0.0), shot.seconds)
   surface = Surface(heist, shot.time)
   nightshirt.paint(pen, surface)
   room.paint_in_front(pen)

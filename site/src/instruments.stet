@@ -1,0 +1,35 @@
+// The panel under the picture.
+import ./canvases { Meter }
+import ./game
+import ./heist { candle_time }
+import ./sleep { percent_awake }
+
+pub view Instruments() {
+  <figure class="instrument meter">
+    <figcaption>"Motion at his head"</figcaption>
+    <Meter/>
+  </figure>
+  <Gauges/>
+}
+
+view Gauges() {
+  live stirred = percent_awake(game.heist.stir)
+  live seconds_left = max(candle_time - game.heist.time, 0).ceil_div(1000)
+
+  <div class="instrument gauges">
+    <Gauge label="Stirring" reading="{@stirred}%" percent={@stirred} is_urgent={@stirred > 50}/>
+    <Gauge
+      label="Candle"
+      reading="{@seconds_left} s"
+      percent={@seconds_left * 100_000 / candle_time}
+      is_urgent={@seconds_left <= 10}
+    />
+  </div>
+}
+
+view Gauge(label: Str, reading: Str, percent: Int, is_urgent: Bool) {
+  <div class="gauge" class.urgent={is_urgent}>
+    <p><span>"{label} "</span><strong>{reading}</strong></p>
+    <div class="track"><div style.width="{percent}%"></div></div>
+  </div>
+}

@@ -1,0 +1,70 @@
+import test_tabs { BrowserTab, TestColor, css, open_tab, wait }
+
+with test_tabs
+
+const red = TestColor { r: 255, g: 107, b: 107, a: 255 }
+const white = TestColor { r: 243, g: 239, b: 255, a: 255 }
+
+fn gauges(tab: BrowserTab) -> List<Text> { tab.texts(css(".gauge")) }
+
+// The meter's color halfway along where its needle would be for this reading.
+fn meter_color(tab: BrowserTab, reading: F64) -> TestColor {
+  box = tab.bounding_box(css("#meter"))
+  scale = min(box.width / 200.0, box.height / 120.0)
+  turn = reading / 2000.0
+  x = box.width / 2.0 + 55.0 * scale * turn.sin()
+  tab.color_at(css("#meter"), x, box.height - (10.0 + 55.0 * turn.cos()) * scale)
+}
+
+test "the needle swings both ways with a step's tremor, once that reaches his head" {
+  tab = open_tab("/")
+  tab.press("space")
+  wait(250ms)
+  expect meter_color(tab, 0.0) == white
+    and tab.name_of(css("#meter")) == "The needle is in the green"
+  expect gauges(tab) == ["Stirring 0%", "Candle 45 s"]
+
+  // It takes 300 ms to arrive, and 375 ms more to peak at 70% of 968.
+  wait(425ms)
+  expect meter_color(tab, 677.0) == red and meter_color(tab, 0.0) != white
+  expect tab.name_of(css("#meter")) == "The needle is in the red"
+  wait(750ms)
+  expect meter_color(tab, -634.0) == red and meter_color(tab, 677.0) != red
+}
+
+test "a second step half a wobble later stills the needle" {
+  tab = open_tab("/")
+  tab.press("space")
+  wait(750ms)
+  tab.press("space")
+  wait(675ms)
+  expect meter_color(tab, 44.0) == white
+  expect gauges(tab) == ["Stirring 0%", "Candle 44 s"]
+}
+
+test "a second step a full wobble later doubles the needle's swing, and he stirs" {
+  tab = open_tab("/")
+  tab.press("space")
+  wait(1500ms)
+  tab.press("space")
+  wait(675ms)
+  expect meter_color(tab, 677.0 + 590.0) == red
+
+  // The swings past the calm limit, less his settling, come to 26,650 of the 150,000 that wake him.
+  wait(375ms)
+  expect gauges(tab) == ["Stirring 17%", "Candle 43 s"]
+}
+
+test "the candle waits for the first step, and for a tab that's hidden" {
+  tab = open_tab("/")
+  tab.set_frame_rate(10)
+  wait(3s)
+  tab.press("space")
+  wait(2300ms)
+  expect gauges(tab)[1] == "Candle 43 s"
+  tab.hide()
+  wait(2m)
+  tab.show()
+  wait(200ms)
+  expect gauges(tab)[1] == "Candle 43 s"
+}
