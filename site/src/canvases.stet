@@ -2,8 +2,9 @@
 import browser
 import ./game
 import ./picture/meter
-import ./picture/pen { fresh_sheet }
+import ./picture/pen { Sheet, fresh_sheet }
 import ./picture/scene { Shot }
+import ./picture/trace
 import ./sleep { calm_limit }
 
 fn current_shot(now: F64) -> Shot {
@@ -32,10 +33,10 @@ pub view Scene() {
   ></canvas>
 }
 
-fn film_meter(canvas: HTMLCanvasElement) {
+fn film(canvas: HTMLCanvasElement, paint: fn(Sheet)) {
   loop {
     _ = await Window.next_frame()
-    if fresh_sheet(canvas) is some(sheet) { meter.paint(sheet, game.heist.meter()) }
+    if fresh_sheet(canvas) is some(sheet) { paint(sheet) }
   }
 }
 
@@ -44,6 +45,15 @@ pub view Meter() {
     id="meter"
     role="img"
     aria-label="The needle is in the {if game.heist.meter().abs() > calm_limit { "red" } else { "green" }}"
-    on.mount={await film_meter(element)}
+    on.mount={await film(element, sheet => meter.paint(sheet, game.heist.meter()))}
+  ></canvas>
+}
+
+pub view Trace() {
+  <canvas
+    id="trace"
+    role="img"
+    aria-label="A trace of {game.heist.steps_taken().with_noun("tremor", "tremors")}"
+    on.mount={await film(element, sheet => trace.paint(sheet, game.heist))}
   ></canvas>
 }

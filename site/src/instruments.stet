@@ -1,10 +1,18 @@
 // The panel under the picture.
-import ./canvases { Meter }
+import ./canvases { Meter, Trace }
 import ./game
 import ./heist { candle_time }
+import ./picture/trace { shows_whole_night }
 import ./sleep { percent_awake }
 
 pub view Instruments() {
+  <figure class="instrument trace">
+    <figcaption>
+      if shows_whole_night(game.heist) { "Every tremor of the night" } else { "The latest tremors" }
+      ", and their sum in bold"
+    </figcaption>
+    <Trace/>
+  </figure>
   <figure class="instrument meter">
     <figcaption>"Motion at his head"</figcaption>
     <Meter/>

@@ -68,3 +68,25 @@ test "the candle waits for the first step, and for a tab that's hidden" {
   wait(200ms)
   expect gauges(tab)[1] == "Candle 43 s"
 }
+
+// The trace's color for this time and motion, while it shows the first eight seconds.
+fn trace_color(tab: BrowserTab, time: F64, motion: F64) -> TestColor {
+  box = tab.bounding_box(css("#trace"))
+  y = (box.height - 8.0) / 2.0 * (1.0 + motion / 1800.0)
+  tab.color_at(css("#trace"), box.width * time / 8000.0, y)
+}
+
+fn is_amber(color: TestColor) -> Bool { color.r > 240 and 170 < color.g < 210 and color.b < 120 }
+
+test "the trace keeps both tremors of a canceled pair, around a sum that's nearly flat" {
+  tab = open_tab("/")
+  tab.press("space")
+  wait(750ms)
+  tab.press("space")
+  wait(1500ms)
+  expect tab.name_of(css("#trace")) == "A trace of 2 tremors"
+  expect trace_color(tab, 675.0, 677.0) == red
+  expect trace_color(tab, 1425.0, 44.0) == white
+  expect is_amber(trace_color(tab, 1425.0, 677.0)) and is_amber(trace_color(tab, 1425.0, -634.0))
+  expect trace_color(tab, 1425.0, 1300.0).a == 0
+}
