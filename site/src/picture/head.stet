@@ -4,7 +4,7 @@ import ../night { plain_force }
 import ../sleep { calm_limit }
 import ./body { head_center }
 import ./colors
-import ./pen { Pen, Point, disc, glow, line, oval, placed, shape, write }
+import ./pen { Pen, Point, disc, glow, line, oval, placed, shape }
 
 const skin = "#e9b198"
 const skin_shadow = "#cf8d7c"
@@ -140,6 +140,8 @@ fn paint_snores(pen: Pen, mood: Mood) {
     rise = (mood.seconds * 0.2 + F64(letter) / 3.0).floor_mod(1.0)
     opacity = min(rise * 5.0, 1.0) * (1.0 - rise) * (1.0 - mood.stirred)
     x = 1170.0 + rise * 90.0 + (rise * 8.0).sin() * 10.0
-    write(pen, "rgb(220 225 255 / {opacity})", 24.0 + rise * 36.0, "z", x, 225.0 - rise * 170.0)
+    placed(pen, Point { x, y: 225.0 - rise * 170.0 }, scale: 1.0 + rise * 1.5, () => {
+      line(pen, "rgb(220 225 255 / {opacity})", 3.0, "M-6 -7 H6 L-6 7 H6")
+    })
   }
 }

@@ -10,10 +10,9 @@ const far_left = -1500.0
 const far_width = 4400.0
 
 pub fn paint_behind(pen: Pen, seconds: F64) {
-  fill_downward(pen, "#12142c", -100.0, "#2b2c5c", mattress_top)
-  pen.fill_rect(far_left, -1500, far_width, 2200)
+  box(pen, "#1c1e44", far_left, -1500.0, far_width, 2200.0)
   for strip in 0..44 {
-    box(pen, "rgb(255 255 255 / 0.018)", far_left + F64(strip) * 100.0, -1500.0, 50.0, 2100.0)
+    box(pen, "#20224a", far_left + F64(strip) * 100.0, -1500.0, 50.0, 2100.0)
   }
 
   placed(pen, Point { x: 665.0, y: 60.0 }, () => paint_window(pen, seconds))
