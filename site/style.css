@@ -59,9 +59,16 @@ h1 {
 
 .game > footer {
   display: grid;
-  grid-template: 8.5rem / 9rem minmax(0, 1fr) 13rem 12rem;
+  grid-template: auto 8rem / 9rem minmax(0, 1fr) 13rem 12rem;
   gap: 0.6rem;
   padding: 0.6rem 1rem 1rem;
+}
+
+#advice {
+  grid-column: 1 / -1;
+  margin: 0;
+  font: 1.2rem / 1.3 var(--font-heading);
+  text-align: center;
 }
 
 #step {

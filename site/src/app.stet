@@ -2,6 +2,7 @@
 import ./canvases { Scene }
 import ./game
 import ./instruments { Instruments }
+import ./words
 
 // A key that's held down is still only one press.
 fn hear_key(event: KeyEvent) {
@@ -17,6 +18,7 @@ view Page() {
     <header><h1>"Across the Sleeping Giant"</h1></header>
     <div class="stage"><Scene/></div>
     <footer>
+      <p id="advice" role="status">{words.advice(game.heist)}</p>
       <StepButton/>
       <Instruments/>
     </footer>

@@ -1,6 +1,7 @@
 // The bedroom: the wall and window behind the giant, and the bed around him.
 import browser
 import ../tremor { Region }
+import ../words
 import ./body { mattress_top, scene_width, span }
 import ./colors
 import ./pen { Pen, Point, box, disc, fill_downward, glow, line, placed, shape, write }
@@ -92,6 +93,12 @@ fn paint_label(pen: Pen, region: Region) {
   (left, right) = span(region)
   color = colors.of_region(region)
   line(pen, color, 3.0, "M{left + 8.0} 604 H{right - 8.0}")
-  seconds = (F64(region.wobble) / 1000.0).to_fixed(2)
-  write(pen, color, 15.0, "{region.title} · {seconds} s", (left + right) / 2.0, 622.0)
+  write(
+    pen,
+    color,
+    15.0,
+    "{region.title} · {words.seconds(region.wobble)}",
+    (left + right) / 2.0,
+    622.0,
+  )
 }

@@ -1,5 +1,6 @@
 // The main picture, painted from the back to the front.
 import browser
+import ../coach
 import ../heist { Heist, candle_time }
 import ../night { plain_force }
 import ../sleep { waking_point }
@@ -7,6 +8,7 @@ import ../tremor { motion_at_ear }
 import ./body { Spot, head_center }
 import ./camera { Camera }
 import ./candle
+import ./dial
 import ./footholds
 import ./head { Mood }
 import ./loot
@@ -14,7 +16,7 @@ import ./nightshirt
 import ./pen { Pen, Point, Sheet, placed }
 import ./ripples { Surface }
 import ./room
-import ./thief
+import ./thief { Pose }
 
 // `time` is the heist's own, except that it runs on after the end so that the ripples can die away.
 // `seconds` is how long the page has been open, for whatever moves by itself.
@@ -56,7 +58,21 @@ pub fn paint(sheet: Sheet, shot: Shot, focus: F64) {
     List.filled_by(heist.route.size, index => surface.point(footholds.spot_of(heist.route, index)))
   footholds.paint(pen, heist, points)
   thief.paint_rope(pen)
-  thief.paint(pen, heist, thief.pose_of(heist, points, shot.time), shot.seconds)
+  pose = thief.pose_of(heist, points, shot.time)
+  thief.paint(pen, heist, pose, shot.seconds)
+  paint_guidance(pen, shot, pose)
+}
+
+// The dial follows the thief along, but doesn't bob with her, so that it's easy to read.
+fn paint_guidance(pen: Pen, shot: Shot, pose: Pose) {
+  heist = shot.heist
+  x = max(pose.feet.x, 232.0)
+  placed(pen, Spot { x, depth: 0.0 }.at_rest() - Point { y: 145.0 }, () => {
+    if heist.night.has_dial() and coach.next_cue(heist) is some(cue) { dial.paint(pen, cue) }
+    if coach.last_verdict(heist) is some(verdict) {
+      dial.paint_verdict(pen, verdict, shot.time - heist.last_step_time())
+    }
+  })
 }
 
 fn paint_prize(pen: Pen, heist: Heist, surface: Surface) {

@@ -1,0 +1,57 @@
+// The dial over the thief's head. Its bead goes round once for each wobble of the region that
+// she'll step on next.
+import browser
+import math { pi, tau }
+import ../coach { Cue, Verdict, leeway }
+import ./colors
+import ./pen { Pen, Point, disc, eased, line, placed, write }
+
+const radius = 46.0
+
+// A verdict shows for this many milliseconds.
+const verdict_time = 1000.0
+
+pub fn paint(pen: Pen, cue: Cue) {
+  color = colors.of_region(cue.foothold.region)
+  disc(pen, "rgb(12 13 32 / 0.9)", 0.0, 0.0, radius + 14.0)
+  paint_arc(pen, "#3a3f73", 0.0, 0.5, 5.0)
+  aim = cue.aim else {
+    write(pen, color, 20.0, "still", 0.0, 0.0)
+    return
+  }
+
+  paint_arc(pen, colors.alarm, 0.0, 0.12, 5.0)
+  paint_arc(pen, colors.calm, aim, leeway, 18.0)
+
+  // The hub grows with the ringing.
+  disc(pen, color, 0.0, 0.0, min(cue.ringing.size * 12.0, 30.0))
+  placed(pen, Point {}, turn: cue.ringing.turn * tau, () => {
+    line(pen, color, 4.0, "M0 0 V{-radius}")
+    disc(pen, colors.ink, 0.0, -radius, 11.0)
+    disc(pen, "#ffffff", 0.0, -radius, 8.5)
+  })
+}
+
+// `middle` and `spread` are in turns, clockwise from the top.
+fn paint_arc(pen: Pen, color: Str, middle: F64, spread: F64, thickness: F64) {
+  pen.save()
+  pen.line_cap = :butt
+  pen.stroke_style = color
+  pen.line_width = thickness
+  pen.begin_path()
+  pen.arc(0, 0, radius, (middle - spread) * tau - pi / 2.0, (middle + spread) * tau - pi / 2.0)
+  pen.stroke()
+  pen.restore()
+}
+
+pub fn paint_verdict(pen: Pen, verdict: Verdict, age: Int) {
+  progress = F64(age) / verdict_time
+  if progress >= 1.0 { return }
+
+  pen.global_alpha = 1.0 - eased(progress * 2.0 - 1.0)
+  color = if verdict.is_good { colors.calm } else { colors.alarm }
+  y = -radius - 30.0 - eased(progress * 3.0) * 8.0
+  line(pen, "rgb(12 13 32 / 0.9)", 34.0, "M-48 {y} H48")
+  write(pen, color, 22.0, verdict.words, 0.0, y)
+  pen.global_alpha = 1
+}

@@ -1,0 +1,37 @@
+import ./night { Night }
+import ./thieves { pass_time }
+
+// Each piece of advice that a perfect thief is given, without the repeats.
+fn advice_through(night: Night) -> List<Text> {
+  var heist = Heist(night), lines = List<Text>()
+  for foothold in night.route() {
+    pass_time(edit heist, pause_before(foothold))
+    if lines.last() != some(advice(heist)) { lines.push(advice(heist)) }
+    heist.step()
+  }
+
+  lines + [advice(heist)]
+}
+
+expect advice_through(:spoon) == [
+  "Belly: two steps, 0.75 s apart.",
+  "Ribs: two steps, 0.54 s apart.",
+  "Collarbone: two steps, 0.36 s apart.",
+  "Got it! Steps are now 20% heavier. Collarbone: two steps, 0.36 s apart.",
+  "Ribs: two steps, 0.54 s apart.",
+  "Belly: two steps, 0.75 s apart.",
+  "Up the rope! Hold your breath…",
+]
+
+expect advice_through(:harp)[..2] == [
+  "Belly: three steps, 0.50 s apart.",
+  "Belly: three steps, 0.75 s apart. The button rings twice as hard.",
+]
+
+test "a thief who has stirred him is told to wait" {
+  var heist = Heist(:spoon)
+  heist.step()
+  heist.step()
+  pass_time(edit heist, 2500)
+  expect advice(heist).starts_with("He's stirring!")
+}
