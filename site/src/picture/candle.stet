@@ -4,8 +4,8 @@ import ./pen { Pen, Point, box, glow, line, oval, placed, shape }
 
 // `left` runs from 1 for a new candle down to 0.
 pub fn paint(pen: Pen, left: F64, seconds: F64) {
-  placed(pen, Point { x: 1040.0, y: 215.0 }, () => {
-    top = -8.0 - left * 84.0
+  placed(pen, Point { x: 1060.0, y: 170.0 }, () => {
+    top = -8.0 - left * 68.0
     if left > 0.0 { paint_flame(pen, top, seconds) }
     box(pen, "#f3e3bd", -10.0, top, 20.0, -top)
     box(pen, "#d9c298", 4.0, top, 6.0, -top)

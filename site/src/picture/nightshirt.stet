@@ -11,15 +11,26 @@ fn seam(surface: Surface, depth: F64) -> List<Point> {
   List.filled_by(126, column => surface.point(Spot { x: 110.0 + F64(column) * 8.0, depth }))
 }
 
+// A tall ripple can rise in front of his far edge, so the skyline is whichever seam is highest.
+fn skyline_of(seams: [List<Point>]) -> List<Point> {
+  var skyline = copy seams[0]
+  for points in seams {
+    for column, point in points { skyline[column].y = min(skyline[column].y, point.y) }
+  }
+
+  skyline
+}
+
 pub fn paint(pen: Pen, surface: Surface) {
-  skyline = seam(surface, 0.0)
+  depths = List.filled_by(stripes, stripe => (F64(stripe) + 0.5) / F64(stripes))
+  stripe_tops = depths.map(depth => seam(surface, depth))
+  skyline = skyline_of([seam(surface, 0.0)] + stripe_tops)
   outline = skyline + seam(surface, 1.0).reversed()
   begin_through(pen, outline)
   pen.fill_style = "#c9cdec"
   pen.fill()
-  for stripe in 0..stripes {
-    depth = (F64(stripe) + 0.5) / F64(stripes)
-    begin_through(pen, seam(surface, depth) + seam(surface, depth + 0.04).reversed())
+  for stripe, depth in depths {
+    begin_through(pen, stripe_tops[stripe] + seam(surface, depth + 0.04).reversed())
     pen.fill_style = "#8c98d2"
     pen.fill()
   }
