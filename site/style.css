@@ -138,3 +138,70 @@ h1 {
 .urgent .track div {
   background: var(--alarm);
 }
+
+header nav, .tools {
+  display: flex;
+  gap: 0.35rem;
+}
+
+.night {
+  width: 2.9rem;
+  height: 2.5rem;
+  border: 1px solid var(--edge);
+  border-radius: 0.6rem;
+  background: var(--panel);
+  font-weight: 700;
+  line-height: 1.1;
+  text-align: center;
+}
+
+.night:hover, .night[aria-pressed="true"] {
+  border-color: var(--gold);
+  color: var(--gold);
+}
+
+.sheet {
+  position: absolute;
+  top: 1rem;
+  left: 50%;
+  display: grid;
+  gap: 0.6rem;
+  width: min(30rem, 100% - 1.5rem);
+  padding: 1rem 1.25rem;
+  translate: -50%;
+  border: 1px solid var(--edge);
+  border-radius: 1rem;
+  background: rgb(14 16 36 / 0.94);
+  text-align: center;
+}
+
+.sheet h2, .sheet p {
+  margin: 0;
+}
+
+.sheet h2 {
+  font-size: 1.7rem;
+  line-height: 1.1;
+}
+
+.sheet h2 small {
+  display: block;
+  color: var(--gold);
+  font: 600 0.75rem / 1.6 var(--font-sans);
+  letter-spacing: 0.12em;
+  text-transform: uppercase;
+}
+
+.sheet .row {
+  justify-content: center;
+}
+
+/* A tap on the briefing falls through to the picture, and takes the first step. */
+.briefing {
+  pointer-events: none;
+}
+
+.prompt {
+  color: var(--calm);
+  font-weight: 600;
+}

@@ -1,22 +1,34 @@
 // The page's layout, and its keys.
 import ./canvases { Scene }
+import ./cards { Briefing, Outcome }
 import ./game
+import ./header { Header }
 import ./instruments { Instruments }
 import ./words
 
 // A key that's held down is still only one press.
-fn hear_key(event: KeyEvent) {
-  if event.ctrl or event.meta or event.alt { return }
-  if event.key is " " | "Enter" {
-    event.prevent_default()
-    if not event.repeat { game.press(event.time_stamp) }
-  }
+fn hear_step_key(event: KeyEvent) {
+  if event.key is not " " | "Enter" or has_modifier(event) { return }
+  event.prevent_default()
+  if not event.repeat { game.press(event.time_stamp) }
 }
+
+// The step keys work with nothing focused too, but any other button keeps them for itself.
+fn hear_key(event: KeyEvent) {
+  if event.target_is_self { hear_step_key(event) }
+  if event.key is "r" | "R" and not has_modifier(event) { game.begin(game.heist.night) }
+}
+
+fn has_modifier(event: KeyEvent) -> Bool { event.ctrl or event.meta or event.alt }
 
 view Page() {
   <main class="game dark" on.keydown={hear_key(event)}>
-    <header><h1>"Across the Sleeping Giant"</h1></header>
-    <div class="stage"><Scene/></div>
+    <Header/>
+    <div class="stage">
+      <Scene/>
+      if game.heist.stage == :waiting { <Briefing night={game.heist.night}/> }
+      if game.shows_outcome { <Outcome heist={game.heist}/> }
+    </div>
     <footer>
       <p id="advice" role="status">{words.advice(game.heist)}</p>
       <StepButton/>
@@ -34,6 +46,7 @@ view StepButton() {
     aria-label="Step"
     on.pointerdown={if event.button == 0 { game.press(event.time_stamp) }}
     on.click={if event.click_count == 0 { game.press(event.time_stamp) }}
+    on.keydown={hear_step_key(event)}
     on.keyup.space.prevent={}
   >
     <strong>"Step"</strong>

@@ -1,11 +1,10 @@
-import test_tabs { BrowserTab, css, open_tab, wait }
+import test_tabs { css, wait }
+import ./playing { open_game, outcome, progress, stamp, steal_spoon }
 
 with test_tabs
 
-fn progress(tab: BrowserTab) -> Text { tab.texts(css("#progress")).join("") }
-
 test "each kind of press takes exactly one step" {
-  tab = open_tab("/")
+  tab = open_game()
   expect progress(tab) == "0 of 20"
   tab.press("space")
   expect progress(tab) == "1 of 20"
@@ -24,7 +23,7 @@ test "each kind of press takes exactly one step" {
 
 test "a key that's held down takes only one step" {
   key = each("space", "enter")
-  tab = open_tab("/")
+  tab = open_game()
   tab.focus("Step")
   tab.key_down(key)
   for _ in 0..5 { tab.key_repeat(key) }
@@ -34,9 +33,62 @@ test "a key that's held down takes only one step" {
 }
 
 test "other keys and buttons take no step" {
-  tab = open_tab("/")
+  tab = open_game()
   tab.press("a")
   tab.press("ctrl+space")
   tab.right_click(css("#scene"))
   expect progress(tab) == "0 of 20"
+}
+
+test "steps half a wobble apart get the spoon, and Space goes on to the next night" {
+  set_time_limit(120s)
+  tab = open_game()
+  steal_spoon(tab, 1400ms)
+
+  // The pairs take 5.88 s, and the nine rests 12.6 s.
+  expect outcome(tab)
+    == ["The Silver Spoon is yours", "There and back in 18.48 s, and he stirred to 8% at most."]
+  tab.press("space")
+  expect tab.texts(css(".briefing h2")) == ["Night 2 The Golden Egg"] and progress(tab) == "0 of 24"
+  tab.press("space")
+  expect progress(tab) == "1 of 24" and tab.count(css(".sheet")) == 0
+}
+
+test "stamping wakes him, and presses that come just after that do nothing" {
+  tab = open_game()
+  stamp(tab)
+  wait(1200ms)
+  expect tab.is_visible("Fee, fi, fo, fum!")
+  stamp(tab)
+  expect progress(tab) == "8 of 20"
+  wait(1500ms)
+  expect outcome(tab)[0] == "He's awake!" and outcome(tab)[1].starts_with("You took 8 of 20 steps.")
+  expect tab.texts(css(".outcome button")) == ["Try again"]
+  tab.press("enter")
+  expect progress(tab) == "0 of 20" and tab.texts(css(".gauge")) == ["Stirring 0%", "Candle 45 s"]
+}
+
+test "standing still burns the candle out" {
+  set_time_limit(120s)
+  tab = open_game()
+  tab.press("space")
+  wait(47s)
+  expect outcome(tab)[0] == "The candle went out"
+  expect tab.texts(css(".gauge")) == ["Stirring 0%", "Candle 0 s"]
+}
+
+test "starting over or changing night in midstep leaves nothing ringing, and Space still steps" {
+  tab = open_game()
+  stamp(tab)
+  tab.press("r")
+  expect progress(tab) == "0 of 20"
+  stamp(tab)
+  tab.click("Start over")
+  stamp(tab)
+  expect progress(tab) == "8 of 20"
+  tab.press_in("Night 4", "space")
+  expect progress(tab) == "0 of 30" and tab.attribute("Night 4", "aria-pressed") == some("true")
+  tab.press("space")
+  wait(300ms)
+  expect progress(tab) == "1 of 30" and tab.name_of(css("#meter")) == "The needle is in the green"
 }

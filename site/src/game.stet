@@ -1,8 +1,12 @@
 // The heist that's being played, and the clock that drives it.
 import ./heist { Heist, tick_time }
+import ./night { Night }
 
 // A hidden tab gets no frames, so a longer gap than this is a pause, and counts as only this long.
 const longest_gap = 250.0
+
+// The outcome waits this long, so that a press that was meant as a step can't dismiss it.
+const outcome_delay = 1400
 
 pub var heist = Heist(:spoon)
 
@@ -10,7 +14,15 @@ pub var heist = Heist(:spoon)
 pub var time_since_end = 0
 
 // The browser's time, up to which the heist has been run.
-pub var clock = 0.0
+var clock = 0.0
+
+pub live shows_outcome = @time_since_end >= outcome_delay
+
+pub fn begin(night: Night) {
+  @heist = Heist(night)
+  @time_since_end = 0
+  Window.focus("step")
+}
 
 task keep_time {
   loop { catch_up(await Window.next_frame()) }

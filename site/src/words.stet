@@ -1,6 +1,6 @@
 // What the page says to the player.
 import ./heist { Heist }
-import ./night { Foothold }
+import ./night { Foothold, Night }
 import ./rehearsal { pause_before }
 import ./sleep { percent_awake }
 
@@ -37,4 +37,29 @@ fn advice_on_foot(heist: Heist, next: Foothold) -> Text {
   }
 
   "{loot}{next.region.title}: {steps}"
+}
+
+pub table briefing(night: Night) -> Str {
+  :spoon => "Fetch the spoon and get back before the candle dies. Each step sets him wobbling. Step again as the dial's bead crosses the green, and the two cancel out."
+  :egg   => "Some footholds come in threes tonight. Space those steps a third of a wobble apart, and all three cancel."
+  :purse => "Mind his buttons, which ring twice as hard. It takes a step before and a step after, each half a wobble away, to hush one."
+  :harp  => "There are only threes and buttons, and the harp is heavy. Rest whenever he's still, so that he can settle."
+  :moon  => "There's no dial tonight. Go by the ripples, and step as the cloth rises back to level under her feet."
+}
+
+pub fn headline(heist: Heist) -> Text {
+  match heist.stage {
+    :woken => "He's awake!"
+    :benighted => "The candle went out"
+    else => "{heist.night.title} is yours"
+  }
+}
+
+pub fn summary(heist: Heist) -> Text {
+  progress = "You took {heist.steps_taken()} of {heist.route.size} steps."
+  match heist.stage {
+    :woken => "{progress} Half a wobble between steps cancels, but a whole one doubles."
+    :benighted => "{progress} Don't wait for a wobble to fade when you can cancel it."
+    else => "There and back in {seconds(heist.last_step_time())}, and he stirred to {percent_awake(heist.worst_stir)}% at most."
+  }
 }

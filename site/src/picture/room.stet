@@ -4,7 +4,7 @@ import ../tremor { Region }
 import ../words
 import ./body { mattress_top, scene_width, span }
 import ./colors
-import ./pen { Pen, Point, box, disc, fill_downward, glow, line, placed, shape, write }
+import ./pen { Pen, Point, box, disc, eased, fill_downward, glow, line, placed, shape, write }
 
 // The room goes on past the scene, to fill a window of any shape.
 const far_left = -1500.0
@@ -66,6 +66,10 @@ pub fn paint_in_front(pen: Pen) {
   pen.fill_rect(far_left, 594, 1420.0 - far_left, 60)
   paint_quilt(pen)
   for region in Region.all { paint_label(pen, region) }
+}
+
+pub fn darken(pen: Pen, progress: F64) {
+  box(pen, "rgb(6 7 20 / {eased(progress) * 0.65})", far_left, -1500.0, far_width, 2200.0)
 }
 
 fn paint_quilt(pen: Pen) {

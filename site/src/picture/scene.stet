@@ -61,6 +61,7 @@ pub fn paint(sheet: Sheet, shot: Shot, focus: F64) {
   pose = thief.pose_of(heist, points, shot.time)
   thief.paint(pen, heist, pose, shot.seconds)
   paint_guidance(pen, shot, pose)
+  if heist.stage == :benighted { room.darken(pen, F64(shot.time - heist.time) / 900.0) }
 }
 
 // The dial follows the thief along, but doesn't bob with her, so that it's easy to read.

@@ -1,0 +1,30 @@
+// The cards that lie over the picture before and after a heist.
+import ./game
+import ./heist { Heist }
+import ./night { Night }
+import ./words
+
+pub view Briefing(night: Night) {
+  <section class="sheet briefing">
+    <h2><small>"Night {night.number()} "</small>{night.title}</h2>
+    <p>{words.briefing(night)}</p>
+    <p class="prompt">"Tap or press " <kbd>"Space"</kbd> " to step"</p>
+  </section>
+}
+
+pub view Outcome(heist: Heist) {
+  live next_night = if heist.stage == :escaped { heist.night.next() } else { none }
+
+  <section class="sheet outcome" aria-label="Outcome">
+    <h2>{words.headline(heist)}</h2>
+    <p>{words.summary(heist)}</p>
+    <div class="row">
+      if @next_night is some(night) {
+        <button class="primary" autofocus on.click={game.begin(night)}>"Next night"</button>
+        <button on.click={game.begin(heist.night)}>"Try again"</button>
+      } else {
+        <button class="primary" autofocus on.click={game.begin(heist.night)}>"Try again"</button>
+      }
+    </div>
+  </section>
+}
