@@ -205,3 +205,38 @@ header nav, .tools {
   color: var(--calm);
   font-weight: 600;
 }
+
+.night small {
+  display: block;
+  color: var(--gold);
+  font-size: 0.62rem;
+}
+
+.unearned, .goals b {
+  color: #4a4f85;
+}
+
+.goals {
+  display: grid;
+  grid-template-columns: repeat(3, 1fr);
+  margin: 0 0 0.25rem;
+  padding: 0;
+  color: var(--dim);
+  font-size: 0.85rem;
+  list-style: none;
+}
+
+.goals li {
+  margin: 0;
+}
+
+.goals b {
+  display: block;
+  font-size: 2.5rem;
+  line-height: 1.1;
+}
+
+.goals .met b {
+  color: var(--gold);
+  text-shadow: 0 0 1rem rgb(255 190 92 / 0.6);
+}

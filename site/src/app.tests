@@ -48,6 +48,7 @@ test "steps half a wobble apart get the spoon, and Space goes on to the next nig
   // The pairs take 5.88 s, and the nine rests 12.6 s.
   expect outcome(tab)
     == ["The Silver Spoon is yours", "There and back in 18.48 s, and he stirred to 8% at most."]
+  expect tab.texts(css(".goals .met span")) == ["Get away", "Keep him to 40%", "Within 19 s"]
   tab.press("space")
   expect tab.texts(css(".briefing h2")) == ["Night 2 The Golden Egg"] and progress(tab) == "0 of 24"
   tab.press("space")

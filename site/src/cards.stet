@@ -2,6 +2,7 @@
 import ./game
 import ./heist { Heist }
 import ./night { Night }
+import ./stars { Goal }
 import ./words
 
 pub view Briefing(night: Night) {
@@ -18,6 +19,7 @@ pub view Outcome(heist: Heist) {
   <section class="sheet outcome" aria-label="Outcome">
     <h2>{words.headline(heist)}</h2>
     <p>{words.summary(heist)}</p>
+    if heist.stage == :escaped { <Goals heist={heist}/> }
     <div class="row">
       if @next_night is some(night) {
         <button class="primary" autofocus on.click={game.begin(night)}>"Next night"</button>
@@ -27,4 +29,18 @@ pub view Outcome(heist: Heist) {
       }
     </div>
   </section>
+}
+
+view Goals(heist: Heist) {
+  <ul class="goals">
+    for goal in Goal.all {
+      is_met = goal.is_met(heist)
+      <li class.met={is_met}>
+        <b role="img" aria-label={if is_met { "Earned" } else { "Missed" }}>
+          "★"
+        </b>
+        <span>{words.goal(goal, heist.night)}</span>
+      </li>
+    }
+  </ul>
 }

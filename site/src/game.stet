@@ -1,6 +1,8 @@
 // The heist that's being played, and the clock that drives it.
+import storage
 import ./heist { Heist, tick_time }
 import ./night { Night }
+import ./stars { Record }
 
 // A hidden tab gets no frames, so a longer gap than this is a pause, and counts as only this long.
 const longest_gap = 250.0
@@ -8,7 +10,11 @@ const longest_gap = 250.0
 // The outcome waits this long, so that a press that was meant as a step can't dismiss it.
 const outcome_delay = 1400
 
-pub var heist = Heist(:spoon)
+live saved = storage.slot("stars", Record())
+
+pub live record = @saved.value
+
+pub var heist = Heist(@record.first_unwon() else :spoon)
 
 // How many milliseconds ago the heist ended.
 pub var time_since_end = 0
@@ -32,9 +38,16 @@ fn catch_up(now: F64) {
   @clock = max(@clock, now - longest_gap)
   while @clock + F64(tick_time) <= now {
     @clock += F64(tick_time)
-    if @heist.stage.is_over() { @time_since_end += tick_time } else { @heist.tick() }
+    if @heist.stage.is_over() { @time_since_end += tick_time } else { tick() }
   }
 }
+
+fn tick() {
+  @heist.tick()
+  if @heist.stage == :escaped { save_stars(@heist.night, stars.earned_by(@heist)) }
+}
+
+fn save_stars(night: Night, earned: stars.Stars) { @saved.change(it => it.add(night, earned)) }
 
 // A press is timed by when it happened, and not by the last frame, so a slow screen is no handicap.
 pub fn press(time_stamp: F64) {

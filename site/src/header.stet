@@ -23,13 +23,16 @@ pub view Header() {
 }
 
 view NightButton(night: Night) {
+  live stars = game.record.stars(night)
+
   <button
     class="plain night"
     aria-label="Night {night.number()}"
-    title={night.title}
+    title="{night.title}, {@stars} of 3 stars"
     aria-pressed={night == game.heist.night}
     on.click={game.begin(night)}
   >
     "{night.number()}"
+    <small>{"★".repeat(@stars)}<span class="unearned">{"★".repeat(3 - @stars)}</span></small>
   </button>
 }

@@ -3,6 +3,7 @@ import ./heist { Heist }
 import ./night { Foothold, Night }
 import ./rehearsal { pause_before }
 import ./sleep { percent_awake }
+import ./stars { Goal, soft_limit }
 
 pub fn seconds(milliseconds: Int) -> Text { "{(F64(milliseconds) / 1000.0).to_fixed(2)} s" }
 
@@ -61,5 +62,13 @@ pub fn summary(heist: Heist) -> Text {
     :woken => "{progress} Half a wobble between steps cancels, but a whole one doubles."
     :benighted => "{progress} Don't wait for a wobble to fade when you can cancel it."
     else => "There and back in {seconds(heist.last_step_time())}, and he stirred to {percent_awake(heist.worst_stir)}% at most."
+  }
+}
+
+pub fn goal(wanted: Goal, night: Night) -> Text {
+  match wanted {
+    :escape => "Get away"
+    :softly => "Keep him to {soft_limit}%"
+    :swiftly => "Within {night.par / 1000} s"
   }
 }

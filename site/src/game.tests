@@ -1,0 +1,39 @@
+import test_tabs { BrowserTab, css, open_blank_tab }
+import ./playing { open_game, steal_spoon }
+
+with test_tabs
+
+fn open_with(saved: Str) -> BrowserTab {
+  tab = open_blank_tab()
+  tab.store(:local, "stars", saved)
+  tab.visit("/")
+  tab.set_frame_rate(5)
+  tab
+}
+
+test "a slow escape earns two stars, which are still there after a reload" {
+  set_time_limit(120s)
+  tab = open_game()
+  steal_spoon(tab, 1500ms)
+  expect tab.texts(css(".goals .met span")) == ["Get away", "Keep him to 40%"]
+  tab.reload()
+  expect tab.attribute("Night 1", "title") == some("The Silver Spoon, 2 of 3 stars")
+  expect tab.texts(css(".night .unearned")) == ["★", "★★★", "★★★", "★★★", "★★★"]
+  expect tab.texts(css(".briefing h2")) == ["Night 2 The Golden Egg"]
+}
+
+test "stars that another tab earns during a heist are kept, even if they're better" {
+  set_time_limit(120s)
+  tab = open_game()
+  tab.store(:local, "stars", `{"best":{"spoon":3,"harp":1}}`, is_heard: false)
+  steal_spoon(tab, 1500ms)
+  tab.reload()
+  expect tab.attribute("Night 1", "title") == some("The Silver Spoon, 3 of 3 stars")
+  expect tab.attribute("Night 4", "title") == some("The Singing Harp, 1 of 3 stars")
+}
+
+test "a record that can't be read counts as no stars" {
+  tab = open_with(each("nonsense", `{"best":{"spoon":7}}`))
+  expect tab.attribute("Night 1", "title") == some("The Silver Spoon, 0 of 3 stars")
+  expect tab.texts(css(".briefing h2")) == ["Night 1 The Silver Spoon"]
+}

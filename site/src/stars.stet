@@ -1,0 +1,46 @@
+// The three stars that a night can earn, and the record of them that's saved.
+import json { Json }
+import ./heist { Heist }
+import ./night { Night }
+import ./sleep { percent_awake }
+
+pub type Goal = escape | softly | swiftly
+
+// A soft-footed thief never stirs him past this percentage.
+pub const soft_limit = 40
+
+pub type Stars = Int where 0 <= it <= 3
+
+pub fn Goal.is_met(self, heist: Heist) -> Bool {
+  heist.stage == :escaped and match self {
+    :escape => true
+    :softly => percent_awake(heist.worst_stir) <= soft_limit
+    :swiftly => heist.last_step_time() <= heist.night.par
+  }
+}
+
+pub fn earned_by(heist: Heist) -> Stars {
+  claim (result > 0) == (heist.stage == :escaped)
+
+  Goal.all.count(goal => goal.is_met(heist))
+}
+
+// The most stars that one heist has earned on each night, by the night's name.
+pub type Record { best: Map<Text, Stars> = Map() }
+pub Record is Json
+
+pub fn Record.new() -> Record { Record {} }
+
+pub fn Record.stars(self, night: Night) -> Stars { @best.get(night.name) else 0 }
+
+pub fn Record.add(edit self, night: Night, stars: Stars) {
+  claim @stars(night) == max(old @stars(night), stars)
+
+  // Playing one night never costs a star on another.
+  claim every other: Night { other == night or @stars(other) == old @stars(other) }
+
+  if stars > @stars(night) { @best[night.name] = stars }
+}
+
+// Where someone who comes back would carry on.
+pub fn Record.first_unwon(self) -> Night? { Night.all.first_where(night => @stars(night) == 0) }
