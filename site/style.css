@@ -201,6 +201,14 @@ header nav, .tools {
   pointer-events: none;
 }
 
+.briefing button {
+  pointer-events: auto;
+}
+
+#advice em {
+  color: var(--gold);
+}
+
 .prompt {
   color: var(--calm);
   font-weight: 600;

@@ -1,6 +1,6 @@
 // The page's layout, and its keys.
 import ./canvases { Scene }
-import ./cards { Briefing, Outcome }
+import ./cards { Briefing, EndOfShow, Outcome }
 import ./game
 import ./header { Header }
 import ./instruments { Instruments }
@@ -26,11 +26,19 @@ view Page() {
     <Header/>
     <div class="stage">
       <Scene/>
-      if game.heist.stage == :waiting { <Briefing night={game.heist.night}/> }
-      if game.shows_outcome { <Outcome heist={game.heist}/> }
+      if game.is_showing {
+        if game.shows_outcome { <EndOfShow night={game.heist.night}/> }
+      } else if game.shows_outcome {
+        <Outcome heist={game.heist}/>
+      } else if game.heist.stage == :waiting {
+        <Briefing night={game.heist.night}/>
+      }
     </div>
     <footer>
-      <p id="advice" role="status">{words.advice(game.heist)}</p>
+      <p id="advice" role="status">
+        if game.is_showing { <em>"Watch. "</em> }
+        {words.advice(game.heist)}
+      </p>
       <StepButton/>
       <Instruments/>
     </footer>
@@ -40,16 +48,18 @@ view Page() {
 // This steps as the pointer goes down, since a click comes too late to keep time by. A click with
 // no pointer behind it comes from assistive technology.
 view StepButton() {
+  live label = if game.is_showing { "My turn" } else { "Step" }
+
   <button
     id="step"
     class="primary"
-    aria-label="Step"
+    aria-label={@label}
     on.pointerdown={if event.button == 0 { game.press(event.time_stamp) }}
     on.click={if event.click_count == 0 { game.press(event.time_stamp) }}
     on.keydown={hear_step_key(event)}
     on.keyup.space.prevent={}
   >
-    <strong>"Step"</strong>
+    <strong>{@label}</strong>
     <small id="progress">"{game.heist.steps_taken()} of {game.heist.route.size}"</small>
   </button>
 }

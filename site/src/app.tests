@@ -64,7 +64,7 @@ test "stamping wakes him, and presses that come just after that do nothing" {
   expect progress(tab) == "8 of 20"
   wait(1500ms)
   expect outcome(tab)[0] == "He's awake!" and outcome(tab)[1].starts_with("You took 8 of 20 steps.")
-  expect tab.texts(css(".outcome button")) == ["Try again"]
+  expect tab.texts(css(".outcome button")) == ["Try again", "Show me"]
   tab.press("enter")
   expect progress(tab) == "0 of 20" and tab.texts(css(".gauge")) == ["Stirring 0%", "Candle 45 s"]
 }

@@ -9,7 +9,10 @@ pub view Briefing(night: Night) {
   <section class="sheet briefing">
     <h2><small>"Night {night.number()} "</small>{night.title}</h2>
     <p>{words.briefing(night)}</p>
-    <p class="prompt">"Tap or press " <kbd>"Space"</kbd> " to step"</p>
+    <div class="row">
+      <p class="prompt">"Tap or press " <kbd>"Space"</kbd> " to step"</p>
+      <button class="small" on.click={game.show_how()}>"Show me"</button>
+    </div>
   </section>
 }
 
@@ -27,6 +30,17 @@ pub view Outcome(heist: Heist) {
       } else {
         <button class="primary" autofocus on.click={game.begin(heist.night)}>"Try again"</button>
       }
+      if heist.stage != :escaped { <button on.click={game.show_how()}>"Show me"</button> }
+    </div>
+  </section>
+}
+
+pub view EndOfShow(night: Night) {
+  <section class="sheet outcome" aria-label="Outcome">
+    <h2>"That's how it's done"</h2>
+    <p>"In the trace below, each step starts a swing, and the steps after it flatten it."</p>
+    <div class="row">
+      <button class="primary" autofocus on.click={game.begin(night)}>"Let me try"</button>
     </div>
   </section>
 }

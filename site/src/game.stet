@@ -2,6 +2,7 @@
 import storage
 import ./heist { Heist, tick_time }
 import ./night { Night }
+import ./rehearsal
 import ./stars { Record }
 
 // A hidden tab gets no frames, so a longer gap than this is a pause, and counts as only this long.
@@ -16,6 +17,9 @@ pub live record = @saved.value
 
 pub var heist = Heist(@record.first_unwon() else :spoon)
 
+// Whether the page is playing the heist by itself, to show how it's done.
+pub var is_showing = false
+
 // How many milliseconds ago the heist ended.
 pub var time_since_end = 0
 
@@ -26,8 +30,14 @@ pub live shows_outcome = @time_since_end >= outcome_delay
 
 pub fn begin(night: Night) {
   @heist = Heist(night)
+  @is_showing = false
   @time_since_end = 0
   Window.focus("step")
+}
+
+pub fn show_how() {
+  begin(@heist.night)
+  @is_showing = true
 }
 
 task keep_time {
@@ -43,8 +53,11 @@ fn catch_up(now: F64) {
 }
 
 fn tick() {
+  if @is_showing and rehearsal.is_step_due(@heist) { @heist.step() }
   @heist.tick()
-  if @heist.stage == :escaped { save_stars(@heist.night, stars.earned_by(@heist)) }
+  if @heist.stage == :escaped and not @is_showing {
+    save_stars(@heist.night, stars.earned_by(@heist))
+  }
 }
 
 fn save_stars(night: Night, earned: stars.Stars) { @saved.change(it => it.add(night, earned)) }
@@ -52,5 +65,5 @@ fn save_stars(night: Night, earned: stars.Stars) { @saved.change(it => it.add(ni
 // A press is timed by when it happened, and not by the last frame, so a slow screen is no handicap.
 pub fn press(time_stamp: F64) {
   catch_up(time_stamp)
-  @heist.step()
+  if @is_showing { begin(@heist.night) } else { @heist.step() }
 }

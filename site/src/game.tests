@@ -1,5 +1,5 @@
-import test_tabs { BrowserTab, css, open_blank_tab }
-import ./playing { open_game, steal_spoon }
+import test_tabs { BrowserTab, css, open_blank_tab, wait }
+import ./playing { open_game, outcome, progress, steal_spoon }
 
 with test_tabs
 
@@ -36,4 +36,29 @@ test "a record that can't be read counts as no stars" {
   tab = open_with(each("nonsense", `{"best":{"spoon":7}}`))
   expect tab.attribute("Night 1", "title") == some("The Silver Spoon, 0 of 3 stars")
   expect tab.texts(css(".briefing h2")) == ["Night 1 The Silver Spoon"]
+}
+
+test "Show me plays the night through, and earns no stars" {
+  set_time_limit(120s)
+  tab = open_game()
+  tab.click("Show me")
+  wait(23s)
+  expect progress(tab) == "20 of 20" and outcome(tab)[0] == "That's how it's done"
+  expect tab.has_text(css("#advice"), "She's away")
+  tab.click("Let me try")
+  expect progress(tab) == "0 of 20"
+  expect tab.attribute("Night 1", "title") == some("The Silver Spoon, 0 of 3 stars")
+}
+
+test "a press during the show starts the night afresh, with none of the show's steps" {
+  tab = open_game()
+  tab.click("Show me")
+  wait(2500ms)
+  expect progress(tab) == "3 of 20"
+  tab.click("My turn")
+  wait(2s)
+  expect progress(tab) == "0 of 20"
+  tab.press("space")
+  wait(1s)
+  expect progress(tab) == "1 of 20"
 }
