@@ -248,3 +248,41 @@ header nav, .tools {
   color: var(--gold);
   text-shadow: 0 0 1rem rgb(255 190 92 / 0.6);
 }
+
+.help {
+  width: min(38rem, 100% - 1.5rem);
+  max-width: none;
+  border-color: var(--edge);
+  background: var(--panel);
+}
+
+.help b {
+  color: var(--gold);
+}
+
+.examples {
+  display: grid;
+  grid-template-columns: 1fr 1fr;
+  gap: 1rem;
+}
+
+.examples figure {
+  margin: 0;
+}
+
+.examples svg {
+  width: 100%;
+  border-radius: 0.5rem;
+  background: var(--night);
+  fill: none;
+}
+
+.part {
+  stroke: var(--gold);
+  stroke-width: 0.7;
+}
+
+.sum {
+  stroke: var(--moonlight);
+  stroke-width: 2;
+}

@@ -93,3 +93,17 @@ test "starting over or changing night in midstep leaves nothing ringing, and Spa
   wait(300ms)
   expect progress(tab) == "1 of 30" and tab.name_of(css("#meter")) == "The needle is in the green"
 }
+
+test "the help stops the clock and the keys, and play goes on when it's closed" {
+  tab = open_game()
+  stamp(tab)
+  tab.click("How to play")
+  tab.press("r")
+  wait(3s)
+  if each(true, false) { tab.click("Got it") } else { tab.press("escape") }
+  expect tab.texts(css(".gauge")) == ["Stirring 0%", "Candle 45 s"]
+  tab.press("space")
+  expect progress(tab) == "9 of 20"
+  wait(1200ms)
+  expect tab.is_visible("Fee, fi, fo, fum!")
+}

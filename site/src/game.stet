@@ -20,6 +20,8 @@ pub var heist = Heist(@record.first_unwon() else :spoon)
 // Whether the page is playing the heist by itself, to show how it's done.
 pub var is_showing = false
 
+pub var is_paused = false
+
 // How many milliseconds ago the heist ended.
 pub var time_since_end = 0
 
@@ -40,12 +42,14 @@ pub fn show_how() {
   @is_showing = true
 }
 
+pub fn set_paused(paused: Bool) { @is_paused = paused }
+
 task keep_time {
   loop { catch_up(await Window.next_frame()) }
 }
 
 fn catch_up(now: F64) {
-  @clock = max(@clock, now - longest_gap)
+  @clock = max(@clock, if @is_paused { now } else { now - longest_gap })
   while @clock + F64(tick_time) <= now {
     @clock += F64(tick_time)
     if @heist.stage.is_over() { @time_since_end += tick_time } else { tick() }

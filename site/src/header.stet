@@ -1,6 +1,7 @@
 // The bar along the top.
 import icons { Icon }
 import ./game
+import ./help { Help }
 import ./night { Night }
 
 pub view Header() {
@@ -18,8 +19,27 @@ pub view Header() {
       >
         <Icon name={icons.rotate_ccw}/>
       </button>
+      <HelpButton/>
     </div>
   </header>
+}
+
+// The game waits while the help is open.
+view HelpButton() {
+  action close() {
+    skip if running
+
+    game.set_paused(false)
+
+    // The dialog hands the focus back to this button as it goes, but Space should step again.
+    await next_draw()
+    Window.focus("step")
+  }
+
+  <button class="ghost icon" aria-label="How to play" title="How to play" on.click={game.set_paused(true)}>
+    <Icon name={icons.circle_question_mark}/>
+  </button>
+  if game.is_paused { <Help on.close={close()}/> }
 }
 
 view NightButton(night: Night) {
