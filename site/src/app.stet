@@ -4,6 +4,7 @@ import ./cards { Briefing, EndOfShow, Outcome }
 import ./game
 import ./header { Header }
 import ./instruments { Instruments }
+import ./sound
 import ./words
 
 // A key that's held down is still only one press.
@@ -22,7 +23,7 @@ fn hear_key(event: KeyEvent) {
 fn has_modifier(event: KeyEvent) -> Bool { event.ctrl or event.meta or event.alt }
 
 view Page() {
-  <main class="game dark" on.keydown={hear_key(event)}>
+  <main class="game dark" on.keydown={hear_key(event)} on.pointerup={sound.wake()}>
     <Header/>
     <div class="stage">
       <Scene/>

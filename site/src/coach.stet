@@ -5,7 +5,7 @@ import ./night { Foothold, plain_force }
 import ./ringing { Ringing }
 
 // Ringing that's smaller than this many plain steps isn't worth timing a step by.
-const stillness = 0.3
+pub const stillness = 0.3
 
 // A step is on the beat if it's within this much of a turn of where it should be.
 pub const leeway = 0.07

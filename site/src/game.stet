@@ -3,6 +3,7 @@ import storage
 import ./heist { Heist, tick_time }
 import ./night { Night }
 import ./rehearsal
+import ./sound
 import ./stars { Record }
 
 // A hidden tab gets no frames, so a longer gap than this is a pause, and counts as only this long.
@@ -57,11 +58,19 @@ fn catch_up(now: F64) {
 }
 
 fn tick() {
-  if @is_showing and rehearsal.is_step_due(@heist) { @heist.step() }
+  if @is_showing and rehearsal.is_step_due(@heist) { step() }
   @heist.tick()
+  sound.play_wobbles(@heist, @heist.time - tick_time)
+  if @heist.stage.is_over() { sound.play_ending(@heist.stage) }
   if @heist.stage == :escaped and not @is_showing {
     save_stars(@heist.night, stars.earned_by(@heist))
   }
+}
+
+fn step() {
+  if not @heist.stage.takes_steps() { return }
+  @heist.step()
+  sound.play_step(@heist)
 }
 
 fn save_stars(night: Night, earned: stars.Stars) { @saved.change(it => it.add(night, earned)) }
@@ -69,5 +78,5 @@ fn save_stars(night: Night, earned: stars.Stars) { @saved.change(it => it.add(ni
 // A press is timed by when it happened, and not by the last frame, so a slow screen is no handicap.
 pub fn press(time_stamp: F64) {
   catch_up(time_stamp)
-  if @is_showing { begin(@heist.night) } else { @heist.step() }
+  if @is_showing { begin(@heist.night) } else { step() }
 }

@@ -62,3 +62,13 @@ test "a press during the show starts the night afresh, with none of the show's s
   wait(1s)
   expect progress(tab) == "1 of 20"
 }
+
+test "turning the sound off takes no step, leaves Space stepping, and is remembered" {
+  tab = open_game()
+  expect tab.attribute("Sound", "aria-pressed") == some("true")
+  tab.click("Sound")
+  tab.press("space")
+  expect progress(tab) == "1 of 20"
+  tab.reload()
+  expect tab.attribute("Sound", "aria-pressed") == some("false")
+}

@@ -3,6 +3,13 @@ import icons { Icon }
 import ./game
 import ./help { Help }
 import ./night { Night }
+import ./sound
+
+// The focus goes back to the Step button, or the next Space would toggle the sound again.
+fn toggle_sound() {
+  sound.toggle()
+  Window.focus("step")
+}
 
 pub view Header() {
   <header>
@@ -18,6 +25,15 @@ pub view Header() {
         on.click={game.begin(game.heist.night)}
       >
         <Icon name={icons.rotate_ccw}/>
+      </button>
+      <button
+        class="ghost icon"
+        aria-label="Sound"
+        title="Sound"
+        aria-pressed={not sound.is_muted}
+        on.click={toggle_sound()}
+      >
+        <Icon name={if sound.is_muted { icons.volume_x } else { icons.volume_2 }}/>
       </button>
       <HelpButton/>
     </div>
@@ -36,7 +52,12 @@ view HelpButton() {
     Window.focus("step")
   }
 
-  <button class="ghost icon" aria-label="How to play" title="How to play" on.click={game.set_paused(true)}>
+  <button
+    class="ghost icon"
+    aria-label="How to play"
+    title="How to play"
+    on.click={game.set_paused(true)}
+  >
     <Icon name={icons.circle_question_mark}/>
   </button>
   if game.is_paused { <Help on.close={close()}/> }

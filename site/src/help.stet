@@ -5,15 +5,29 @@ import ./tremor { Region, Tremor }
 pub view Help(on.close) {
   <dialog.Dialog class="help" aria-label="How to play" on.close={on.close()}>
     <h2>"How to play"</h2>
-    <p>"Each press takes the thief one foothold further, and sets the giant wobbling. All the wobbles add together."</p>
+    <p>
+      "Each press takes the thief one foothold further, and sets the giant wobbling. All the wobbles add together."
+    </p>
     <div class="examples">
-      <Example gap={Region.belly.wobble / 2} caption="Half a wobble later, a step cancels the last."/>
+      <Example
+        gap={Region.belly.wobble / 2}
+        caption="Half a wobble later, a step cancels the last."
+      />
       <Example gap={Region.belly.wobble} caption="A whole wobble later, it doubles it."/>
     </div>
     <ul>
-      <li><b>"The dial"</b> " goes round once a wobble. Step as its bead crosses the green. When it says “still”, take your time."</li>
-      <li><b>"Belly, ribs and collarbone"</b> " each ring at their own rate, so quiet one before you leave it."</li>
-      <li><b>"The meter"</b> " shows the motion that reaches his head. He stirs while the needle is in the red, settles while it's in the green, and wakes at 100%."</li>
+      <li>
+        <b>"The dial"</b>
+        " goes round once a wobble. Step as its bead crosses the green. When it says “still”, take your time."
+      </li>
+      <li>
+        <b>"Belly, ribs and collarbone"</b>
+        " each ring at their own rate, so quiet one before you leave it."
+      </li>
+      <li>
+        <b>"The meter"</b>
+        " shows the motion that reaches his head. He stirs while the needle is in the red, settles while it's in the green, and wakes at 100%."
+      </li>
       <li><b>"The loot"</b> " makes every step back heavier."</li>
     </ul>
     <p><kbd>"Space"</kbd> " or a tap steps, and " <kbd>"R"</kbd> " starts over."</p>

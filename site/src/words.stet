@@ -45,7 +45,7 @@ pub table briefing(night: Night) -> Str {
   :egg   => "Some footholds come in threes tonight. Space those steps a third of a wobble apart, and all three cancel."
   :purse => "Mind his buttons, which ring twice as hard. It takes a step before and a step after, each half a wobble away, to hush one."
   :harp  => "There are only threes and buttons, and the harp is heavy. Rest whenever he's still, so that he can settle."
-  :moon  => "There's no dial tonight. Go by the ripples, and step as the cloth rises back to level under her feet."
+  :moon  => "There's no dial tonight. Go by the ripples and the sound. Half a wobble is up when the cloth has sunk under her feet and risen back to level."
 }
 
 pub fn headline(heist: Heist) -> Text {
