@@ -50,7 +50,7 @@ h1 {
   height: 100%;
 }
 
-#scene, #step {
+#scene, #step, .briefing {
   cursor: pointer;
   touch-action: none;
   user-select: none;
@@ -71,12 +71,20 @@ h1 {
   text-align: center;
 }
 
+#advice em {
+  color: var(--gold);
+}
+
 #step {
   flex-direction: column;
   gap: 0.1rem;
   height: auto;
   border-radius: 0.75rem;
   font-variant-numeric: tabular-nums;
+}
+
+#step.spent {
+  opacity: 0.4;
 }
 
 #step strong {
@@ -144,6 +152,11 @@ header nav, .tools {
   gap: 0.35rem;
 }
 
+.tools button {
+  background: none;
+  color: var(--moonlight);
+}
+
 .night {
   width: 2.9rem;
   height: 2.5rem;
@@ -171,7 +184,8 @@ header nav, .tools {
   translate: -50%;
   border: 1px solid var(--edge);
   border-radius: 1rem;
-  background: rgb(14 16 36 / 0.94);
+  background: rgb(14 16 36 / 0.96);
+  font-size: 0.95rem;
   text-align: center;
 }
 
@@ -179,9 +193,8 @@ header nav, .tools {
   margin: 0;
 }
 
-.sheet h2 {
-  font-size: 1.7rem;
-  line-height: 1.1;
+.sheet h2, .help h2 {
+  font: 700 1.8rem / 1.1 var(--font-heading);
 }
 
 .sheet h2 small {
@@ -196,17 +209,13 @@ header nav, .tools {
   justify-content: center;
 }
 
-/* A tap on the briefing falls through to the picture, and takes the first step. */
-.briefing {
-  pointer-events: none;
+.sheet button:not(.primary) {
+  background: var(--edge);
 }
 
-.briefing button {
-  pointer-events: auto;
-}
-
-#advice em {
-  color: var(--gold);
+kbd {
+  border-color: currentColor;
+  color: inherit;
 }
 
 .prompt {
@@ -256,6 +265,14 @@ header nav, .tools {
   background: var(--panel);
 }
 
+.help p {
+  color: inherit;
+}
+
+.help li + li {
+  margin-top: 0.35rem;
+}
+
 .help b {
   color: var(--gold);
 }
@@ -285,4 +302,130 @@ header nav, .tools {
 .sum {
   stroke: var(--moonlight);
   stroke-width: 2;
+}
+
+@media (max-width: 52rem) {
+  .game > header {
+    flex-wrap: wrap;
+    gap: 0.25rem;
+    padding: 0.35rem 0.6rem 0.5rem;
+  }
+
+  h1 {
+    font-size: 1.2rem;
+  }
+
+  .game > footer {
+    grid-template-columns: 6rem minmax(0, 1fr) 9rem 8rem;
+    gap: 0.4rem;
+    padding: 0.4rem 0.6rem 0.6rem;
+  }
+
+  #advice {
+    font-size: 1rem;
+  }
+
+  #step strong {
+    font-size: 1.35rem;
+  }
+
+  .instrument figcaption {
+    overflow: hidden;
+    text-overflow: ellipsis;
+  }
+}
+
+/* On an upright phone, the instruments stack up, and Step goes under the thumb. */
+@media (max-width: 36rem) {
+  header nav {
+    order: 1;
+    width: 100%;
+  }
+
+  .night {
+    flex: 1;
+    height: 2.2rem;
+  }
+
+  .game > footer {
+    grid-template:
+      "advice advice advice" 2.7rem
+      "trace trace trace" 5.5rem
+      "meter gauges step" 6.25rem / minmax(0, 1.15fr) minmax(0, 1fr) minmax(0, 0.9fr);
+  }
+
+  #advice { grid-area: advice; align-self: center }
+  #step { grid-area: step }
+  .trace { grid-area: trace }
+  .meter { grid-area: meter }
+  .gauges { grid-area: gauges }
+
+  .instrument {
+    padding: 0.35rem 0.5rem;
+  }
+
+  .briefing {
+    --briefing-inset: auto 0.6rem 7.25rem;
+  }
+}
+
+@media (max-width: 36rem), (max-height: 32rem) {
+  .sheet {
+    top: 0.4rem;
+    gap: 0.35rem;
+    padding: 0.6rem 0.75rem;
+    font-size: 0.82rem;
+  }
+
+  .sheet h2 {
+    font-size: 1.25rem;
+  }
+
+  .goals b {
+    font-size: 1.5rem;
+  }
+
+  /* On a small screen the briefing covers the trace, which is still empty, and not the thief. */
+  .briefing {
+    position: fixed;
+    inset: var(--briefing-inset, auto 0.6rem 0.4rem 7rem);
+    width: auto;
+    translate: none;
+    border-radius: 0.75rem;
+    background: var(--panel);
+  }
+
+  .briefing h2 small {
+    display: inline;
+  }
+}
+
+/* On a phone that's lying down, the picture gets nearly all the height. */
+@media (max-height: 32rem) and (min-width: 36rem) {
+  .game {
+    grid-template-rows: auto minmax(11rem, 1fr) auto;
+  }
+
+  .game > header {
+    padding-block: 0.15rem;
+  }
+
+  .night {
+    height: 2rem;
+  }
+
+  .game > footer {
+    grid-template: auto 4.75rem / 6rem minmax(0, 1fr) 9rem 8rem;
+    gap: 0.2rem 0.4rem;
+    padding-block: 0.2rem 0.4rem;
+  }
+
+  #advice {
+    font-size: 0.9rem;
+  }
+
+  .instrument {
+    gap: 0;
+    padding-block: 0.15rem;
+  }
 }

@@ -54,8 +54,9 @@ view StepButton() {
   <button
     id="step"
     class="primary"
+    class.spent={not game.is_showing and not game.heist.stage.takes_steps()}
     aria-label={@label}
-    on.pointerdown={if event.button == 0 { game.press(event.time_stamp) }}
+    on.pointerdown={game.press_pointer(event)}
     on.click={if event.click_count == 0 { game.press(event.time_stamp) }}
     on.keydown={hear_step_key(event)}
     on.keyup.space.prevent={}

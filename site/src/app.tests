@@ -19,6 +19,12 @@ test "each kind of press takes exactly one step" {
   tab.tap(css("#scene"))
   tab.tap("Step")
   expect progress(tab) == "7 of 20"
+  tab.click(css("#scene"))
+  tab.press("space")
+  expect progress(tab) == "9 of 20"
+  tab.press("r")
+  tab.tap(css(".prompt"))
+  expect progress(tab) == "1 of 20"
 }
 
 test "a key that's held down takes only one step" {
@@ -47,7 +53,7 @@ test "steps half a wobble apart get the spoon, and Space goes on to the next nig
 
   // The pairs take 5.88 s, and the nine rests 12.6 s.
   expect outcome(tab)
-    == ["The Silver Spoon is yours", "There and back in 18.48 s, and he stirred to 8% at most."]
+    == ["The Silver Spoon is yours", "There and back in 18.48 s, and his stirring peaked at 8%."]
   expect tab.texts(css(".goals .met span")) == ["Get away", "Keep him to 40%", "Within 19 s"]
   tab.press("space")
   expect tab.texts(css(".briefing h2")) == ["Night 2 The Golden Egg"] and progress(tab) == "0 of 24"
@@ -106,4 +112,29 @@ test "the help stops the clock and the keys, and play goes on when it's closed" 
   expect progress(tab) == "9 of 20"
   wait(1200ms)
   expect tab.is_visible("Fee, fi, fo, fum!")
+}
+
+test "the controls and instruments all fit a phone, either way up" {
+  (width, height) = each((360, 640), (800, 370))
+  tab = open_game()
+  tab.resize(width, height)
+  expect not tab.overflows_horizontally(css("html"))
+  for box in tab.bounding_boxes(css("button, canvas, .gauge, .briefing")) {
+    expect box.x >= 0.0 and box.x + box.width <= F64(width)
+    expect box.y >= 0.0 and box.y + box.height <= F64(height)
+  }
+
+  expect not tab.bounding_box("Step").overlaps(tab.bounding_box(css(".briefing")))
+}
+
+test "a tap that's interrupted is still one step, and two fingers are two" {
+  tab = open_game()
+  tab.finger_down(css("#scene"), 200.0, 400.0)
+  tab.cancel_touch()
+  expect progress(tab) == "1 of 20"
+  tab.finger_down(css("#scene"), 200.0, 400.0)
+  tab.finger_down(css("#scene"), 600.0, 400.0, finger: 2)
+  tab.finger_up()
+  tab.finger_up(finger: 2)
+  expect progress(tab) == "3 of 20"
 }

@@ -28,7 +28,7 @@ pub view Scene() {
     id="scene"
     role="img"
     aria-label="A thief crossing a giant in a striped nightshirt"
-    on.pointerdown={if event.button == 0 { game.press(event.time_stamp) }}
+    on.pointerdown={game.press_pointer(event)}
     on.mount={await film_scene(element)}
   ></canvas>
 }

@@ -5,13 +5,14 @@ import ./night { Night }
 import ./stars { Goal }
 import ./words
 
+// The briefing says to tap, so a tap on it takes the first step.
 pub view Briefing(night: Night) {
-  <section class="sheet briefing">
+  <section class="sheet briefing" on.pointerdown={game.press_pointer(event)}>
     <h2><small>"Night {night.number()} "</small>{night.title}</h2>
     <p>{words.briefing(night)}</p>
     <div class="row">
       <p class="prompt">"Tap or press " <kbd>"Space"</kbd> " to step"</p>
-      <button class="small" on.click={game.show_how()}>"Show me"</button>
+      <button class="small" on.pointerdown={event.stop_propagation()} on.click={game.show_how()}>"Show me"</button>
     </div>
   </section>
 }

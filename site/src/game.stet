@@ -80,3 +80,7 @@ pub fn press(time_stamp: F64) {
   catch_up(time_stamp)
   if @is_showing { begin(@heist.night) } else { step() }
 }
+
+pub fn press_pointer(event: PointerEvent) {
+  if event.button == 0 { press(event.time_stamp) }
+}

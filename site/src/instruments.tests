@@ -73,7 +73,7 @@ test "the candle waits for the first step, and for a tab that's hidden" {
 fn trace_color(tab: BrowserTab, time: F64, motion: F64) -> TestColor {
   box = tab.bounding_box(css("#trace"))
   y = (box.height - 8.0) / 2.0 * (1.0 + motion / 1800.0)
-  tab.color_at(css("#trace"), box.width * time / 8000.0, y)
+  tab.color_at(css("#trace"), 4.0 + (box.width - 4.0) * time / 8000.0, y)
 }
 
 fn is_amber(color: TestColor) -> Bool { color.r > 240 and 170 < color.g < 210 and color.b < 120 }

@@ -20,7 +20,9 @@ pub action wake() {
   overlap if running
 
   context = @audio else return
-  if context.state != :running { await context.resume() catch e { Log.line("no sound: {e}") } }
+  if context.state != :running {
+    await context.resume() catch e { Log.line("no sound: {e}") }
+  }
 }
 
 table pitch(region: Region) -> F64 {

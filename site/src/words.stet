@@ -61,7 +61,7 @@ pub fn summary(heist: Heist) -> Text {
   match heist.stage {
     :woken => "{progress} Half a wobble between steps cancels, but a whole one doubles."
     :benighted => "{progress} Don't wait for a wobble to fade when you can cancel it."
-    else => "There and back in {seconds(heist.last_step_time())}, and he stirred to {percent_awake(heist.worst_stir)}% at most."
+    else => "There and back in {seconds(heist.last_step_time())}, and his stirring peaked at {percent_awake(heist.worst_stir)}%."
   }
 }
 

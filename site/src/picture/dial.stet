@@ -3,6 +3,7 @@
 import browser
 import math { pi, tau }
 import ../coach { Cue, Verdict, leeway }
+import ../night { Foothold }
 import ./colors
 import ./pen { Pen, Point, disc, eased, line, placed, write }
 
@@ -16,7 +17,7 @@ pub fn paint(pen: Pen, cue: Cue) {
   disc(pen, "rgb(12 13 32 / 0.9)", 0.0, 0.0, radius + 14.0)
   paint_arc(pen, "#3a3f73", 0.0, 0.5, 5.0)
   aim = cue.aim else {
-    write(pen, color, 20.0, "still", 0.0, 0.0)
+    paint_still(pen, cue.foothold)
     return
   }
 
@@ -30,6 +31,15 @@ pub fn paint(pen: Pen, cue: Cue) {
     disc(pen, colors.ink, 0.0, -radius, 11.0)
     disc(pen, "#ffffff", 0.0, -radius, 8.5)
   })
+}
+
+// While the bead is parked, a faint mark shows where to aim once a step has set it going.
+fn paint_still(pen: Pen, foothold: Foothold) {
+  pen.global_alpha = 0.45
+  paint_arc(pen, colors.calm, 1.0 / F64(foothold.figure.beats), leeway, 18.0)
+  pen.global_alpha = 1
+  disc(pen, colors.muted, 0.0, -radius, 8.5)
+  write(pen, colors.of_region(foothold.region), 20.0, "still", 0.0, 0.0)
 }
 
 // `middle` and `spread` are in turns, clockwise from the top.
@@ -50,8 +60,8 @@ pub fn paint_verdict(pen: Pen, verdict: Verdict, age: Int) {
 
   pen.global_alpha = 1.0 - eased(progress * 2.0 - 1.0)
   color = if verdict.is_good { colors.calm } else { colors.alarm }
-  y = -radius - 30.0 - eased(progress * 3.0) * 8.0
-  line(pen, "rgb(12 13 32 / 0.9)", 34.0, "M-48 {y} H48")
-  write(pen, color, 22.0, verdict.words, 0.0, y)
+  (x, y) = (-radius - 86.0, -eased(progress * 3.0) * 14.0)
+  line(pen, "rgb(12 13 32 / 0.9)", 34.0, "M{x - 48.0} {y} h96")
+  write(pen, color, 22.0, verdict.words, x, y)
   pen.global_alpha = 1
 }

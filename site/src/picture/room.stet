@@ -2,7 +2,7 @@
 import browser
 import ../tremor { Region }
 import ../words
-import ./body { mattress_top, scene_width, span }
+import ./body { mattress_top, span }
 import ./colors
 import ./pen { Pen, Point, box, disc, eased, fill_downward, glow, line, placed, shape, write }
 
@@ -13,12 +13,12 @@ const far_width = 4400.0
 pub fn paint_behind(pen: Pen, seconds: F64) {
   box(pen, "#1c1e44", far_left, -1500.0, far_width, 2200.0)
   for strip in 0..44 {
-    box(pen, "#20224a", far_left + F64(strip) * 100.0, -1500.0, 50.0, 2100.0)
+    box(pen, "#20224a", far_left + F64(strip) * 100.0, -1500.0, 50.0, 2200.0)
   }
 
   placed(pen, Point { x: 665.0, y: 60.0 }, () => paint_window(pen, seconds))
   paint_headboard(pen)
-  box(pen, "#7f84b4", far_left, mattress_top - 25.0, scene_width - far_left, 60.0)
+  box(pen, "#7f84b4", far_left, mattress_top - 25.0, 1390.0 - far_left, 60.0)
   shape(
     pen,
     "#aeb2da",

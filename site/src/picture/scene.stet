@@ -22,9 +22,10 @@ import ./thief { Pose }
 // `seconds` is how long the page has been open, for whatever moves by itself.
 pub data Shot { heist: Heist, time: Int, seconds: F64 }
 
-// How far across the scene a narrow window should be looking.
+// How far across the scene a narrow window should be looking. It opens on the giant's face, which
+// it would otherwise not show until the thief got there.
 pub fn Shot.focus(self) -> F64 {
-  if @heist.stage == :woken or (@heist.stage == :waiting and @seconds < 1.5) {
+  if @heist.stage == :woken or (@heist.stage == :waiting and @seconds < 2.5) {
     return head_center.x
   }
 

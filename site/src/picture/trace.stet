@@ -21,7 +21,8 @@ const strip_height = 8.0
 // The stretch of time that shows, and the size at which it does.
 data Paper { from: Int, to: Int, width: F64, height: F64 }
 
-fn Paper.x(self, time: Int) -> F64 { F64(time - @from) / F64(@to - @from) * @width }
+// The inset leaves room for the pen at the very start.
+fn Paper.x(self, time: Int) -> F64 { 4.0 + F64(time - @from) / F64(@to - @from) * (@width - 4.0) }
 
 fn Paper.y(self, motion: Int) -> F64 {
   @height / 2.0 * (1.0 + F64(motion.clamp(-full_scale, full_scale)) / F64(full_scale))
@@ -69,7 +70,7 @@ pub fn paint(sheet: Sheet, heist: Heist) {
   pen.clip(Path2D("M0 {top} H{paper.width} V{bottom} H0 Z"))
   line_through(pen, colors.moonlight, 2.7, sum)
   pen.restore()
-  disc(pen, colors.moonlight, max(paper.x(heist.time), 4.0), paper.y(heist.meter()), 4.0)
+  disc(pen, colors.moonlight, paper.x(heist.time), paper.y(heist.meter()), 4.0)
 }
 
 fn paint_tremor(pen: Pen, paper: Paper, tremor: Tremor, now: Int) {
