@@ -12,7 +12,9 @@ pub view Briefing(night: Night) {
     <p>{words.briefing(night)}</p>
     <div class="row">
       <p class="prompt">"Tap or press " <kbd>"Space"</kbd> " to step"</p>
-      <button class="small" on.pointerdown={event.stop_propagation()} on.click={game.show_how()}>"Show me"</button>
+      <button class="small" on.pointerdown={event.stop_propagation()} on.click={game.show_how()}>
+        "Show me"
+      </button>
     </div>
   </section>
 }

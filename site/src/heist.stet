@@ -31,6 +31,8 @@ pub type Heist {
   pub readonly worst_stir: Stir = 0,
 }
   claim @tremors.size <= @route.size
+  // She's never stuck without a foothold to step to.
+  claim if @stage.takes_steps() { @tremors.size < @route.size }
   // Nobody gets away without treading on every foothold.
   claim if @stage is :climbing | :escaped { @tremors.size == @route.size }
   // Each tremor rings at the rate of the foothold that made it, and as hard as that step was.
@@ -61,8 +63,7 @@ pub fn Heist.meter(self) -> Int {
 
 // Answers one press, however soon it comes after the last.
 pub fn Heist.step(edit self) {
-  spec can_step = old (@stage.takes_steps() and @tremors.size < @route.size)
-  claim if can_step {
+  claim if old @stage.takes_steps() {
     @tremors.size == old @tremors.size + 1
       and @tremors[..@tremors.size - 1] == old @tremors
       and @tremors[@tremors.size - 1].at == @time
@@ -75,7 +76,7 @@ pub fn Heist.step(edit self) {
   claim identical(self, Heist { ..old self, tremors: @tremors, stage: @stage })
 
   if not @stage.takes_steps() { return }
-  foothold = @next_foothold() else return
+  foothold = @route[@tremors.size]
   @tremors.push(Tremor { region: foothold.region, at: @time, force: @night.force_on(foothold) })
   @stage = if @tremors.size == @route.size { :climbing } else { :sneaking }
 }
@@ -93,6 +94,14 @@ pub fn Heist.tick(edit self) {
 
   // He's never stirred, let alone woken, while the meter shows calm.
   claim if @meter().abs() <= calm_limit { @stir <= old @stir }
+
+  // She gets away when she has climbed for long enough with him asleep, and at no other time.
+  claim if is_running {
+    (@stage == :escaped)
+      == (old @stage == :climbing
+        and @stir < waking_point
+        and @time >= @last_step_time() + climb_time)
+  }
 
   // The candle can't cost her the night early, or once she has reached the rope.
   claim if is_running and @stage == :benighted { old @stage == :sneaking and @time >= candle_time }

@@ -51,6 +51,8 @@ table figures(night: Night, region: Region) -> List<Figure> {
 
 // Every foothold of the night in order: up to the loot at his throat, and then down again.
 pub fn Night.route(self) -> List<Foothold> {
+  claim not result.is_empty()
+
   var route = List<Foothold>()
   for region in Region.all {
     for figure in figures(self, region) { route.append(lay(figure, region, :out)) }

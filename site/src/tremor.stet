@@ -71,6 +71,12 @@ pub proof fn tremors_add(earlier: [Tremor], latest: Tremor, time: Int) {
     == motion_at_ear(earlier, time) + latest.at_ear(time)
 }
 
+// No step is free: about two thirds of its force, or more, gets to the ear in its first swing.
+pub proof fn every_step_is_felt(tremor: Tremor, time: Int) {
+  require time == tremor.at + tremor.region.lag + tremor.region.wobble / 4
+  claim tremor.at_ear(time) >= tremor.force * 2 / 3 - 2
+}
+
 // A tremor isn't felt before it has arrived, or after it has faded.
 pub proof fn is_felt_only_while_it_lasts(tremor: Tremor, time: Int) {
   spec age = time - tremor.at - tremor.region.lag
