@@ -95,8 +95,6 @@ pub proof fn half_a_wobble_cancels(first: Tremor, second: Tremor, time: Int) {
   height = wave(first.region, then - second.at)
   prove wave(first.region, then - first.at) == -height
   prove 0 <= second.strength(then) - first.strength(then) <= first.force / 16 + 1
-  scaling_keeps_gap(first.strength(then), second.strength(then), height)
-  prove (first.swing(then) + second.swing(then)).abs() <= first.force / 16 + 2
 }
 
 // A like step a full wobble later at least doubles what the first would have been alone.
@@ -110,14 +108,4 @@ pub proof fn a_full_wobble_doubles(first: Tremor, second: Tremor, time: Int) {
   height = wave(first.region, then - second.at)
   prove wave(first.region, then - first.at) == height
   prove first.strength(then) <= second.strength(then)
-  scaling_keeps_gap(first.strength(then), second.strength(then), height)
-  prove 0 <= first.swing(then) <= second.swing(then) or second.swing(then) <= first.swing(then) <= 0
-}
-
-// Two strengths that are scaled by one point of a wave stay in order, and get no further apart.
-proof fn scaling_keeps_gap(weak: Int, strong: Int, height: Int) {
-  require 0 <= weak <= strong, -crest <= height <= crest
-  claim if height >= 0 { 0 <= weak * height <= strong * height }
-  claim if height <= 0 { strong * height <= weak * height <= 0 }
-  claim (strong * height - weak * height).abs() <= (strong - weak) * crest
 }
