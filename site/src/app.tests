@@ -138,3 +138,8 @@ test "a tap that's interrupted is still one step, and two fingers are two" {
   tab.finger_up(finger: 2)
   expect progress(tab) == "3 of 20"
 }
+
+test "nothing that's done at random breaks the page" {
+  set_time_limit(300s)
+  expect open_game().run_random_steps(40) succeeds
+}

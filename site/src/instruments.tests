@@ -53,6 +53,9 @@ test "a second step a full wobble later doubles the needle's swing, and he stirs
   // The swings past the calm limit, less his settling, come to 26,650 of the 150,000 that wake him.
   wait(375ms)
   expect gauges(tab) == ["Stirring 17%", "Candle 43 s"]
+  track = tab.bounding_boxes(css(".track"))[0]
+  bars = tab.bounding_boxes(css(".track div"))
+  expect bars.map(bar => (bar.width / track.width * 100.0).round()) == [17.0, 95.0]
 }
 
 test "the candle waits for the first step, and for a tab that's hidden" {

@@ -42,3 +42,59 @@ test "the thief is drawn on the foothold that she has reached" {
     expect (color_of(tab, hat) == TestColor { r: 255, g: 93, b: 93, a: 255 }) == (index == 1)
   }
 }
+
+test "the last night has no dial" {
+  tab = open_tab("/")
+  tab.click("Night 5")
+  tab.press("space")
+  wait(100ms)
+  spot = footholds.spot_of(Heist(:moon).route, 0)
+  middle = Spot { x: max(spot.x, 232.0), depth: 0.0 }.at_rest() - Point { y: 145.0 }
+  expect color_of(tab, middle + Point { y: 46.0 }) != green
+  tab.click("Night 1")
+  tab.press("space")
+  wait(100ms)
+  expect color_of(tab, middle + Point { y: 46.0 }) == green
+}
+
+// The wall is dark, and the top of the nightshirt is pale.
+fn is_nightshirt(tab: BrowserTab, point: Point) -> Bool { color_of(tab, point).g > 100 }
+
+test "the nightshirt sinks behind the thief after a step, and then rises" {
+  tab = open_tab("/")
+  skyline = Spot { x: 232.0, depth: 0.0 }.at_rest()
+  (above, below) = (skyline + Point { x: -22.0, y: 8.0 }, skyline + Point { x: -22.0, y: 24.0 })
+  wait(100ms)
+  expect is_nightshirt(tab, below) and not is_nightshirt(tab, above)
+  tab.press("space")
+  wait(375ms)
+  expect not is_nightshirt(tab, below)
+  wait(750ms)
+  expect is_nightshirt(tab, above)
+}
+
+test "the candle on the wall is half gone at half time" {
+  set_time_limit(120s)
+  wax = TestColor { r: 243, g: 227, b: 189, a: 255 }
+  tab = open_tab("/")
+  tab.set_frame_rate(5)
+  tab.press("space")
+  wait(22_500ms)
+
+  // Its top goes down from 94 to 162.
+  expect color_of(tab, Point { x: 1054.0, y: 132.0 }) == wax
+  expect color_of(tab, Point { x: 1054.0, y: 124.0 }) != wax
+}
+
+test "he opens his eyes when he wakes" {
+  set_time_limit(120s)
+  tab = open_tab("/")
+  tab.set_frame_rate(5)
+  for _ in 0..8 { tab.press("space") }
+  wait(13s)
+
+  // This is the outer corner of his further eye, once his head is up and has stopped shaking.
+  corner = head_center
+    + Point { x: 57.0 * 0.45.cos() + 25.0 * 0.45.sin(), y: 57.0 * 0.45.sin() - 25.0 * 0.45.cos() }
+  expect color_of(tab, corner) == TestColor { r: 255, g: 250, b: 240, a: 255 }
+}
