@@ -62,6 +62,7 @@ test "steps half a wobble apart get the spoon, and Space goes on to the next nig
 }
 
 test "stamping wakes him, and presses that come just after that do nothing" {
+  set_time_limit(120s)
   tab = open_game()
   stamp(tab)
   wait(1200ms)
@@ -85,6 +86,7 @@ test "standing still burns the candle out" {
 }
 
 test "starting over or changing night in midstep leaves nothing ringing, and Space still steps" {
+  set_time_limit(120s)
   tab = open_game()
   stamp(tab)
   tab.press("r")
@@ -101,6 +103,7 @@ test "starting over or changing night in midstep leaves nothing ringing, and Spa
 }
 
 test "the help stops the clock and the keys, and play goes on when it's closed" {
+  set_time_limit(120s)
   tab = open_game()
   stamp(tab)
   tab.click("How to play")

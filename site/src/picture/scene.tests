@@ -98,3 +98,34 @@ test "he opens his eyes when he wakes" {
     + Point { x: 57.0 * 0.45.cos() + 25.0 * 0.45.sin(), y: 57.0 * 0.45.sin() - 25.0 * 0.45.cos() }
   expect color_of(tab, corner) == TestColor { r: 255, g: 250, b: 240, a: 255 }
 }
+
+// Whether some of the lettering beside the dial has this color.
+fn is_verdict_in(tab: BrowserTab, color: TestColor) -> Bool {
+  spot = footholds.spot_of(Heist(:spoon).route, 1)
+  middle = Spot { ..spot, depth: 0.0 }.at_rest() - Point { x: 132.0, y: 159.0 }
+  List.filled_by(20, x => middle + Point { x: F64(x) * 1.5 }).any(at => color_of(tab, at) == color)
+}
+
+test "a good step's verdict is green, and a bad one's is red" {
+  set_time_limit(120s)
+  (gap, color) = each((750ms, green), (1500ms, TestColor { r: 255, g: 107, b: 107, a: 255 }))
+  tab = open_tab("/")
+  tab.press("space")
+  wait(gap)
+  expect not is_verdict_in(tab, color)
+  tab.press("space")
+  wait(400ms)
+  expect is_verdict_in(tab, color)
+}
+
+test "the spoon lies at his throat until the last step of the trip out" {
+  tab = open_tab("/")
+  bowl = Spot { x: 985.0, depth: 0.0 }.at_rest() + Point { x: 4.0, y: -31.0 }
+  silver = TestColor { r: 180, g: 190, b: 221, a: 255 }
+  for _ in 0..9 { tab.press("space") }
+  wait(20ms)
+  expect color_of(tab, bowl) == silver
+  tab.press("space")
+  wait(20ms)
+  expect color_of(tab, bowl) != silver
+}
