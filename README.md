@@ -48,8 +48,19 @@ These are **only tested**:
 - That a key, click or tap is exactly one step, however long it's held.
 - That a tremor is shaped like a fading sine wave, that threes and buttons cancel, and that each
   route runs out and back over all three regions.
-- That every night can be won with three stars, and by following the dial. Hammering, steps a whole
-  wobble apart, and a sample of random steps all lose.
+- That every night can be won with three stars, and by following the dial. Steps a whole wobble
+  apart lose, and so do 20 sample runs of random steps on each night.
+- That a steady press every 310 ms or less wakes him. A slower steady beat **can win**, though it
+  stirs him more than halfway, and so never earns the star for softness. Every beat was tried, in
+  steps of 10 ms, and these are the ones that win:
+
+  | Night | Milliseconds between presses |
+  |-|-|
+  | 1 | 320 to 370, 470 to 560, 1820 to 1850 |
+  | 2 | 430, 510 to 550, 1820 to 1840 |
+  | 3 and 4 | none |
+  | 5 | 440 to 470 |
+
 - That the ripples, dial, meter, trace, candle and figures show what the rules say. The tests read
   the canvases' pixels at chosen moments.
 - The advice and verdicts, saving, pausing, that Show me earns no stars, and the fit on a phone.

@@ -57,14 +57,39 @@ test "steps a full wobble apart wake him before she's off the belly" {
   expect heist.stage == :woken and heist.steps_taken() <= 4
 }
 
-test "hammering the button wakes him" {
-  pause = each(0, 50, 100, 150, 200, 300)
-  expect played(each(Night.all), _ => pause).stage == :woken
+test "a steady press every 310 ms or less wakes him" {
+  night = each(Night.all)
+  for pause in 0..=310 by tick_time {
+    expect (pause, played(night, _ => pause).stage) == (pause, :woken)
+  }
 }
 
-test "steps at random don't get the spoon" {
+// Some slower beats fall near enough to a third or a half of a wobble to get by. README.md lists
+// them.
+table winning_beats(night: Night) -> List<(Int, Int)> {
+  :spoon => [(320, 370), (470, 560), (1820, 1850)]
+  :egg   => [(430, 430), (510, 550), (1820, 1840)]
+  :purse => []
+  :harp  => []
+  :moon  => [(440, 470)]
+}
+
+test "only a few steady beats win, and each of them stirs him more than halfway" {
+  night = each(Night.all)
+
+  // At any slower beat, the candle goes out before even the shortest route is done.
+  for pause in 0..=2400 by tick_time {
+    heist = played(night, _ => pause)
+    is_listed = winning_beats(night).any(((from, to)) => from <= pause <= to)
+    expect (pause, heist.stage == :escaped) == (pause, is_listed)
+    if is_listed { expect heist.worst_stir * 2 > waking_point }
+  }
+}
+
+test "steps at random don't get the loot" {
+  night = each(Night.all)
   var rng = random.new(each(0..20))
-  expect played(:spoon, _ => 100 + rng.below(2000)).stage != :escaped
+  expect played(night, _ => 100 + rng.below(2000)).stage != :escaped
 }
 
 test "the first night forgives steps that are up to 80 ms out" {
