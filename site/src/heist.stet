@@ -42,8 +42,15 @@ pub type Heist {
   }
   claim (@stage == :woken) == (@stir == waking_point)
   claim @stir <= @worst_stir
+  // The clock starts with her first step, so that's what par counts from.
+  claim (@stage == :waiting) == @tremors.is_empty()
+  claim if @stage == :waiting { @time == 0 and @worst_stir == 0 } else { @tremors[0].at == 0 }
 
-pub fn Heist.new(night: Night) -> Heist { Heist { night, route: night.route() } }
+pub fn Heist.new(night: Night) -> Heist {
+  claim result.night == night and result.route == night.route() and result.stage == :waiting
+
+  Heist { night, route: night.route() }
+}
 
 pub fn Heist.steps_taken(self) -> Int { @tremors.size }
 
@@ -91,6 +98,9 @@ pub fn Heist.tick(edit self) {
 
   // Time never moves the thief, or takes a tremor away.
   claim @tremors == old @tremors and @route == old @route and @night == old @night
+
+  // The star for softness goes by the most that he has really stirred, no more and no less.
+  claim @worst_stir == max(old @worst_stir, @stir)
 
   // He's never stirred, let alone woken, while the meter shows calm.
   claim if @meter().abs() <= calm_limit { @stir <= old @stir }

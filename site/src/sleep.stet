@@ -29,6 +29,7 @@ pub proof fn more_motion_stirs_more(stir: Stir, gentle: i32, rough: i32) {
 
 // This rounds down, so it's 100 only when he's awake.
 pub fn percent_awake(stir: Stir) -> Int {
+  claim result * waking_point <= stir * 100 < (result + 1) * waking_point
   claim (result == 100) == (stir == waking_point)
 
   stir * 100 / waking_point

@@ -2,7 +2,7 @@
 import json { Json }
 import ./heist { Heist }
 import ./night { Night }
-import ./sleep { percent_awake }
+import ./sleep { percent_awake, waking_point }
 
 pub type Goal = escape | softly | swiftly
 
@@ -12,6 +12,20 @@ pub const soft_limit = 40
 pub type Stars = Int where 0 <= it <= 3
 
 pub fn Goal.is_met(self, heist: Heist) -> Bool {
+  // The limits are spelled out afresh, so that a slip in a constant or a helper can't move them
+  // too. The page rounds his stirring down, so anything short of 41% reads as 40% or less.
+  spec got_away = heist.stage == :escaped
+  claim if self == :escape { result == got_away }
+  claim if self == :softly {
+    result == (got_away and heist.worst_stir * 100 < waking_point * 41)
+  }
+
+  claim if self == :swiftly {
+    result
+      == (got_away
+        and heist.tremors[heist.tremors.size - 1].at - heist.tremors[0].at <= heist.night.par)
+  }
+
   heist.stage == :escaped and match self {
     :escape => true
     :softly => percent_awake(heist.worst_stir) <= soft_limit
@@ -21,6 +35,12 @@ pub fn Goal.is_met(self, heist: Heist) -> Bool {
 
 pub fn earned_by(heist: Heist) -> Stars {
   claim (result > 0) == (heist.stage == :escaped)
+  claim if heist.stage == :escaped {
+    result
+      == 1
+        + (if Goal.softly.is_met(heist) { 1 } else { 0 })
+        + (if Goal.swiftly.is_met(heist) { 1 } else { 0 })
+  }
 
   Goal.all.count(goal => goal.is_met(heist))
 }
@@ -29,7 +49,11 @@ pub fn earned_by(heist: Heist) -> Stars {
 pub type Record { best: Map<Text, Stars> = Map() }
 pub Record is Json
 
-pub fn Record.new() -> Record { Record {} }
+pub fn Record.new() -> Record {
+  claim every night: Night { result.stars(night) == 0 }
+
+  Record {}
+}
 
 pub fn Record.stars(self, night: Night) -> Stars { @best.get(night.name) else 0 }
 

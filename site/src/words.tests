@@ -35,3 +35,6 @@ test "a thief who has stirred him is told to wait" {
   pass_time(edit heist, 2500)
   expect advice(heist).starts_with("He's stirring!")
 }
+
+expect Night.all.map(night => goal(:swiftly, night))
+  == ["Within 19 s", "Within 20 s", "Within 25 s", "Within 23 s", "Within 27 s"]
