@@ -3,9 +3,23 @@ import ./canvases { Scene }
 import ./cards { Briefing, EndOfShow, Outcome }
 import ./game
 import ./header { Header }
+import ./heist { Heist }
 import ./instruments { Instruments }
+import ./rehearsal
 import ./sound
 import ./words
+
+with game.Frames = game.ScreenFrames {}
+
+// No handler can take a step without first running the clock on. Show me's own steps are taken from
+// inside the clock.
+claim before Heist.step(_) {
+  game.catch_up returned _ or rehearsal.is_step_due returned true
+}
+
+// Only a press or Show me moves the thief, and only the clock passes time.
+claim never uses Heist.step except [game.press, game.tick]
+claim never uses Heist.tick except [game.catch_up]
 
 // A key that's held down is still only one press.
 fn hear_step_key(event: KeyEvent) {

@@ -45,8 +45,22 @@ pub fn show_how() {
 
 pub fn set_paused(paused: Bool) { @is_paused = paused }
 
+// The screen's frames come through a port so that a test can hold them back. The test browser runs
+// one just before each press, which would hide whether the press keeps time for itself.
+pub port Frames {
+  next() within forever -> frame(F64)
+}
+
+pub data ScreenFrames {}
+
+pub ScreenFrames is Frames {
+  fn next(self) -> Frames.next { :frame(await Window.next_frame()) }
+}
+
 task keep_time {
-  loop { catch_up(await Window.next_frame()) }
+  loop {
+    if await Frames.next() is :frame(now) { catch_up(now) }
+  }
 }
 
 fn catch_up(now: F64) {

@@ -72,3 +72,34 @@ test "turning the sound off takes no step, leaves Space stepping, and is remembe
   tab.reload()
   expect tab.attribute("Sound", "aria-pressed") == some("false")
 }
+
+// A screen so slow that its next frame never comes, which leaves the presses to keep time.
+type NoFrames {}
+
+NoFrames is Frames {
+  fn next(self) -> Frames.next { :timed_out }
+}
+
+test "a press between two frames is timed by its own time stamp" with Frames = NoFrames {} {
+  set_time_limit(120s)
+
+  // The last press comes 990 ms or 1000 ms after the first, and the candle shows whole seconds.
+  (last_gap, reading) = each((190ms, "Candle 45 s"), (200ms, "Candle 44 s"))
+  tab = open_game()
+  wait(100ms)
+  tab.tap(css(".prompt"))
+  wait(200ms)
+  tab.press("space")
+  wait(200ms)
+  tab.click("Step")
+  wait(200ms)
+  tab.tap(css("#scene"))
+  wait(200ms)
+  tab.press_in("Step", "enter")
+  wait(last_gap)
+  tab.press("space")
+
+  // Nothing else is running the clock, or this wait would show on the candle.
+  wait(100ms)
+  expect progress(tab) == "6 of 20" and tab.texts(css(".gauge"))[1] == reading
+}
