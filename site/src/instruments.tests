@@ -1,4 +1,5 @@
 import test_tabs { BrowserTab, TestColor, css, open_tab, wait }
+import ./playing { Twins }
 
 with test_tabs
 
@@ -56,6 +57,38 @@ test "a second step a full wobble later doubles the needle's swing, and he stirs
   track = tab.bounding_boxes(css(".track"))[0]
   bars = tab.bounding_boxes(css(".track div"))
   expect bars.map(bar => (bar.width / track.width * 100.0).round()) == [17.0, 95.0]
+}
+
+// Returns whether the needle is in the red.
+fn check_meter(twins: Twins) -> Bool {
+  (tab, reading) = (twins.tab, twins.heist.meter())
+  is_red = reading.abs() > 500
+  expect meter_color(tab, F64(reading)) == if is_red { red } else { white }
+  expect tab.name_of(css("#meter")) == "The needle is in the {if is_red { "red" } else { "green" }}"
+  expect gauges(tab)[0] == "Stirring {twins.heist.stir / 1500}%"
+  is_red
+}
+
+test "the needle shows the motion that stirs him after every step, out and back and on the rope" {
+  set_time_limit(180s)
+  var twins = Twins(:spoon), reds_on_way_back = 0
+  for foothold in twins.heist.night.route() {
+    // Rests this short keep him ringing, so that the needle is seldom upright.
+    twins.step_in_time(400)
+    twins.pass(360)
+    if check_meter(twins) and foothold.trip == :back { reds_on_way_back += 1 }
+  }
+
+  expect reds_on_way_back == 3
+  expect twins.heist.stage == :climbing and twins.heist.meter().abs() > 200
+}
+
+test "the needle stays in the red where it woke him" {
+  set_time_limit(120s)
+  var twins = Twins(:purse)
+  for _ in 0..3 { twins.step() }
+  twins.pass(3000)
+  expect twins.heist.stage == :woken and check_meter(twins)
 }
 
 test "the candle waits for the first step, and for a tab that's hidden" {

@@ -1,5 +1,9 @@
 // Ways for a page test to play the game.
 import test_tabs { BrowserTab, css, open_tab, wait }
+import ./heist { Heist }
+import ./night { Night }
+import ./rehearsal { pause_before }
+import ./thieves { pass_time }
 
 // Few frames make a long test quick, and steps are timed just as finely without them.
 pub fn open_game() -> BrowserTab {
@@ -26,4 +30,32 @@ pub fn steal_spoon(tab: BrowserTab, rest: Duration) {
 
 pub fn stamp(tab: BrowserTab) {
   for _ in 0..8 { tab.press("space") }
+}
+
+// A night that's played on the page and by the rules side by side, so that `heist` says what the
+// page should be showing.
+pub data Twins { tab: BrowserTab, heist: Heist }
+
+pub fn Twins.new(night: Night) -> Twins {
+  tab = open_game()
+  tab.click("Night {night.number()}")
+  Twins { tab, heist: Heist(night) }
+}
+
+pub fn Twins.pass(edit self, milliseconds: Int) {
+  wait(Duration.from_ms(milliseconds))
+  pass_time(edit @heist, milliseconds)
+}
+
+pub fn Twins.step(edit self) {
+  @tab.press("space")
+  @heist.step()
+}
+
+// Takes the next step on its beat, or after this long a rest if it begins a figure.
+pub fn Twins.step_in_time(edit self, rest: Int) {
+  foothold = @heist.route[@heist.steps_taken()]
+  gap = if foothold.place == 0 { rest } else { pause_before(foothold) }
+  if @heist.stage != :waiting { @pass(@heist.last_step_time() + gap - @heist.time) }
+  @step()
 }
