@@ -56,6 +56,12 @@ fn times_shown(heist: Heist) -> (Int, Int) {
 }
 
 pub fn paint(sheet: Sheet, heist: Heist) {
+  // Every tremor is painted, once, up to the present moment.
+  claim paint_tremor.calls.size == heist.tremors.size
+  claim before paint_tremor(_, _, tremor, now) {
+    tremor == heist.tremors[paint_tremor.calls.size] and now == heist.time
+  }
+
   pen = sheet.pen
   (from, to) = times_shown(heist)
   paper = Paper { from, to, width: sheet.width, height: sheet.height - strip_height }

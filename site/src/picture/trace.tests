@@ -1,5 +1,9 @@
-import ../rehearsal { pause_before }
+import test_tabs { BoundingBox, BrowserTab, TestColor, css }
+import ../night { Night }
+import ../playing { Twins }
+import ../rehearsal { is_step_due, pause_before }
 import ../thieves { pass_time }
+import ../tremor { Region }
 
 test "the trace scrolls on the way out, and has every tremor on the way back" {
   var heist = Heist(:moon)
@@ -14,4 +18,108 @@ test "the trace scrolls on the way out, and has every tremor on the way back" {
   heist.step()
   pass_time(edit heist, 600)
   expect times_shown(heist) == (0, 13_270)
+}
+
+test "from 600 ms after she takes the loot, the paper reaches from the first step to now" {
+  var heist = Heist(each(Night.all)), time_with_loot = 0
+  while not heist.stage.is_over() {
+    if is_step_due(heist) { heist.step() }
+    heist.tick()
+    if heist.has_loot() { time_with_loot += 10 }
+    (from, to) = times_shown(heist)
+    expect to > heist.time and (from == 0 or time_with_loot < 600)
+  }
+
+  expect heist.stage == :escaped
+}
+
+table ink(region: Region) -> TestColor {
+  :belly      => TestColor { r: 255, g: 190, b: 92, a: 255 }
+  :ribs       => TestColor { r: 98, g: 205, b: 255, a: 255 }
+  :collarbone => TestColor { r: 227, g: 155, b: 255, a: 255 }
+}
+
+// The trace once it has unrolled, worked out afresh: the whole night across, and 1800 each way.
+data Chart { heist: Heist, width: F64, height: F64 }
+
+fn Chart.point(self, time: Int, motion: Int) -> Point {
+  Point {
+    x: 4.0 + (@width - 4.0) * F64(time) / F64(@heist.time + 400),
+    y: (@height - 8.0) / 2.0 * (1.0 + F64(motion) / 1800.0),
+  }
+}
+
+// How many pixels there are between a step's line at this time, and the nearest other line.
+fn Chart.clearance(self, step: Int, time: Int) -> F64 {
+  here = @point(time, @heist.tremors[step].at_ear(time))
+  var nearest = 100.0
+  for near in time - 100..=time + 100 by 10 {
+    // The sum's line is a pixel wider on each side.
+    to_sum = @point(near, motion_at_ear(@heist.tremors, near)) - here
+    nearest = min(nearest, to_sum.x.hypot(to_sum.y) - 1.0)
+    for other, tremor in @heist.tremors {
+      apart = @point(near, tremor.at_ear(near)) - here
+      if other != step { nearest = min(nearest, apart.x.hypot(apart.y)) }
+    }
+  }
+
+  nearest
+}
+
+// A point of the step's line that's clear of the calm band, where no other line could pass for it.
+fn Chart.lone_point(self, step: Int) -> Point {
+  tremor = @heist.tremors[step]
+  times = List.filled_by((@heist.time - 200 - tremor.at) / 10, tick => tremor.at + tick * 10)
+  outside = times.filter(time => tremor.at_ear(time).abs() > 560)
+  time =
+    outside.max_by(time => (@clearance(step, time) * 100.0).to_int_clamped()) else panic("no swing")
+  expect @clearance(step, time) > 2.0
+  @point(time, tremor.at_ear(time))
+}
+
+// A thin line seldom covers a whole pixel, which then has its ink's hue, give or take some
+// rounding.
+fn has_hue(seen: TestColor, wanted: TestColor) -> Bool {
+  (seen.r - wanted.r).abs() + (seen.g - wanted.g).abs() + (seen.b - wanted.b).abs() < 20
+}
+
+// The canvas has a whole number of pixels, which are stretched a little to fill its box.
+fn pixel(tab: BrowserTab, box: BoundingBox, at: Point) -> TestColor {
+  x = (at.x.floor() + 0.5) * box.width / box.width.round()
+  tab.color_at(css("#trace"), x, (at.y.floor() + 0.5) * box.height / box.height.round())
+}
+
+fn check_every_tremor(twins: Twins) {
+  (tab, heist) = (twins.tab, twins.heist)
+  box = tab.bounding_box(css("#trace"))
+  chart = Chart { heist, width: box.width.round(), height: box.height.round() }
+  for step, tremor in heist.tremors {
+    mark = pixel(tab, box, Point { ..chart.point(tremor.at, 0), y: chart.height - 4.0 })
+    expect (step, mark) == (step, ink(tremor.region))
+    faint = pixel(tab, box, chart.lone_point(step))
+    expect has_hue(faint, ink(tremor.region)) and 20 < faint.a < 128
+  }
+
+  // The first step of each pair swings the sum into the red, until the second cancels it.
+  for step in 0..heist.steps_taken() by 2 {
+    tremor = heist.tremors[step]
+    time = tremor.at + tremor.region.lag + tremor.region.wobble / 4
+    sum = pixel(tab, box, chart.point(time, motion_at_ear(heist.tremors, time)))
+    expect has_hue(sum, TestColor { r: 255, g: 107, b: 107 }) and sum.a > 200
+  }
+
+  expect tab.name_of(css("#trace")) == "A trace of {heist.steps_taken()} tremors"
+  expect tab.texts(css(".trace figcaption")) == ["Every tremor of the night, and their sum in bold"]
+}
+
+test "on the way back, every step so far has its mark, its line and its part in the sum"
+    with test_tabs {
+  set_time_limit(300s)
+  var twins = Twins(:spoon)
+  for steps in [12, 20] {
+    while twins.heist.steps_taken() < steps { twins.step_in_time(1400) }
+    twins.pass(1400)
+    expect twins.heist.has_loot() and not twins.heist.stage.is_over()
+    check_every_tremor(twins)
+  }
 }
