@@ -1,5 +1,6 @@
 import math { tau }
 import test_tabs { BrowserTab, TestColor, css, open_tab, wait }
+import ../playing { Twins }
 
 with test_tabs
 
@@ -71,6 +72,46 @@ test "the nightshirt sinks behind the thief after a step, and then rises" {
   expect not is_nightshirt(tab, below)
   wait(750ms)
   expect is_nightshirt(tab, above)
+}
+
+// How much paler the cloth at this spot is now, in red, than it was while he lay still.
+fn paling(twins: Twins, spot: Spot, at_rest: TestColor) -> Int {
+  color_of(twins.tab, Surface(twins.heist, twins.heist.time).point(spot)).r - at_rest.r
+}
+
+// When the spot is next at its lowest, and then at its highest.
+fn trough_and_crest(heist: Heist, spot: Spot, wobble: Int) -> (Int, Int) {
+  times = List.filled_by(wobble * 3 / 4 / 10, tick => heist.time + tick * 10)
+  trough = times.max_by(time => (Surface(heist, time).point(spot).y * 10.0).to_int_clamped())
+    else panic("no times")
+  (trough, trough + wobble / 2)
+}
+
+test "a step on any region, out or back, darkens the cloth as it sinks and pales it as it rises" {
+  set_time_limit(300s)
+  var twins = Twins(:spoon)
+  route = twins.heist.night.route()
+
+  // These are the first steps onto each region. Each spot is in a pale stripe just below her feet.
+  watched = [0, 4, 8, 10, 12, 16]
+  spots = watched.map(step => {
+    Spot { ..footholds.spot_of(route, step), depth: if step < 10 { 0.24 } else { 0.575 } }
+  })
+
+  at_rest = spots.map(spot => color_of(twins.tab, spot.at_rest()))
+  for index, step in watched {
+    while twins.heist.steps_taken() <= step { twins.step_in_time(1400) }
+    (stepped_at, wobble) = (twins.heist.time, route[step].region.wobble)
+    (trough, crest) = trough_and_crest(twins.heist, spots[index], wobble)
+    twins.pass(trough - twins.heist.time)
+    expect paling(twins, spots[index], at_rest[index]) < -10
+    twins.pass(crest - trough)
+    expect paling(twins, spots[index], at_rest[index]) > 10
+
+    // A wobble and a half cancels too.
+    twins.pass(stepped_at + wobble * 3 / 2 - twins.heist.time)
+    twins.step()
+  }
 }
 
 test "the candle on the wall is half gone at half time" {
