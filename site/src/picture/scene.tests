@@ -44,6 +44,25 @@ test "the thief is drawn on the foothold that she has reached" {
   }
 }
 
+test "all the way out and back, she's drawn on her foothold, under a dial at that region's rate" {
+  set_time_limit(300s)
+  var twins = Twins(:spoon)
+  route = twins.heist.night.route()
+  for step, foothold in route {
+    twins.step_in_time(1400)
+    twins.pass(foothold.region.wobble / 4 / 10 * 10)
+    spot = footholds.spot_of(route, step)
+    hat = Surface(twins.heist, twins.heist.time).point(spot) - Point { y: 75.0 }
+    expect (step, color_of(twins.tab, hat)) == (step, TestColor { r: 255, g: 93, b: 93, a: 255 })
+    if foothold.place > 0 { continue }
+
+    // The bead has gone a quarter of the way round, and the green is at the bottom.
+    middle = Spot { x: max(spot.x, 232.0), depth: 0.0 }.at_rest() - Point { y: 145.0 }
+    expect color_of(twins.tab, middle + Point { x: 46.0 }) == white
+    expect color_of(twins.tab, middle + Point { y: 46.0 }) == green
+  }
+}
+
 test "the last night has no dial" {
   tab = open_tab("/")
   tab.click("Night 5")
