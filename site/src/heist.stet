@@ -1,10 +1,15 @@
 // One attempt at one night. It changes in just two ways: the thief steps, or time passes.
 import ./night { Foothold, Night }
 import ./sleep { Stir, calm_limit, stir_after, waking_point }
-import ./tremor { Tremor, motion_at_ear }
+import ./tremor { Region, Tremor, motion_at_ear }
 
 // Time passes in ticks of this many milliseconds, whatever the screen's frame rate is.
 pub const tick_time = 10
+
+// Half a wobble and a third of one are whole ticks, so a step can land exactly on its beat.
+claim every region: Region {
+  region.wobble % (2 * tick_time) == 0 and region.wobble % (3 * tick_time) == 0
+}
 
 // The candle is lit at the first step, and she can't find her footing once it has burned out.
 // Without it, she could just wait for every tremor to fade.
@@ -45,6 +50,12 @@ pub type Heist {
   // The clock starts with her first step, so that's what par counts from.
   claim (@stage == :waiting) == @tremors.is_empty()
   claim if @stage == :waiting { @time == 0 and @worst_stir == 0 } else { @tremors[0].at == 0 }
+  // Nobody is still on foot once the candle is out, or on the rope once the climb is done.
+  claim if @stage == :sneaking { @time < candle_time }
+  claim if @stage == :climbing { @time < @tremors[@tremors.size - 1].at + climb_time }
+  // So every time is within about 47 seconds, far from where a tremor's arithmetic could overflow.
+  claim 0 <= @time <= candle_time + climb_time + tick_time
+  claim every tremor in @tremors { 0 <= tremor.at <= @time and tremor.at < candle_time }
 
 pub fn Heist.new(night: Night) -> Heist {
   claim result.night == night and result.route == night.route() and result.stage == :waiting
@@ -70,7 +81,7 @@ pub fn Heist.meter(self) -> Int {
 
 // Answers one press, however soon it comes after the last.
 pub fn Heist.step(edit self) {
-  claim if old @stage.takes_steps() {
+  claim if old @stage is :waiting | :sneaking {
     @tremors.size == old @tremors.size + 1
       and @tremors[..@tremors.size - 1] == old @tremors
       and @tremors[@tremors.size - 1].at == @time
@@ -78,6 +89,9 @@ pub fn Heist.step(edit self) {
   } else {
     identical(self, old self)
   }
+
+  // No press is lost to a panic.
+  claim never panics
 
   // The step itself doesn't disturb him. Only its tremor can, once that has reached him.
   claim identical(self, Heist { ..old self, tremors: @tremors, stage: @stage })

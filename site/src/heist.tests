@@ -1,3 +1,4 @@
+import math { tau }
 import random
 import ./rehearsal { pause_before }
 import ./thieves { pass_time, played }
@@ -20,6 +21,68 @@ test "presses at the very same moment each take a step, until the footholds run 
   expect heist.stage == :climbing
   pass_time(edit heist, climb_time)
   expect heist.stage == :woken
+}
+
+test "she has the loot from the last step out, on every night" {
+  var heist = Heist(each(Night.all))
+  for foothold in heist.night.route() {
+    expect heist.has_loot() == (foothold.trip == :back)
+    heist.step()
+  }
+
+  expect heist.has_loot()
+}
+
+// The motion at his head from one step, in plain floats, with none of the rules' own arithmetic.
+fn plain_motion(night: Night, foothold: Foothold, age: Int) -> F64 {
+  (wobble, lag, reach) = match foothold.region {
+    :belly => (1500.0, 300.0, 0.7)
+    :ribs => (1080.0, 200.0, 0.85)
+    :collarbone => (720.0, 100.0, 1.0)
+  }
+
+  wobbles = (F64(age) - lag) / wobble
+  if wobbles < 0.0 or wobbles > 8.0 { return 0.0 }
+  button = if foothold.figure == :button and foothold.place == 1 { 2.0 } else { 1.0 }
+  load = if foothold.trip == :back { 1.2 + 0.05 * F64(Int(night)) } else { 1.0 }
+  1000.0 * button * load * reach * (1.0 - wobbles / 8.0) * (tau * wobbles).sin()
+}
+
+test "a whole night agrees with a plain model, however far off the beat she is" (
+  night: Night,
+  seed: u16,
+  sloppiness: u8,
+) {
+  var rng = random.new(seed), heist = Heist(night), route = night.route()
+  var stepped_at = List<Int>(), due = 0, stir = 0
+  for tick in 0..5000 {
+    now = tick * 10
+    if now >= due and stepped_at.size < route.size {
+      heist.step()
+      stepped_at.push(now)
+      if route.get(stepped_at.size) is some(next) {
+        due = now + pause_before(next) + rng.below(2 * Int(sloppiness) + 1) - sloppiness
+      }
+    }
+
+    heist.tick()
+    var motion = 0.0, rounding = 0.0
+    for step, at in stepped_at {
+      motion += plain_motion(night, route[step], now + 10 - at)
+
+      // The rules' wave moves a whole degree at a time, which is up to 2.1% of the tremor's
+      // strength.
+      rounding += 2.0 + 0.021 * F64(heist.tremors[step].strength(now + 10 - route[step].region.lag))
+    }
+
+    expect F64(heist.meter()).is_near(motion, rounding)
+    excess = heist.meter().abs() - 500
+    stir = (stir + if excess > 0 { excess } else { -120 }).clamp(0, 150_000)
+    expect heist.stir == stir and (heist.stage == :woken) == (stir == 150_000)
+    if heist.stage.is_over() { break }
+  }
+
+  expect heist.stage.is_over()
 }
 
 test "the climb takes two seconds" {

@@ -47,6 +47,7 @@ fn wave(region: Region, age: Int) -> Int {
 // How large the tremor's swings are at this time.
 pub fn Tremor.strength(self, time: Int) -> Int {
   claim 0 <= result <= @force
+  claim if time == @at { result == @force }
 
   age = time - @at
   life = @region.wobble * wobbles_to_fade
@@ -57,7 +58,11 @@ pub fn Tremor.strength(self, time: Int) -> Int {
 pub fn Tremor.swing(self, time: Int) -> Int { @strength(time) * wave(@region, time - @at) / crest }
 
 // The part of that swing that's arriving at the giant's ear.
-pub fn Tremor.at_ear(self, time: Int) -> Int { @swing(time - @region.lag) * @region.reach / 100 }
+pub fn Tremor.at_ear(self, time: Int) -> Int {
+  claim -Int(@force) <= result <= @force
+
+  @swing(time - @region.lag) * @region.reach / 100
+}
 
 // All the motion that's reaching the giant's head.
 pub fn motion_at_ear(tremors: [Tremor], time: Int) -> Int {
@@ -108,4 +113,13 @@ pub proof fn a_full_wobble_doubles(first: Tremor, second: Tremor, time: Int) {
   height = wave(first.region, then - second.at)
   prove wave(first.region, then - first.at) == height
   prove first.strength(then) <= second.strength(then)
+}
+
+// A heavier step never shakes his head less than a lighter one would have.
+pub proof fn heavier_shakes_more(light: Tremor, heavy: Tremor, time: Int) {
+  require heavy.region == light.region, heavy.at == light.at, heavy.force >= light.force
+  claim heavy.at_ear(time).abs() >= light.at_ear(time).abs()
+
+  then = time - light.region.lag
+  prove light.strength(then) <= heavy.strength(then)
 }

@@ -40,6 +40,18 @@ test "half a wobble cancels, a full one doubles, and three thirds cancel" (regio
   expect left_ringing(region, [0, wobble / 3, wobble * 2 / 3]) * 10 < alone
 }
 
+test "a step half a wobble each side of a button cancels it" {
+  region = each(Region.all)
+  tremors = [(0, 1000), (1, 2000), (2, 1000)].map(((halves, force)) => {
+    Tremor { region, at: halves * region.wobble / 2, force: u16(force) }
+  })
+
+  // As the three fade out one by one, a sixteenth of a plain step is left over.
+  for time in region.wobble + region.lag..10 * region.wobble {
+    expect motion_at_ear(tremors, time).abs() <= 63
+  }
+}
+
 test "the belly's timing doesn't cancel a step on the collarbone" {
   expect left_ringing(:collarbone, [0, Region.belly.wobble / 2]) > 1500
 }
