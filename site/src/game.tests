@@ -1,5 +1,5 @@
 import test_tabs { BrowserTab, css, open_blank_tab, wait }
-import ./playing { open_game, outcome, progress, steal_spoon }
+import ./playing { Twins, open_game, outcome, progress, steal_spoon }
 
 with test_tabs
 
@@ -20,6 +20,22 @@ test "a slow escape earns two stars, which are still there after a reload" {
   expect tab.attribute("Night 1", "title") == some("The Silver Spoon, 2 of 3 stars")
   expect tab.texts(css(".night .unearned")) == ["★", "★★★", "★★★", "★★★", "★★★"]
   expect tab.texts(css(".briefing h2")) == ["Night 2 The Golden Egg"]
+}
+
+test "a later night's stars are saved under that night, and a loud escape misses one" {
+  set_time_limit(180s)
+  var twins = Twins(:egg)
+
+  // Rests this short stir him to 41%, which is just too much.
+  for _ in 0..24 { twins.step_in_time(250) }
+  twins.pass(3700)
+  tab = twins.tab
+  expect outcome(tab)
+    == ["The Golden Egg is yours", "There and back in 8.99 s, and his stirring peaked at 41%."]
+  expect tab.texts(css(".goals .met span")) == ["Get away", "Within 20 s"]
+  tab.reload()
+  expect tab.texts(css(".night .unearned")) == ["★★★", "★", "★★★", "★★★", "★★★"]
+  expect tab.texts(css(".briefing h2")) == ["Night 1 The Silver Spoon"]
 }
 
 test "stars that another tab earns during a heist are kept, even if they're better" {
