@@ -8,13 +8,13 @@ const white = TestColor { r: 243, g: 239, b: 255, a: 255 }
 
 fn gauges(tab: BrowserTab) -> List<Text> { tab.texts(css(".gauge")) }
 
-// The meter's color halfway along where its needle would be for this reading.
-fn meter_color(tab: BrowserTab, reading: F64) -> TestColor {
+// The meter's color where its needle would be for this reading, by default halfway along it.
+fn meter_color(tab: BrowserTab, reading: F64, along: F64 = 55.0) -> TestColor {
   box = tab.bounding_box(css("#meter"))
   scale = min(box.width / 200.0, box.height / 120.0)
   turn = reading / 2000.0
-  x = box.width / 2.0 + 55.0 * scale * turn.sin()
-  tab.color_at(css("#meter"), x, box.height - (10.0 + 55.0 * turn.cos()) * scale)
+  x = box.width / 2.0 + along * scale * turn.sin()
+  tab.color_at(css("#meter"), x, box.height - (10.0 + along * turn.cos()) * scale)
 }
 
 test "the needle swings both ways with a step's tremor, once that reaches his head" {
@@ -31,6 +31,16 @@ test "the needle swings both ways with a step's tremor, once that reaches his he
   expect tab.name_of(css("#meter")) == "The needle is in the red"
   wait(750ms)
   expect meter_color(tab, -634.0) == red and meter_color(tab, 677.0) != red
+}
+
+test "the meter's rim turns from green to red at the motion that begins to stir him" {
+  tab = open_tab("/")
+  wait(50ms)
+  for side in [-1.0, 1.0] {
+    expect meter_color(tab, side * 450.0, along: 96.0)
+      == TestColor { r: 127, g: 240, b: 192, a: 255 }
+    expect meter_color(tab, side * 550.0, along: 96.0) == red
+  }
 }
 
 test "a second step half a wobble later stills the needle" {
