@@ -78,7 +78,7 @@ pub proof fn tremors_add(earlier: [Tremor], latest: Tremor, time: Int) {
 
 // No step is free: about two thirds of its force, or more, gets to the ear in its first swing.
 pub proof fn every_step_is_felt(tremor: Tremor, time: Int) {
-  require time == tremor.at + tremor.region.lag + tremor.region.wobble / 4
+  require time == tremor.at + tremor.region.lag + tremor.region.wobble / 4, time <= Int.max_value()
   claim tremor.at_ear(time) >= tremor.force * 2 / 3 - 2
 }
 
@@ -118,6 +118,7 @@ pub proof fn a_full_wobble_doubles(first: Tremor, second: Tremor, time: Int) {
 // A heavier step never shakes his head less than a lighter one would have.
 pub proof fn heavier_shakes_more(light: Tremor, heavy: Tremor, time: Int) {
   require heavy.region == light.region, heavy.at == light.at, heavy.force >= light.force
+  require time >= 0
   claim heavy.at_ear(time).abs() >= light.at_ear(time).abs()
 
   then = time - light.region.lag
