@@ -38,6 +38,15 @@ test "a key that's held down takes only one step" {
   expect progress(tab) == "1 of 20"
 }
 
+test "Shift adds no step to a key, and a double click is two presses" {
+  tab = open_game()
+  tab.press_in("Step", "shift+space")
+  tab.press_in("Step", "shift+enter")
+  expect progress(tab) == "2 of 20"
+  tab.double_click("Step")
+  expect progress(tab) == "4 of 20"
+}
+
 test "other keys and buttons take no step" {
   tab = open_game()
   tab.press("a")

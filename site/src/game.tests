@@ -54,6 +54,12 @@ test "a record that can't be read counts as no stars" {
   expect tab.texts(css(".briefing h2")) == ["Night 1 The Silver Spoon"]
 }
 
+test "someone who has won every night starts at the first, with all their stars" {
+  tab = open_with(`{"best":{"spoon":3,"egg":1,"purse":2,"harp":1,"moon":2}}`)
+  expect tab.texts(css(".briefing h2")) == ["Night 1 The Silver Spoon"]
+  expect tab.attribute("Night 5", "title") == some("The Bottled Moon, 2 of 3 stars")
+}
+
 test "Show me plays the night through, and earns no stars" {
   set_time_limit(120s)
   tab = open_game()
