@@ -29,25 +29,38 @@ open.
 
 ## The rules that it keeps
 
-These are **proved**, for calls that return. The rules use whole numbers only.
+### Proved
+
+The rules use whole numbers only. The proofs are about calls that return. A tremor's arithmetic
+would overflow at times near Int's limits, but a heist's times are proved to stay within 47.01 s.
 
 | Rule | Where |
 |-|-|
-| While the thief is on foot, a step moves her exactly one foothold, and starts one tremor at that moment, with that foothold's rate and force. Time passing never moves her. | heist.stet |
+| While the thief is on foot, a step moves her exactly one foothold, and starts one tremor at that moment, with that foothold's rate and force. It can't panic. Time passing never moves her. | heist.stet |
 | The meter's reading is the sum of every step's tremor as it reaches his head, and no step or tick takes a tremor away. | heist.stet, tremor.stet |
-| Every tremor gets to his head, at about two thirds of its force or more. | tremor.stet |
+| Every tremor gets to his head, at between about two thirds of its force and all of it. A heavier step never shakes him less. | tremor.stet |
 | Two equal steps on one region, half a wobble apart, leave at most a sixteenth of one step's force (plus rounding) once the second has arrived. A whole wobble apart, they at least double the first. | tremor.stet |
-| The belly, ribs and collarbone all ring at different rates. | tremor.stet |
+| The belly, ribs and collarbone all ring at different rates. Half and a third of each wobble are whole ticks of the 10 ms clock, so a step can land exactly on its beat. | tremor.stet, heist.stet |
 | A step on a foothold of the trip back is heavier than one on a like foothold of the trip out. | night.stet |
-| His stirring changes only with the meter's reading. It never rises while that's calm, always rises while it isn't, and rises no less for more motion. He wakes exactly when it's full. | heist.stet, sleep.stet |
-| Nobody escapes without treading on every foothold, and the candle can't end a heist early or during the climb. | heist.stet |
-| A heist has stars only if it's an escape, and adding a result never lowers any night's best. | stars.stet |
+| His stirring changes only with the meter's reading. It falls while that's calm, until it's 0. It always rises while it isn't, and rises no less for more motion. He wakes exactly when it's full. | heist.stet, sleep.stet |
+| Nobody escapes without treading on every foothold. The candle can't end a heist early or during the climb, and nobody is still on foot once it's out. | heist.stet |
+| A heist has stars only if it's an escape, which earns one. It earns another exactly when his stirring never read more than 40%, and another exactly when her last step came within the night's par of her first. | stars.stet, heist.stet |
+| Adding a result keeps the better of it and that night's best, and changes no other night's. | stars.stet |
+| Only a press or Show me takes a step, and a press always runs the clock on first. | app.stet |
+| The trace calls its painter once for every tremor of the heist that it's given. | picture/trace.stet |
 
-These are **only tested**:
+The proofs stop short of the screen and the keys. None says what a canvas shows, which heist it's
+handed, how many steps an event takes, or which time a press runs the clock to. The last two rows
+also rest on Stet's experimental model of a page.
 
-- That a key, click or tap is exactly one step, however long it's held.
-- That a tremor is shaped like a fading sine wave, that threes and buttons cancel, and that each
-  route runs out and back over all three regions.
+### Only tested
+
+- That a key, click or tap is exactly one step, however long it's held, and is timed by its own time
+  stamp when no frame has come since the last.
+- That a tremor is shaped like a fading sine wave, and that threes and buttons cancel. The rates,
+  the loads, the pars, and how fast he stirs and settles. Whole nights with sloppy timing are compared
+  with a plain model at every tick.
+- That each route runs out and back over all three regions, with the loot taken at the turn.
 - That every night can be won with three stars, and by following the dial. Steps a whole wobble
   apart lose, and so do 20 sample runs of random steps on each night.
 - That a steady press every 310 ms or less wakes him. A slower steady beat **can win**, though it
@@ -61,12 +74,21 @@ These are **only tested**:
   | 3 and 4 | none |
   | 5 | 440 to 470 |
 
-- That the ripples, dial, meter, trace, candle and figures show what the rules say. The tests read
-  the canvases' pixels at chosen moments.
-- The advice and verdicts, saving, pausing, that Show me earns no stars, and the fit on a phone.
+- That the cloth under her swings at its region's rate, after every step of every night.
+- That the pictures show what the rules say. The tests read the canvases' pixels at chosen moments,
+  nearly all on the first night:
+  - the needle, and the thief on her foothold, after every step out and back
+  - the ripples and the dial on each region, in both directions
+  - each tremor's mark and line on the trace, and their sum, on the way back
+  - the candle, the spoon and his waking
+- The advice and verdicts, the figures on the page, saving, pausing, that Show me earns no stars,
+  and the fit on a phone.
 
-Nothing checks that a press between two frames is timed by its own time stamp, or how the sound
-comes out, and nobody has listened to it.
+### Not checked
+
+- How the sound comes out. Nobody has listened to it.
+- A click on Step from assistive technology, which the test browser can't send.
+- A press that's handled late. In the test browser, its time stamp is always the time of its handler.
 
 ## Choices where the brief was silent
 
@@ -74,14 +96,19 @@ comes out, and nobody has listened to it.
   whatever was left ringing on the way out goes on ringing.
 - The candle is there because waiting for each tremor to fade would otherwise always win. When it
   goes out the thief gives up, and the giant sleeps on.
-- The ripples on the nightshirt have each region's true size and beat under the thief's feet. How
-  they spread from there is only a picture, and the meter doesn't depend on it.
+- Under the thief's feet, the ripples on the nightshirt keep each region's true beat, and grow and
+  shrink with its ringing. But the cloth only stretches so far, and moves less down his side, where
+  the way back runs. That and how the ripples spread are only a picture, and the meter doesn't
+  depend on them.
+- The clock never runs backward, so a press that's heard only after a later frame counts from that
+  frame. A gap between frames, as in a hidden tab, counts as 250 ms at most.
 
 ## The code
 
 Everything is in site/src. The rules are tremor, night, sleep, heist and stars. ringing, coach,
-rehearsal and words work out the advice. game has the state and the clock, picture/ paints the
-canvases, and the rest are the views and the sound.
+rehearsal and words work out the advice. game has the state and the clock, whose frames come through
+a port so that a test can hold them back. picture/ paints the canvases, and the rest are the views and
+the sound.
 
 The page uses Stet's look, icons and dialog. It leaves widgets/shortcuts, since there's only one
 shortcut, and a step needs its key's time stamp and has to ignore repeats. The briefing and the
