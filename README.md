@@ -46,7 +46,7 @@ would overflow at times near Int's limits, but a heist's times are proved to sta
 | Nobody escapes without treading on every foothold. The candle can't end a heist early or during the climb, and nobody is still on foot once it's out. | heist.stet |
 | A heist has stars only if it's an escape, which earns one. It earns another exactly when his stirring never read more than 40%, and another exactly when her last step came within the night's par of her first. | stars.stet, heist.stet |
 | Adding a result keeps the better of it and that night's best, and changes no other night's. | stars.stet |
-| Only a press or Show me takes a step, and a press always runs the clock on first. | app.stet |
+| Nothing takes a step but a press and the clock, and a press runs the clock on before it steps. That the clock steps only for Show me is only tested. | app.stet |
 | The trace calls its painter once for every tremor of the heist that it's given. | picture/trace.stet |
 
 The proofs stop short of the screen and the keys. None says what a canvas shows, which heist it's
@@ -58,8 +58,8 @@ also rest on Stet's experimental model of a page.
 - That a key, click or tap is exactly one step, however long it's held, and is timed by its own time
   stamp when no frame has come since the last.
 - That a tremor is shaped like a fading sine wave, and that threes and buttons cancel. The rates,
-  the loads, the pars, and how fast he stirs and settles. Whole nights with sloppy timing are compared
-  with a plain model at every tick.
+  the loads, the pars, and how fast he stirs and settles. Whole nights with sloppy timing are
+  compared with a plain model at every tick.
 - That each route runs out and back over all three regions, with the loot taken at the turn.
 - That every night can be won with three stars, and by following the dial. Steps a whole wobble
   apart lose, and so do 20 sample runs of random steps on each night.
@@ -88,7 +88,7 @@ also rest on Stet's experimental model of a page.
 
 - How the sound comes out. Nobody has listened to it.
 - A click on Step from assistive technology, which the test browser can't send.
-- A press that's handled late. In the test browser, its time stamp is always the time of its handler.
+- A press that's handled late. In the test browser, a press is always handled at once.
 
 ## Choices where the brief was silent
 
@@ -107,8 +107,8 @@ also rest on Stet's experimental model of a page.
 
 Everything is in site/src. The rules are tremor, night, sleep, heist and stars. ringing, coach,
 rehearsal and words work out the advice. game has the state and the clock, whose frames come through
-a port so that a test can hold them back. picture/ paints the canvases, and the rest are the views and
-the sound.
+a port so that a test can hold them back. picture/ paints the canvases, and the rest are the views
+and the sound.
 
 The page uses Stet's look, icons and dialog. It leaves widgets/shortcuts, since there's only one
 shortcut, and a step needs its key's time stamp and has to ignore repeats. The briefing and the
