@@ -125,3 +125,27 @@ test "a press between two frames is timed by its own time stamp" with Frames = N
   wait(100ms)
   expect progress(tab) == "6 of 20" and tab.texts(css(".gauge"))[1] == reading
 }
+
+test "a screen that stalls between two steps doesn't spoil their timing" {
+  tab = open_game()
+  tab.set_frame_rate(1)
+  tab.press("space")
+  wait(750ms)
+  tab.press("space")
+  tab.set_frame_rate(5)
+  wait(3s)
+  expect tab.texts(css(".gauge")) == ["Stirring 0%", "Candle 42 s"]
+}
+
+test "no time passes in a hidden tab, however often it's hidden" {
+  tab = open_game()
+  tab.press("space")
+  for _ in 0..8 {
+    tab.hide()
+    wait(1s)
+    tab.show()
+    wait(100ms)
+  }
+
+  expect tab.texts(css(".gauge"))[1] == "Candle 45 s"
+}
