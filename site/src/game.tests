@@ -1,3 +1,4 @@
+import random
 import test_tabs { BrowserTab, css, open_blank_tab, wait }
 import ./playing { Twins, open_game, outcome, progress, steal_spoon }
 
@@ -148,4 +149,37 @@ test "no time passes in a hidden tab, however often it's hidden" {
   }
 
   expect tab.texts(css(".gauge"))[1] == "Candle 45 s"
+}
+
+// Lets a while go by that shouldn't count, or none at all.
+fn look_away(tab: BrowserTab, edit rng: random.Rng) {
+  time = Duration.from_ms(10 * (1 + rng.below(300)))
+  match rng.below(3) {
+    0 => {
+      tab.hide()
+      wait(time)
+      tab.show()
+    }
+    1 => {
+      tab.click("How to play")
+      wait(time)
+      tab.press("escape")
+    }
+    else => {}
+  }
+}
+
+test "a night goes by exactly the time that it's in view, however few frames there are" {
+  set_time_limit(300s)
+  var rng = random.new(each(0..3)), twins = Twins(:spoon)
+  for _ in 0..20 {
+    twins.tab.set_frame_rate(1 + rng.below(5))
+    twins.step_in_time(1400)
+    twins.pass(10 * rng.below(36))
+    look_away(twins.tab, edit rng)
+  }
+
+  twins.pass(4500)
+  expect outcome(twins.tab)
+    == ["The Silver Spoon is yours", "There and back in 18.48 s, and his stirring peaked at 8%."]
 }
