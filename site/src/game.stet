@@ -1,4 +1,5 @@
 // The heist that's being played, and the clock that drives it.
+import browser
 import storage
 import ./heist { Heist, tick_time }
 import ./night { Night }
@@ -6,8 +7,9 @@ import ./rehearsal
 import ./sound
 import ./stars { Record }
 
-// A hidden tab gets no frames, so a longer gap than this is a pause, and counts as only this long.
-const longest_gap = 250.0
+// A player can keep the beat through a stall of the screen, so that counts as time. A longer gap
+// than this, as when the computer sleeps, counts as none.
+const longest_stall = 2000.0
 
 // The outcome waits this long, so that a press that was meant as a step can't dismiss it.
 const outcome_delay = 1400
@@ -29,6 +31,9 @@ pub var time_since_end = 0
 // The browser's time, up to which the heist has been run.
 var clock = 0.0
 
+// Whether the tab was hidden at that time.
+var was_hidden = false
+
 pub live shows_outcome = @time_since_end >= outcome_delay
 
 pub fn begin(night: Night) {
@@ -43,7 +48,10 @@ pub fn show_how() {
   @is_showing = true
 }
 
-pub fn set_paused(paused: Bool) { @is_paused = paused }
+pub fn set_paused(paused: Bool) {
+  catch_up(window.performance.now())
+  @is_paused = paused
+}
 
 // The screen's frames come through a port so that a test can hold them back. The test browser runs
 // one just before each press, which would hide whether the press keeps time for itself.
@@ -63,8 +71,17 @@ task keep_time {
   }
 }
 
+// A hidden tab gets no frames, so this tells the clock when the tab goes and when it comes back.
+task follow_visibility {
+  loop {
+    await Window.wait_for(["visibilitychange"])
+    catch_up(window.performance.now())
+  }
+}
+
 fn catch_up(now: F64) {
-  @clock = max(@clock, if @is_paused { now } else { now - longest_gap })
+  if @is_paused or @was_hidden or now - @clock > longest_stall { @clock = max(@clock, now) }
+  @was_hidden = not Window.is_visible()
   while @clock + F64(tick_time) <= now {
     @clock += F64(tick_time)
     if @heist.stage.is_over() { @time_since_end += tick_time } else { tick() }

@@ -183,3 +183,12 @@ test "a night goes by exactly the time that it's in view, however few frames the
   expect outcome(twins.tab)
     == ["The Silver Spoon is yours", "There and back in 18.48 s, and his stirring peaked at 8%."]
 }
+
+test "a gap of over two seconds with no frame counts as no time" with Frames = NoFrames {} {
+  (gap, reading) = each((1990ms, "Candle 44 s"), (2010ms, "Candle 45 s"))
+  tab = open_game()
+  tab.press("space")
+  wait(gap)
+  tab.press("space")
+  expect progress(tab) == "2 of 20" and tab.texts(css(".gauge"))[1] == reading
+}
