@@ -1,4 +1,4 @@
-import test_tabs { css, wait }
+import test_tabs { BrowserTab, css, wait }
 import ./playing { open_game, outcome, progress, stamp, steal_spoon }
 
 with test_tabs
@@ -154,4 +154,12 @@ test "a tap that's interrupted is still one step, and two fingers are two" {
 test "nothing that's done at random breaks the page" {
   set_time_limit(300s)
   expect open_game().run_random_steps(40) succeeds
+}
+
+// A key that's pressed with nothing focused reaches the page as a copy, whose time stamp says when
+// it was handled. The test browser is never busy, so the focus is all that a test can see of that.
+fn hears_keys_directly(tab: BrowserTab) -> Bool { tab.count(css("main:focus-within")) == 1 }
+
+test "the page has the focus from the start, so that the first keys keep their own time stamps" {
+  expect hears_keys_directly(open_game())
 }
