@@ -163,3 +163,18 @@ fn hears_keys_directly(tab: BrowserTab) -> Bool { tab.count(css("main:focus-with
 test "the page has the focus from the start, so that the first keys keep their own time stamps" {
   expect hears_keys_directly(open_game())
 }
+
+test "wherever a click or a tap lands, the page keeps the focus" {
+  set_time_limit(180s)
+  tab = open_game()
+  for part in [
+    ".night:last-child", ".prompt", "#scene", "h1", "#advice", "#step", "#trace",
+    "#meter", ".gauges", "[aria-label=Sound]", "[aria-label='Start over']", ".briefing button",
+  ] {
+    tab.click(css(part))
+    expect (part, hears_keys_directly(tab)) == (part, true)
+    if tab.count(css(part)) == 0 { continue }
+    tab.tap(css(part))
+    expect (part, hears_keys_directly(tab)) == (part, true)
+  }
+}
