@@ -28,7 +28,7 @@ fn hear_step_key(event: KeyEvent) {
   if not event.repeat { game.press(event.time_stamp) }
 }
 
-// The step keys work with nothing focused too, but any other button keeps them for itself.
+// The step keys work with no button focused too, but any other button keeps them for itself.
 fn hear_key(event: KeyEvent) {
   if event.target_is_self { hear_step_key(event) }
   if event.key is "r" | "R" and not has_modifier(event) { game.begin(game.heist.night) }
@@ -36,8 +36,16 @@ fn hear_key(event: KeyEvent) {
 
 fn has_modifier(event: KeyEvent) -> Bool { event.ctrl or event.meta or event.alt }
 
+// <main> holds the focus whenever no button does. With nothing focused it would get only a copy of
+// each key, stamped with the time at which that was handled.
 view Page() {
-  <main class="game dark" on.keydown={hear_key(event)} on.pointerup={sound.wake()}>
+  <main
+    class="game dark"
+    tabindex="-1"
+    autofocus
+    on.keydown={hear_key(event)}
+    on.pointerup={sound.wake()}
+  >
     <Header/>
     <div class="stage">
       <Scene/>
