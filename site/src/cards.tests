@@ -29,3 +29,60 @@ test "a tap on the picture ends the show, even where Show me is about to appear"
   wait(1s)
   expect progress(tab) == "0 of 20"
 }
+
+type Press = space | enter | mouse | finger
+
+// Starts a press. A mouse or a finger goes down on the picture, at the middle of `box`.
+fn Press.begin(self, tab: BrowserTab, box: BoundingBox) {
+  (x, y) = in_picture(tab, box)
+  match self {
+    :space | :enter => tab.key_down(@name)
+    :mouse => {
+      tab.point_at(css("#scene"), x, y)
+      tab.pointer_down()
+    }
+    :finger => tab.finger_down(css("#scene"), x, y)
+  }
+}
+
+fn Press.end(self, tab: BrowserTab) {
+  match self {
+    :space | :enter => {
+      for _ in 0..2 { tab.key_repeat(@name) }
+      tab.key_up(@name)
+    }
+    :mouse => tab.pointer_up()
+    :finger => tab.finger_up()
+  }
+}
+
+// Plays to just before the outcome appears, or to where a press would bring the briefing back.
+fn come_to_card(tab: BrowserTab, card: Str) {
+  tab.press("r")
+  if card == ".briefing" {
+    tab.click("Show me")
+    wait(1s)
+  } else {
+    stamp(tab)
+    wait(1800ms)
+  }
+
+  expect tab.count(css(".sheet")) == 0
+}
+
+test "no press that began before a card appeared can work any of its buttons" {
+  set_time_limit(300s)
+  (press, card) = (each(Press.all), each(".briefing", ".outcome"))
+  tab = open_game()
+  if card == ".outcome" { stamp(tab) }
+  wait(3s)
+  for button in tab.bounding_boxes(css("{card} button")) {
+    come_to_card(tab, card)
+    press.begin(tab, button)
+    wait(400ms)
+    expect tab.count(css(card)) == 1
+    press.end(tab)
+    wait(400ms)
+    expect tab.count(css(card)) == 1
+  }
+}
