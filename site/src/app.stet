@@ -31,6 +31,9 @@ fn hear_step_key(event: KeyEvent) {
 // The step keys work with no button focused too, but any other button keeps them for itself.
 fn hear_key(event: KeyEvent) {
   if event.target_is_self { hear_step_key(event) }
+
+  // Space that's still held from a step mustn't press a button that has since taken the focus.
+  if event.key == " " and event.repeat { event.prevent_default() }
   if event.key is "r" | "R" and not has_modifier(event) { game.begin(game.heist.night) }
 }
 

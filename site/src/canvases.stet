@@ -23,12 +23,14 @@ fn film_scene(canvas: HTMLCanvasElement) {
   }
 }
 
+// A finger that lifts would otherwise click on any card that had appeared under it.
 pub view Scene() {
   <canvas
     id="scene"
     role="img"
     aria-label="A thief crossing a giant in a striped nightshirt"
     on.pointerdown={game.press_pointer(event)}
+    on.touchend.prevent={}
     on.mount={await film_scene(element)}
   ></canvas>
 }
