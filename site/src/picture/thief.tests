@@ -21,3 +21,29 @@ test "if he wakes while she's on the rope, that's where she stays" {
   expect pose_at(heist, heist.time).is_on_rope
   expect pose_at(heist, heist.time + 5000) == pose_at(heist, heist.time)
 }
+
+// Lets time pass, on past the end as the picture's does, and checks each tick's move. The quickest
+// that she goes is in the stride at the turn.
+fn follow(edit heist: Heist, milliseconds: Int) {
+  start = heist.time
+  for time in start..start + milliseconds by 10 {
+    before = pose_at(heist, time).feet
+    heist.tick()
+    moved = pose_at(heist, time + 10).feet - before
+    expect moved.x.hypot(moved.y) < 20.0
+  }
+}
+
+test "between presses she never jumps from one place to another, however the night ends" {
+  night = each(Night.all)
+  (rushed, gap) = (each(0..=6), each(0, 150, 300))
+  var heist = Heist(night)
+  for step, foothold in night.route() {
+    is_rushed = step + rushed >= heist.route.size
+    follow(edit heist, if is_rushed { gap } else { pause_before(foothold) })
+    if heist.stage.is_over() { break }
+    heist.step()
+  }
+
+  follow(edit heist, 2 * climb_time)
+}
