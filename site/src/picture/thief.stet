@@ -25,8 +25,11 @@ pub fn pose_of(heist: Heist, points: [Point], time: Int) -> Pose {
 
   here = points[steps - 1]
   since_step = F64(time - heist.last_step_time())
-  if heist.stage is :climbing | :escaped and since_step > leap_delay {
-    return climbing_pose(here, since_step - leap_delay)
+
+  // If he wakes after she has leaped, she stops where she is, or as soon as she has the rope.
+  since_leap = F64(heist.time - heist.last_step_time()) - leap_delay
+  if steps == heist.route.size and since_leap > 0.0 {
+    return climbing_pose(here, min(since_step - leap_delay, max(since_leap, leap_time)))
   }
 
   hop(if steps == 1 { rope_end } else { points[steps - 2] }, here, since_step / stride_time)
