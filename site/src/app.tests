@@ -139,6 +139,28 @@ test "the controls and instruments all fit a phone, either way up" {
   expect not tab.bounding_box("Step").overlaps(tab.bounding_box(css(".briefing")))
 }
 
+fn is_in_window(tab: BrowserTab, selector: Str, width: Int, height: Int) -> Bool {
+  tab.bounding_boxes(css(selector)).all(box => {
+    box.x >= 0.0
+      and box.x + box.width <= F64(width)
+      and box.y >= 0.0
+      and box.y + box.height <= F64(height)
+  })
+}
+
+test "the meter is in view on a small phone that's lying down" {
+  tab = open_game()
+  tab.resize(568, 320)
+  expect is_in_window(tab, "#meter", 568, 320)
+}
+
+test "the help opens at its top, even where it has to scroll" {
+  tab = open_game()
+  tab.resize(640, 360)
+  tab.click("How to play")
+  expect is_in_window(tab, ".help h2", 640, 360)
+}
+
 test "a tap that's interrupted is still one step, and two fingers are two" {
   tab = open_game()
   tab.finger_down(css("#scene"), 200.0, 400.0)
