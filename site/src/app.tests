@@ -161,6 +161,37 @@ test "the help opens at its top, even where it has to scroll" {
   expect is_in_window(tab, ".help h2", 640, 360)
 }
 
+// These are small phones less their browser's bars, and windows on each side of where the layout
+// changes.
+const small_windows = [
+  (320, 460), (320, 568), (375, 553), (500, 400), (568, 320), (640, 280), (576, 512), (576, 513),
+  (577, 513), (833, 513),
+]
+
+test "everything is in view in any small window, before a night, after it and in the help" {
+  set_time_limit(300s)
+  tab = open_game()
+  tab.click("Night 5")
+  shown = each(".briefing", ".outcome", ".help")
+  if shown == ".outcome" {
+    stamp(tab)
+    wait(3s)
+  }
+
+  for (width, height) in small_windows {
+    tab.resize(width, height)
+    if shown == ".help" { tab.click("How to play") }
+    parts = if shown == ".help" {
+      ".help :is(h2, button)"
+    } else {
+      "button, canvas, .gauge, {shown}"
+    }
+
+    expect (width, height, is_in_window(tab, parts, width, height)) == (width, height, true)
+    if shown == ".help" { tab.press("escape") }
+  }
+}
+
 test "a tap that's interrupted is still one step, and two fingers are two" {
   tab = open_game()
   tab.finger_down(css("#scene"), 200.0, 400.0)
