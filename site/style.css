@@ -21,7 +21,7 @@ body {
 
 .game {
   display: grid;
-  grid-template: auto minmax(14rem, 1fr) auto / minmax(0, 1fr);
+  grid-template: auto minmax(6rem, 1fr) auto / minmax(0, 1fr);
   height: 100dvh;
   background: var(--night);
   outline: none;
@@ -277,6 +277,14 @@ kbd {
   color: var(--gold);
 }
 
+/* The button has the focus, so it would scroll the help to its foot unless it stayed in view. */
+.help button {
+  position: sticky;
+  bottom: 0;
+  display: block;
+  margin-left: auto;
+}
+
 .examples {
   display: grid;
   grid-template-columns: 1fr 1fr;
@@ -336,7 +344,7 @@ kbd {
 }
 
 /* On an upright phone, the instruments stack up, and Step goes under the thumb. */
-@media (max-width: 36rem) {
+@media (max-width: 36rem) and (orientation: portrait), (max-width: 36rem) and (height > 32rem) {
   header nav {
     order: 1;
     width: 100%;
@@ -401,11 +409,7 @@ kbd {
 }
 
 /* On a phone that's lying down, the picture gets nearly all the height. */
-@media (max-height: 32rem) and (min-width: 36rem) {
-  .game {
-    grid-template-rows: auto minmax(11rem, 1fr) auto;
-  }
-
+@media (max-height: 32rem) and (orientation: landscape) {
   .game > header {
     padding-block: 0.15rem;
   }
