@@ -152,7 +152,7 @@ header nav, .tools {
   gap: 0.35rem;
 }
 
-.tools button {
+.tools > button {
   background: none;
   color: var(--moonlight);
 }
