@@ -21,6 +21,10 @@ claim before Heist.step(_) {
 claim never uses Heist.step except [game.press, game.tick]
 claim never uses Heist.tick except [game.catch_up]
 
+// The thief never steps by herself in a player's night, and a night that's shown saves no stars.
+claim before game.step() { game.is_showing or game.catch_up returned _ }
+claim before game.save_stars(_, _) { not game.is_showing }
+
 // A key that's held down is still only one press.
 fn hear_step_key(event: KeyEvent) {
   if event.key is not " " | "Enter" or has_modifier(event) { return }

@@ -90,7 +90,7 @@ pub fn Heist.step(edit self) {
     identical(self, old self)
   }
 
-  // No press is lost to a panic.
+  // This covers the step alone, and not the clock and the sound that a press also runs.
   claim never panics
 
   // The step itself doesn't disturb him. Only its tremor can, once that has reached him.

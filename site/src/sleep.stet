@@ -17,6 +17,11 @@ pub fn stir_after(stir: Stir, motion: Int) -> Stir {
   claim if motion.abs() <= calm_limit { result < stir or result == 0 }
   claim if motion.abs() > calm_limit { result > stir or result == waking_point }
 
+  // He can't sleep through just anything: 300 ticks of twice the calm limit would wake him.
+  claim if motion.abs() >= 2 * calm_limit {
+    (result - stir) * 300 >= waking_point or result == waking_point
+  }
+
   excess = motion.abs() - calm_limit
   if excess > 0 { min(stir + excess, waking_point) } else { max(stir - settling, 0) }
 }
