@@ -79,7 +79,14 @@ fn play(
   delay: F64 = 0.0,
 ) {
   if @is_muted { return }
-  if @audio is none and window.supports("AudioContext") { @audio = AudioContext() }
+  if @audio is none and window.supports("AudioContext") {
+    // If the browser's refusal were left to panic, it would undo the step that this note is for.
+    @audio = AudioContext() catch e {
+      Log.line("no sound: {e}")
+      return
+    }
+  }
+
   context = @audio else return
   start = context.current_time + delay
   tone = OscillatorNode(context, type: wave)
