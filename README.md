@@ -11,6 +11,23 @@ It's written in Stet, whose pages are experimental. It has only been tried in Ch
     stet prove
     stet release        # writes the site to site/dist
 
+## Questions for the owner
+
+1. **Should a steady beat be able to win?** A press every 320 ms wins the first night with two stars,
+   with no thought for the regions' rates. The beats that win are listed below. Waking him sooner
+   would end that, and would forgive a beginner less.
+2. **Should the last steps count in full?** She's safe two seconds after her last step, however he's
+   ringing, so on the first night the last pair can be stamped together. The climb could instead
+   last until he's calm.
+3. **Should the meter go on after the night ends?** It stops at its last reading, which can be in the
+   red after an escape, while the ripples die away. It could die away with them.
+4. **Should the loot show in the ripples?** The cloth moves 23% less down his side, where the way back
+   runs. So on nights 1 and 2 a loaded step ripples a little less than a light one, though the meter
+   and the trace show it as heavier. The cloth could move as much there as on top.
+5. **Should a late press be backdated?** One that reaches the page only after a later frame counts
+   from that frame. A busy Chromium doesn't cause that, but a laggy keyboard could: 100 ms on every
+   second step costs the first night's star for softness. Backdating would mean rewinding the heist.
+
 ## Playing
 
 Press **Space**, or tap the picture, to step. **R** starts over, and **Show me** plays the night for
@@ -36,27 +53,30 @@ would overflow at times near Int's limits, but a heist's times are proved to sta
 
 | Rule | Where |
 |-|-|
-| While the thief is on foot, a step moves her exactly one foothold, and starts one tremor at that moment, with that foothold's rate and force. It can't panic. Time passing never moves her. | heist.stet |
+| While the thief is on foot, a step moves her exactly one foothold, and starts one tremor at that moment, with that foothold's rate and force. The step itself can't panic. Time passing never moves her. | heist.stet |
 | The meter's reading is the sum of every step's tremor as it reaches his head, and no step or tick takes a tremor away. | heist.stet, tremor.stet |
 | Every tremor gets to his head, at between about two thirds of its force and all of it. A heavier step never shakes him less. | tremor.stet |
 | Two equal steps on one region, half a wobble apart, leave at most a sixteenth of one step's force (plus rounding) once the second has arrived. A whole wobble apart, they at least double the first. | tremor.stet |
 | The belly, ribs and collarbone all ring at different rates. Half and a third of each wobble are whole ticks of the 10 ms clock, so a step can land exactly on its beat. | tremor.stet, heist.stet |
 | A step on a foothold of the trip back is heavier than one on a like foothold of the trip out. | night.stet |
-| His stirring changes only with the meter's reading. It falls while that's calm, until it's 0. It always rises while it isn't, and rises no less for more motion. He wakes exactly when it's full. | heist.stet, sleep.stet |
+| His stirring changes only with the meter's reading. It falls while that's calm, until it's 0. It always rises while it isn't, and rises no less for more motion. Three seconds at twice the calm limit would fill it. He wakes exactly when it's full. | heist.stet, sleep.stet |
 | Nobody escapes without treading on every foothold. The candle can't end a heist early or during the climb, and nobody is still on foot once it's out. | heist.stet |
 | A heist has stars only if it's an escape, which earns one. It earns another exactly when his stirring never read more than 40%, and another exactly when her last step came within the night's par of her first. | stars.stet, heist.stet |
 | Adding a result keeps the better of it and that night's best, and changes no other night's. | stars.stet |
-| Nothing takes a step but a press and the clock, and a press runs the clock on before it steps. That the clock steps only for Show me is only tested. | app.stet |
+| Nothing takes a step but a press and the clock, and a press runs the clock on before it steps. The clock steps only during Show me, and the function that saves stars isn't called then. | app.stet |
 | The trace calls its painter once for every tremor of the heist that it's given. | picture/trace.stet |
 
 The proofs stop short of the screen and the keys. None says what a canvas shows, which heist it's
-handed, how many steps an event takes, or which time a press runs the clock to. The last two rows
-also rest on Stet's experimental model of a page.
+handed, how many steps an event takes, which time a press runs the clock to, or what's saved. Nor is
+it proved that a tick can't panic. The last two rows also rest on Stet's experimental model of a
+page.
 
 ### Only tested
 
 - That a key, click or tap is exactly one step, however long it's held, and is timed by its own time
-  stamp when no frame has come since the last.
+  stamp when no frame has come since the last. That it can't go on to press a card's button.
+- That the page keeps the focus, without which a key would be timed by when it was handled.
+- That a night goes by exactly the time that it's in view, at as little as one frame a second.
 - That a tremor is shaped like a fading sine wave, and that threes and buttons cancel. The rates,
   the loads, the pars, and how fast he stirs and settles. Whole nights with sloppy timing are
   compared with a plain model at every tick.
@@ -75,20 +95,26 @@ also rest on Stet's experimental model of a page.
   | 5 | 440 to 470 |
 
 - That the cloth under her swings at its region's rate, after every step of every night.
+- That between presses the thief never jumps from one place to another, however the night ends.
 - That the pictures show what the rules say. The tests read the canvases' pixels at chosen moments,
   nearly all on the first night:
   - the needle, and the thief on her foothold, after every step out and back
   - the ripples and the dial on each region, in both directions
   - each tremor's mark and line on the trace, and their sum, on the way back
   - the candle, the spoon and his waking
-- The advice and verdicts, the figures on the page, saving, pausing, that Show me earns no stars,
-  and the fit on a phone.
+- The advice and verdicts, the figures on the page, saving, and the fit in windows down to 320 by
+  460 and 640 by 280.
 
-### Not checked
+### Not checked by any test
 
-- How the sound comes out. Nobody has listened to it.
-- A click on Step from assistive technology, which the test browser can't send.
-- A press that's handled late. In the test browser, a press is always handled at once.
+These were tried by hand in Chromium, since the test browser can't do them.
+
+- The sound. Its notes come on their beats, muting stops them, and the game plays on if the browser
+  refuses it. Nobody has listened to it.
+- A click on Step with no pointer behind it. A script's click is one step, but no screen reader has
+  been tried.
+- A press that's handled late, because the page is busy. It keeps its own time, even with the
+  processor slowed twentyfold.
 
 ## Choices where the brief was silent
 
@@ -101,7 +127,7 @@ also rest on Stet's experimental model of a page.
   the way back runs. That and how the ripples spread are only a picture, and the meter doesn't
   depend on them.
 - The clock never runs backward, so a press that's heard only after a later frame counts from that
-  frame. A gap between frames, as in a hidden tab, counts as 250 ms at most.
+  frame. A stall of the screen counts as time, unless it's over 2 s, when it counts as none.
 
 ## The code
 
