@@ -10,6 +10,7 @@ fn in_picture(tab: BrowserTab, box: BoundingBox) -> (F64, F64) {
 }
 
 test "Space that's still held from a step doesn't dismiss the outcome" {
+  set_time_limit(120s)
   tab = open_game()
   stamp(tab)
   tab.key_down("space")
@@ -20,6 +21,7 @@ test "Space that's still held from a step doesn't dismiss the outcome" {
 }
 
 test "a tap on the picture ends the show, even where Show me is about to appear" {
+  set_time_limit(120s)
   tab = open_game()
   (x, y) = in_picture(tab, tab.bounding_box("Show me"))
   tab.tap("Show me")

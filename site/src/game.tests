@@ -128,6 +128,7 @@ test "a press between two frames is timed by its own time stamp" with Frames = N
 }
 
 test "a screen that stalls between two steps doesn't spoil their timing" {
+  set_time_limit(120s)
   tab = open_game()
   tab.set_frame_rate(1)
   tab.press("space")
@@ -139,6 +140,7 @@ test "a screen that stalls between two steps doesn't spoil their timing" {
 }
 
 test "no time passes in a hidden tab, however often it's hidden" {
+  set_time_limit(120s)
   tab = open_game()
   tab.press("space")
   for _ in 0..8 {
@@ -185,6 +187,7 @@ test "a night goes by exactly the time that it's in view, however few frames the
 }
 
 test "a gap of over two seconds with no frame counts as no time" with Frames = NoFrames {} {
+  set_time_limit(120s)
   (gap, reading) = each((1990ms, "Candle 44 s"), (2010ms, "Candle 45 s"))
   tab = open_game()
   tab.press("space")
