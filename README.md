@@ -11,23 +11,6 @@ It's written in Stet, whose pages are experimental. It has only been tried in Ch
     stet prove
     stet release        # writes the site to site/dist
 
-## Questions for the owner
-
-1. **Should a steady beat be able to win?** A press every 320 ms wins the first night with two stars,
-   with no thought for the regions' rates. The beats that win are listed below. Waking him sooner
-   would end that, and would forgive a beginner less.
-2. **Should the last steps count in full?** She's safe two seconds after her last step, however he's
-   ringing, so on the first night the last pair can be stamped together. The climb could instead
-   last until he's calm.
-3. **Should the meter go on after the night ends?** It stops at its last reading, which can be in the
-   red after an escape, while the ripples die away. It could die away with them.
-4. **Should the loot show in the ripples?** The cloth moves 23% less down his side, where the way back
-   runs. So on nights 1 and 2 a loaded step ripples a little less than a light one, though the meter
-   and the trace show it as heavier. The cloth could move as much there as on top.
-5. **Should a late press be backdated?** One that reaches the page only after a later frame counts
-   from that frame. A busy Chromium doesn't cause that, but a laggy keyboard could: 100 ms on every
-   second step costs the first night's star for softness. Backdating would mean rewinding the heist.
-
 ## Playing
 
 Press **Space**, or tap the picture, to step. **R** starts over, and **Show me** plays the night for
@@ -126,8 +109,12 @@ These were tried by hand in Chromium, since the test browser can't do them.
   shrink with its ringing. But the cloth only stretches so far, and moves less down his side, where
   the way back runs. That and how the ripples spread are only a picture, and the meter doesn't
   depend on them.
-- The clock never runs backward, so a press that's heard only after a later frame counts from that
-  frame. A stall of the screen counts as time, unless it's over 2 s, when it counts as none.
+- A steady beat may win, but never the star for softness.
+- The climb takes two seconds, however he's ringing. So on the first night the last pair can be
+  stamped together.
+- A late press isn't backdated. The clock never runs backward, so one that's heard only after a
+  later frame counts from that frame.
+- A stall of the screen counts as time, unless it's over 2 s, when it counts as none.
 
 ## The code
 
