@@ -1,5 +1,5 @@
 import test_tabs { BrowserTab, TestColor, css, open_tab, wait }
-import ./playing { Twins }
+import ./playing { Twins, open_game, outcome, stamp }
 
 with test_tabs
 
@@ -99,6 +99,62 @@ test "the needle stays in the red where it woke him" {
   for _ in 0..3 { twins.step() }
   twins.pass(3000)
   expect twins.heist.stage == :woken and check_meter(twins)
+}
+
+// Checks the needle and its spoken label against this motion.
+fn check_needle(tab: BrowserTab, motion: Int) {
+  is_red = motion.abs() > 500
+  expect meter_color(tab, F64(motion)) == if is_red { red } else { white }
+  expect tab.name_of(css("#meter")) == "The needle is in the {if is_red { "red" } else { "green" }}"
+}
+
+// Plays the first night in time, but with the last two presses together, until she's away.
+fn escape_with_a_stamp() -> Twins {
+  var twins = Twins(:spoon)
+  for _ in 0..19 { twins.step_in_time(1400) }
+  twins.step()
+  twins.pass(2000)
+  twins
+}
+
+test "after an escape the needle swings on into the red and dies away, and he never wakes" {
+  set_time_limit(180s)
+  tab = escape_with_a_stamp().tab
+  check_needle(tab, 1011)
+  wait(600ms)
+  check_needle(tab, -215)
+  wait(400ms)
+  check_needle(tab, -1371)
+  wait(9300ms)
+  check_needle(tab, 0)
+  expect gauges(tab)[0] == "Stirring 53%" and tab.count(css(".goals .met")) == 2
+  expect outcome(tab)
+    == ["The Silver Spoon is yours", "There and back in 17.73 s, and his stirring peaked at 53%."]
+}
+
+test "the needle dies away after he wakes, and after the candle goes out" {
+  set_time_limit(180s)
+  tab = open_game()
+  stamp(tab)
+  wait(670ms)
+  check_needle(tab, 2000)
+  wait(500ms)
+  check_needle(tab, -2000)
+  wait(11_500ms)
+  check_needle(tab, 0)
+  expect gauges(tab)[0] == "Stirring 100%"
+
+  tab.click("Start over")
+  tab.press("space")
+  wait(44_300ms)
+  tab.press("space")
+  wait(700ms)
+  expect tab.is_visible("It's too dark to find another foothold.")
+  check_needle(tab, 673)
+  wait(400ms)
+  check_needle(tab, -136)
+  wait(11_600ms)
+  check_needle(tab, 0)
 }
 
 test "the candle waits for the first step, and for a tab that's hidden" {
