@@ -1,5 +1,8 @@
+import random
 import test_tabs { BrowserTab, TestColor, css, open_tab, wait }
 import ./playing { Twins, open_game, outcome, stamp }
+import ./rehearsal { pause_before }
+import ./thieves { played }
 
 with test_tabs
 
@@ -155,6 +158,67 @@ test "the needle dies away after he wakes, and after the candle goes out" {
   check_needle(tab, -136)
   wait(11_600ms)
   check_needle(tab, 0)
+}
+
+type Ending = escape | waking | darkness | show
+
+// Plays a night up to the moment at which it ends in this way.
+fn Ending.reach(self) -> Twins {
+  if self == :escape { return escape_with_a_stamp() }
+
+  var twins = Twins(:purse)
+  if self == :show {
+    twins.tab.click("Show me")
+    twins.heist = played(:purse, pause_before)
+    wait(Duration.from_ms(twins.heist.time))
+  } else if self == :waking {
+    for _ in 0..7 { twins.step() }
+    while not twins.heist.stage.is_over() { twins.pass(10) }
+  } else {
+    twins.step()
+    twins.pass(44_900)
+
+    // These come too late to wake him, and would if they still counted.
+    for _ in 0..5 { twins.step() }
+    twins.pass(100)
+  }
+
+  expect twins.heist.stage.is_over()
+  twins
+}
+
+// The gauges, and a row of pixels along the trace, just off its middle.
+fn record_of_night(tab: BrowserTab) -> (List<Text>, List<TestColor>) {
+  box = tab.bounding_box(css("#trace"))
+  row = List.filled_by(60, x => tab.color_at(css("#trace"), box.width * F64(x) / 60.0, 41.0))
+  (gauges(tab), row)
+}
+
+test "after any ending the needle follows the motion at his head, and nothing else changes" {
+  set_time_limit(300s)
+  Twins { tab, heist } = each(Ending.all).reach()
+  tab.resize(1280, 800, pixel_ratio: 2.0)
+  at_end = record_of_night(tab)
+  var rng = random.new(1), since_end = 0, card = List<Text>()
+  while since_end < 12_500 {
+    gap = 10 * (1 + rng.below(120))
+    wait(Duration.from_ms(gap))
+    since_end += gap
+    motion = heist.tremors.sum(tremor => tremor.at_ear(heist.time + since_end))
+    check_needle(tab, motion.clamp(-2000, 2000))
+
+    // The show leaves little ringing, so this finds both edges of the needle.
+    for edge in [-20, 20] {
+      color = meter_color(tab, F64(motion.clamp(-2000, 2000) + edge), along: 75.0)
+      expect color == red or color == white
+    }
+
+    if card.is_empty() { card = tab.texts(css(".outcome, .goals .met, .unearned")) }
+    if since_end < 1400 { card.clear() }
+  }
+
+  expect record_of_night(tab) == at_end
+  expect tab.texts(css(".outcome, .goals .met, .unearned")) == card
 }
 
 test "the candle waits for the first step, and for a tab that's hidden" {
