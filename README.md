@@ -78,6 +78,8 @@ page.
   | 5 | 440 to 470 |
 
 - That the cloth under her swings at its region's rate, after every step of every night.
+- That the needle and its spoken label follow the motion at his head after each kind of ending,
+  while the outcome, the stars, the gauges and the trace stay put.
 - That between presses the thief never jumps from one place to another, however the night ends.
 - That the pictures show what the rules say. The tests read the canvases' pixels at chosen moments,
   nearly all on the first night:
@@ -112,6 +114,8 @@ These were tried by hand in Chromium, since the test browser can't do them.
 - A steady beat may win, but never the star for softness.
 - The climb takes two seconds, however he's ringing. So on the first night the last pair can be
   stamped together.
+- After any ending, the needle goes on following the motion at his head until that dies away. The
+  outcome, the stars, the gauges and the trace stay as they were, even if it goes into the red.
 - A late press isn't backdated. The clock never runs backward, so one that's heard only after a
   later frame counts from that frame.
 - A stall of the screen counts as time, unless it's over 2 s, when it counts as none.

@@ -8,7 +8,7 @@ import ./picture/trace
 import ./sleep { calm_limit }
 
 fn current_shot(now: F64) -> Shot {
-  Shot { heist: game.heist, time: game.heist.time + game.time_since_end, seconds: now / 1000.0 }
+  Shot { heist: game.heist, time: game.ringing_time, seconds: now / 1000.0 }
 }
 
 fn film_scene(canvas: HTMLCanvasElement) {
@@ -46,8 +46,8 @@ pub view Meter() {
   <canvas
     id="meter"
     role="img"
-    aria-label="The needle is in the {if game.heist.meter().abs() > calm_limit { "red" } else { "green" }}"
-    on.mount={await film(element, sheet => meter.paint(sheet, game.heist.meter()))}
+    aria-label="The needle is in the {if game.motion_at_head.abs() > calm_limit { "red" } else { "green" }}"
+    on.mount={await film(element, sheet => meter.paint(sheet, game.motion_at_head))}
   ></canvas>
 }
 

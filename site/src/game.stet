@@ -6,6 +6,7 @@ import ./night { Night }
 import ./rehearsal
 import ./sound
 import ./stars { Record }
+import ./tremor { motion_at_ear }
 
 // A player can keep the beat through a stall of the screen, so that counts as time. A longer gap
 // than this, as when the computer sleeps, counts as none.
@@ -26,7 +27,7 @@ pub var is_showing = false
 pub var is_paused = false
 
 // How many milliseconds ago the heist ended.
-pub var time_since_end = 0
+var time_since_end = 0
 
 // The browser's time, up to which the heist has been run.
 var clock = 0.0
@@ -35,6 +36,12 @@ var clock = 0.0
 var was_hidden = false
 
 pub live shows_outcome = @time_since_end >= outcome_delay
+
+// The heist's own time stops when it ends, but its tremors ring on. This is the time that they keep.
+pub live ringing_time = @heist.time + @time_since_end
+
+// What the needle shows, during a heist and after it.
+pub live motion_at_head = motion_at_ear(@heist.tremors, @ringing_time)
 
 pub fn begin(night: Night) {
   @heist = Heist(night)

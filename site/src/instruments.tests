@@ -72,14 +72,18 @@ test "a second step a full wobble later doubles the needle's swing, and he stirs
   expect bars.map(bar => (bar.width / track.width * 100.0).round()) == [17.0, 95.0]
 }
 
+// Checks the needle and its spoken label against this motion.
+fn check_needle(tab: BrowserTab, motion: Int) {
+  is_red = motion.abs() > 500
+  expect meter_color(tab, F64(motion)) == if is_red { red } else { white }
+  expect tab.name_of(css("#meter")) == "The needle is in the {if is_red { "red" } else { "green" }}"
+}
+
 // Returns whether the needle is in the red.
 fn check_meter(twins: Twins) -> Bool {
-  (tab, reading) = (twins.tab, twins.heist.meter())
-  is_red = reading.abs() > 500
-  expect meter_color(tab, F64(reading)) == if is_red { red } else { white }
-  expect tab.name_of(css("#meter")) == "The needle is in the {if is_red { "red" } else { "green" }}"
-  expect gauges(tab)[0] == "Stirring {twins.heist.stir / 1500}%"
-  is_red
+  check_needle(twins.tab, twins.heist.meter())
+  expect gauges(twins.tab)[0] == "Stirring {twins.heist.stir / 1500}%"
+  twins.heist.meter().abs() > 500
 }
 
 test "the needle shows the motion that stirs him after every step, out and back and on the rope" {
@@ -96,19 +100,12 @@ test "the needle shows the motion that stirs him after every step, out and back 
   expect twins.heist.stage == :climbing and twins.heist.meter().abs() > 200
 }
 
-test "the needle stays in the red where it woke him" {
+test "the needle is in the red at the moment that he wakes" {
   set_time_limit(120s)
   var twins = Twins(:purse)
   for _ in 0..3 { twins.step() }
-  twins.pass(3000)
+  while not twins.heist.stage.is_over() { twins.pass(10) }
   expect twins.heist.stage == :woken and check_meter(twins)
-}
-
-// Checks the needle and its spoken label against this motion.
-fn check_needle(tab: BrowserTab, motion: Int) {
-  is_red = motion.abs() > 500
-  expect meter_color(tab, F64(motion)) == if is_red { red } else { white }
-  expect tab.name_of(css("#meter")) == "The needle is in the {if is_red { "red" } else { "green" }}"
 }
 
 // Plays the first night in time, but with the last two presses together, until she's away.
