@@ -59,3 +59,29 @@ test "each region's ripple starts at its latest footfall, and lasts until its ow
     }
   }
 }
+
+// Plays in time up to this step, counting from 0, and takes it once all has died away.
+fn step_from_stillness(night: Night, step: Int) -> Heist {
+  var heist = Heist(night)
+  for foothold in night.route()[..step] {
+    pass_time(edit heist, pause_before(foothold))
+    heist.step()
+  }
+
+  pass_time(edit heist, 12_000)
+  heist.step()
+  expect heist.steps_taken() == step + 1
+  heist
+}
+
+// How far the cloth under her has sunk, this long after her last step.
+fn sinking(heist: Heist, age: Int) -> F64 {
+  spot = footholds.spot_of(heist.route, heist.steps_taken() - 1)
+  Surface(heist, heist.last_step_time() + age).point(spot).y - spot.at_rest().y
+}
+
+test "a loaded step on the belly sinks the cloth further than the first step did" {
+  (night, step, least) = each((Night.spoon, 18, 1.1), (Night.moon, 28, 1.2))
+  light = sinking(step_from_stillness(night, 0), 375)
+  expect sinking(step_from_stillness(night, step), 375) >= light * least
+}
