@@ -1,6 +1,7 @@
 import ../night { Night }
 import ../rehearsal { pause_before }
 import ../thieves { pass_time }
+import ./body { mattress_top }
 
 // How far the cloth has sunk under the thief, a quarter of a wobble after her last step.
 fn sunk_after(pauses: [Int]) -> F64 {
@@ -84,4 +85,41 @@ test "a loaded step on the belly sinks the cloth further than the first step did
   (night, step, least) = each((Night.spoon, 18, 1.1), (Night.moon, 28, 1.2))
   light = sinking(step_from_stillness(night, 0), 375)
   expect sinking(step_from_stillness(night, step), 375) >= light * least
+}
+
+// The sinking at each tick of a step's first two wobbles.
+fn swings_from_stillness(night: Night, step: Int) -> List<F64> {
+  heist = step_from_stillness(night, step)
+  List.filled_by(heist.route[step].region.wobble / 5, tick => sinking(heist, tick * 10))
+}
+
+test "from stillness, any loaded step ripples more than any like step out, at every moment" {
+  set_time_limit(120s)
+  night = each(Night.all)
+  route = night.route()
+  swings = List.filled_by(route.size, step => swings_from_stillness(night, step))
+  least = 1.0 + F64(night.load - 100) / 200.0
+  for back in route.size / 2..route.size {
+    for out in 0..route.size / 2 {
+      if route[out].region != route[back].region { continue }
+      if route[out].is_button() != route[back].is_button() { continue }
+      for tick, light in swings[out] {
+        expect swings[back][tick].abs() >= light.abs() * least - 0.001
+      }
+    }
+  }
+}
+
+test "however he's shaken, the nightshirt meets the mattress and doesn't sink through it" {
+  var heist = Heist(:moon)
+  for _ in 0..each(1, 6, 15, 30) { heist.step() }
+  for time in 0..1500 by 70 {
+    surface = Surface(heist, time)
+    for x in 110..=1110 by 40 {
+      expect surface.point(Spot { x: F64(x), depth: 1.0 }).y.is_near(mattress_top, 0.001)
+      for twentieth in 0..20 {
+        expect surface.point(Spot { x: F64(x), depth: F64(twentieth) / 20.0 }).y < mattress_top
+      }
+    }
+  }
 }
