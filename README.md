@@ -78,6 +78,8 @@ page.
   | 5 | 440 to 470 |
 
 - That the cloth under her swings at its region's rate, after every step of every night.
+- That from stillness, each loaded step moves the cloth under her further than any like step out, by
+  at least half of the load's extra. That the nightshirt still meets the mattress.
 - That the needle and its spoken label follow the motion at his head after each kind of ending,
   while the outcome, the stars, the gauges and the trace stay put.
 - That between presses the thief never jumps from one place to another, however the night ends.
@@ -108,9 +110,9 @@ These were tried by hand in Chromium, since the test browser can't do them.
 - The candle is there because waiting for each tremor to fade would otherwise always win. When it
   goes out the thief gives up, and the giant sleeps on.
 - Under the thief's feet, the ripples on the nightshirt keep each region's true beat, and grow and
-  shrink with its ringing. But the cloth only stretches so far, and moves less down his side, where
-  the way back runs. That and how the ripples spread are only a picture, and the meter doesn't
-  depend on them.
+  shrink with its ringing. The cloth moves as freely on the way back as on the way out, so the loot
+  shows in the ripples, but it only stretches so far. That and how the ripples spread are only a
+  picture, and the meter doesn't depend on them.
 - A steady beat may win, but never the star for softness.
 - The climb takes two seconds, however he's ringing. So on the first night the last pair can be
   stamped together.

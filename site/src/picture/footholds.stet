@@ -8,7 +8,7 @@ import ./pen { Pen, Point, disc, line_through, oval }
 
 // The way out runs along his skyline, and the way back is lower down his side.
 const outward_depth = 0.09
-const homeward_depth = 0.48
+pub const homeward_depth = 0.48
 
 // The footholds of one figure sit closer to each other than to their neighbors.
 fn gap_before(foothold: Foothold) -> F64 {

@@ -1,5 +1,6 @@
 // The shape of the nightshirt at one moment. Each region's ringing spreads in rings from the
 // thief's latest footfall there, so a step that cancels the ringing stops the rings too.
+import ../coach { stillness }
 import ../heist { Heist }
 import ../ringing { Ringing }
 import ../tremor { Region }
@@ -30,12 +31,15 @@ fn ripple_of(heist: Heist, region: Region, time: Int) -> Ripple? {
   latest = try heist.tremors.find_last_where(tremor => tremor.region == region)
   if heist.tremors[latest].strength(time) == 0 { return none }
 
-  // The source slides over from the footfall before, so that the rings don't jump.
+  // The source slides over from the footfall before, so that the rings don't jump. The less of them
+  // is left, the nearer to her it starts, so a step from stillness sinks the cloth right under her.
+  stepped_at = heist.tremors[latest].at
+  left_ringing = min(Ringing(heist.tremors[..latest], region, stepped_at).size / stillness, 1.0)
   before = heist.tremors[..latest].find_last_where(tremor => tremor.region == region) else latest
   from = footholds.spot_of(heist.route, before).at_rest()
   to = footholds.spot_of(heist.route, latest).at_rest()
   Ripple {
-    source: from + (to - from) * eased(F64(time - heist.tremors[latest].at) / 250.0),
+    source: to + (from - to) * left_ringing * (1.0 - eased(F64(time - stepped_at) / 250.0)),
     heights: List.filled_by(
       samples,
       sample => height(heist, region, time, F64(sample) * sample_gap),
@@ -59,11 +63,14 @@ fn Ripple.height_at(self, point: Point) -> F64 {
   @heights[inner] * (1.0 - part) + @heights[inner + 1] * part
 }
 
-// Where a spot on the nightshirt is now. The cloth is held still where it meets the mattress, and
-// can only stretch so far.
+// The cloth moves as freely on the way back as on the way out, so that the loot's weight shows.
+// Below that it tightens, and is held still where it meets the mattress.
+fn slack(depth: F64) -> F64 { min((1.0 - depth) / (1.0 - footholds.homeward_depth), 1.0) }
+
+// Where a spot on the nightshirt is now. The cloth can only stretch so far.
 pub fn Surface.point(self, spot: Spot) -> Point {
   rest = spot.at_rest()
   var total = 0.0
   for ripple in @ripples { total += ripple.height_at(rest) }
-  rest + Point { y: sag * 3.0 * (total / 3.0).tanh() * (1.0 - spot.depth * spot.depth) }
+  rest + Point { y: sag * 3.0 * (total / 3.0).tanh() * slack(spot.depth) }
 }

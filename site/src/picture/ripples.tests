@@ -21,11 +21,10 @@ test "the cloth sinks under a step, lies flat if it's canceled, and sinks more i
   expect 32.0 < sunk_after([0, 1500]) < 42.0
 }
 
-// By the rules' own tremors: 21 units to a plain step, easing off toward 63, and less down his
-// side.
-fn expected_sinking(heist: Heist, region: Region, spot: Spot, time: Int) -> F64 {
+// By the rules' own tremors: 21 units to a plain step, easing off toward 63, on both trips.
+fn expected_sinking(heist: Heist, region: Region, time: Int) -> F64 {
   swing = heist.tremors.filter(tremor => tremor.region == region).sum(tremor => tremor.swing(time))
-  63.0 * (F64(swing) / 3000.0).tanh() * (1.0 - spot.depth * spot.depth)
+  63.0 * (F64(swing) / 3000.0).tanh()
 }
 
 test "after every step of every night, the cloth under her swings as that region does" {
@@ -35,10 +34,15 @@ test "after every step of every night, the cloth under her swings as that region
     heist.step()
     spot = footholds.spot_of(heist.route, step)
 
-    // The rings take 250 ms to center on her. What's left in the other regions moves her a little.
+    // The rings take 250 ms to center on her.
     for time in heist.time + 250..heist.time + 2 * foothold.region.wobble by 90 {
-      sunk = Surface(heist, time).point(spot).y - spot.at_rest().y
-      expect sunk.is_near(expected_sinking(heist, foothold.region, spot, time), 2.5)
+      expected = spot.at_rest().y + expected_sinking(heist, foothold.region, time)
+      own = ripple_of(heist, foothold.region, time) else panic("no ripple")
+      expect Surface { ripples: [own] }.point(spot).y.is_near(expected, 0.8)
+
+      // What's left in the other regions moves her a little, and more so with the loot.
+      leftovers = if foothold.trip == :out { 2.5 } else { 3.2 }
+      expect Surface(heist, time).point(spot).y.is_near(expected, leftovers)
     }
   }
 }
