@@ -1,5 +1,5 @@
 import test_tabs { BoundingBox, BrowserTab, css, wait }
-import ./playing { open_game, outcome, progress, stamp }
+import ./playing { open_game, outcome, progress, stamp, steal_spoon }
 
 with test_tabs
 
@@ -87,4 +87,26 @@ test "no press that began before a card appeared can work any of its buttons" {
     wait(400ms)
     expect tab.count(css(card)) == 1
   }
+}
+
+fn briefing(tab: BrowserTab) -> Text { tab.texts(css(".briefing h2")).join("") }
+
+test "Space goes on to the next night after a click on the picture, on Sound or through the help" {
+  set_time_limit(300s)
+  tab = open_game()
+  steal_spoon(tab, 1400ms)
+  tab.click(each(css("#scene"), "Sound", "How to play"))
+  if tab.is_visible("Got it") { tab.click("Got it") }
+  tab.press("space")
+  expect briefing(tab) == "Night 2 The Golden Egg" and progress(tab) == "0 of 24"
+}
+
+test "Space on Try again, when Tab has reached it, plays the same night" {
+  set_time_limit(120s)
+  tab = open_game()
+  steal_spoon(tab, 1400ms)
+  tab.press("tab")
+  expect tab.is_focused("Try again")
+  tab.press("space")
+  expect briefing(tab) == "Night 1 The Silver Spoon"
 }
