@@ -110,3 +110,101 @@ test "Space on Try again, when Tab has reached it, plays the same night" {
   tab.press("space")
   expect briefing(tab) == "Night 1 The Silver Spoon"
 }
+
+// Whatever a pointer can do while a card shows, short of beginning a night.
+type Fidget = click(Text) | tap(Text) | right_click(Text) | slide_off_step | help(Text)
+
+fn fidgets() -> List<Fidget> {
+  parts = ["#scene", "h1", ".outcome h2", "#step", "#trace", "[aria-label=Sound]"]
+  parts.map(part => Fidget.click(part))
+    + parts.map(part => Fidget.tap(part))
+    + [:right_click("#scene"), :right_click("#step"), :slide_off_step]
+    + [:help("escape"), :help("space"), :help("enter")]
+}
+
+fn Fidget.perform(self, tab: BrowserTab) {
+  match self {
+    :click(part) => tab.click(css(part))
+    :tap(part) => tab.tap(css(part))
+    :right_click(part) => tab.right_click(css(part))
+    :slide_off_step => {
+      tab.hover(css("#step"))
+      tab.pointer_down()
+      tab.hover(css("#trace"))
+      tab.pointer_up()
+    }
+    :help(closing_key) => {
+      tab.click("How to play")
+      tab.press(closing_key)
+    }
+  }
+}
+
+test "whatever the pointer has done, a fresh key works the first button and a held one doesn't" {
+  set_time_limit(300s)
+  key = each("space", "enter")
+  tab = open_game()
+  tab.set_frame_rate(1)
+  tab.click("Night 3")
+  for fidget in fidgets() {
+    // A key that's down already can't close the help.
+    is_held = fidget != :help(key)
+    stamp(tab)
+    if is_held { tab.key_down(key) }
+    wait(3s)
+    fidget.perform(tab)
+    if is_held {
+      tab.key_repeat(key)
+      tab.key_up(key)
+    }
+
+    expect (fidget, tab.count(css(".outcome"))) == (fidget, 1)
+
+    // The fresh key is held for a moment too, which mustn't go on to take a step.
+    tab.key_down(key)
+    tab.key_repeat(key)
+    tab.key_up(key)
+    expect (fidget, briefing(tab), progress(tab)) == (fidget, "Night 3 The Fat Purse", "0 of 28")
+  }
+}
+
+test "after Show me, a fresh key plays the same night wherever the focus has been" {
+  set_time_limit(300s)
+  tab = open_game()
+  tab.set_frame_rate(1)
+  for fidget in [Fidget.click("h1"), :click("[aria-label=Sound]"), :help("escape")] {
+    tab.click("Show me")
+    wait(23s)
+    fidget.perform(tab)
+    expect tab.is_visible("Let me try")
+    tab.press("enter")
+    expect (fidget, briefing(tab)) == (fidget, "Night 1 The Silver Spoon")
+  }
+}
+
+test "while the outcome shows, each button that Tab reaches keeps its own keys" {
+  set_time_limit(300s)
+  key = each("space", "enter")
+  tab = open_game()
+  tab.set_frame_rate(1)
+
+  // From Try again: how many times to press Tab, or Shift and Tab, and what then shows.
+  for (tabs, shown) in [
+    (1, css("#advice em")),
+    (2, css(".outcome")),
+    (-1, css(".help")),
+    (-2, css(".game:has(.outcome) [aria-label=Sound][aria-pressed=false]")),
+    (-4, css(".briefing h2", text: "Night 5 The Bottled Moon")),
+  ] {
+    tab.click("Night 1")
+    stamp(tab)
+    wait(3s)
+    for _ in 0..tabs.abs() {
+      tab.press(if tabs > 0 { "tab" } else { "shift+tab" })
+    }
+
+    tab.press(key)
+    expect (shown, tab.count(shown)) == (shown, 1)
+    tab.press("escape")
+  }
+}
