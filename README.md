@@ -14,7 +14,8 @@ It's written in Stet, whose pages are experimental. It has only been tried in Ch
 ## Playing
 
 Press **Space**, or tap the picture, to step. **R** starts over, and **Show me** plays the night for
-you.
+you. While the card at the end of a night shows, Space or Enter works its first button, unless
+you've gone to another with Tab.
 
 - **The dial** over the thief goes round once a wobble. Step as its bead crosses the green. After a
   fumble, the green moves to where the next steps can make up for it.
@@ -58,6 +59,8 @@ page.
 
 - That a key, click or tap is exactly one step, however long it's held, and is timed by its own time
   stamp when no frame has come since the last. That it can't go on to press a card's button.
+- That a fresh Space or Enter works the first button of the card at the end of a night, wherever
+  the player has clicked or tapped, and that a button reached by Tab keeps its own keys.
 - That the page keeps the focus, without which a key would be timed by when it was handled.
 - That a night goes by exactly the time that it's in view, at as little as one frame a second.
 - That a tremor is shaped like a fading sine wave, and that threes and buttons cancel. The rates,

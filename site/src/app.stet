@@ -26,15 +26,17 @@ claim before game.step() { game.is_showing or game.catch_up returned _ }
 claim before game.save_stars(_, _) { not game.is_showing }
 
 // A key that's held down is still only one press.
-fn hear_step_key(event: KeyEvent) {
+fn hear_step_key(event: KeyEvent, goes_on: Bool = false) {
   if event.key is not " " | "Enter" or has_modifier(event) { return }
   event.prevent_default()
-  if not event.repeat { game.press(event.time_stamp) }
+  if event.repeat { return }
+  if goes_on { game.go_on() } else { game.press(event.time_stamp) }
 }
 
-// The step keys work with no button focused too, but any other button keeps them for itself.
+// The step keys work with no button focused too, where they stand for the first button of a card
+// that closes the night. Any other button keeps them for itself.
 fn hear_key(event: KeyEvent) {
-  if event.target_is_self { hear_step_key(event) }
+  if event.target_is_self { hear_step_key(event, goes_on: game.shows_outcome) }
 
   // Space that's still held from a step mustn't press a button that has since taken the focus.
   if event.key == " " and event.repeat { event.prevent_default() }
@@ -57,7 +59,7 @@ view Page() {
     <div class="stage">
       <Scene/>
       if game.is_showing {
-        if game.shows_outcome { <EndOfShow night={game.heist.night}/> }
+        if game.shows_outcome { <EndOfShow/> }
       } else if game.shows_outcome {
         <Outcome heist={game.heist}/>
       } else if game.heist.stage == :waiting {
@@ -76,7 +78,8 @@ view Page() {
 }
 
 // This steps as the pointer goes down, since a click comes too late to keep time by. A click with
-// no pointer behind it comes from assistive technology.
+// no pointer behind it comes from assistive technology. Once the outcome shows there's no step to
+// take, so a pointer mustn't bring the focus here.
 view StepButton() {
   live label = if game.is_showing { "My turn" } else { "Step" }
 
@@ -86,6 +89,11 @@ view StepButton() {
     class.spent={not game.is_showing and not game.heist.stage.takes_steps()}
     aria-label={@label}
     on.pointerdown={game.press_pointer(event)}
+    on.mousedown={
+      if not game.shows_outcome { return }
+      event.prevent_default()
+      game.return_focus()
+    }
     on.click={if event.click_count == 0 { game.press(event.time_stamp) }}
     on.keydown={hear_step_key(event)}
     on.keyup.space.prevent={}

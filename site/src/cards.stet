@@ -20,32 +20,34 @@ pub view Briefing(night: Night) {
 }
 
 pub view Outcome(heist: Heist) {
-  live next_night = if heist.stage == :escaped { heist.night.next() } else { none }
-
   <section class="sheet outcome" aria-label="Outcome">
     <h2>{words.headline(heist)}</h2>
     <p>{words.summary(heist)}</p>
     if heist.stage == :escaped { <Goals heist={heist}/> }
     <div class="row">
-      if @next_night is some(night) {
-        <button class="primary" autofocus on.click={game.begin(night)}>"Next night"</button>
+      if game.next_night is not none {
+        <GoOn label="Next night"/>
         <button on.click={game.begin(heist.night)}>"Try again"</button>
       } else {
-        <button class="primary" autofocus on.click={game.begin(heist.night)}>"Try again"</button>
+        <GoOn label="Try again"/>
       }
       if heist.stage != :escaped { <button on.click={game.show_how()}>"Show me"</button> }
     </div>
   </section>
 }
 
-pub view EndOfShow(night: Night) {
+pub view EndOfShow() {
   <section class="sheet outcome" aria-label="Outcome">
     <h2>"That's how it's done"</h2>
     <p>"In the trace below, each step starts a swing, and the steps after it flatten it."</p>
     <div class="row">
-      <button class="primary" autofocus on.click={game.begin(night)}>"Let me try"</button>
+      <GoOn label="Let me try"/>
     </div>
   </section>
+}
+
+view GoOn(label: Str) {
+  <button id="go-on" class="primary" autofocus on.click={game.go_on()}>{label}</button>
 }
 
 view Goals(heist: Heist) {

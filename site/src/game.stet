@@ -37,6 +37,9 @@ var was_hidden = false
 
 pub live shows_outcome = @time_since_end >= outcome_delay
 
+// Only a player's own escape leads on to another night.
+pub live next_night = if @heist.stage == :escaped and not @is_showing { @heist.night.next() } else { none }
+
 // The heist's own time stops when it ends, but its tremors ring on. This is the time that they keep.
 pub live ringing_time = @heist.time + @time_since_end
 
@@ -49,6 +52,12 @@ pub fn begin(night: Night) {
   @time_since_end = 0
   Window.focus("step")
 }
+
+// The first button of the outcome, or of the card after Show me, does this.
+pub fn go_on() { begin(@next_night else @heist.night) }
+
+// Gives the focus to the button that Space should work.
+pub fn return_focus() { Window.focus(if @shows_outcome { "go-on" } else { "step" }) }
 
 pub fn show_how() {
   begin(@heist.night)

@@ -5,10 +5,10 @@ import ./help { Help }
 import ./night { Night }
 import ./sound
 
-// The focus goes back to the Step button, or the next Space would toggle the sound again.
+// The focus mustn't stay here, or the next Space would toggle the sound again.
 fn toggle_sound() {
   sound.toggle()
-  Window.focus("step")
+  game.return_focus()
 }
 
 pub view Header() {
@@ -47,9 +47,9 @@ view HelpButton() {
 
     game.set_paused(false)
 
-    // The dialog hands the focus back to this button as it goes, but Space should step again.
+    // The dialog hands the focus back to this button as it goes, but Space shouldn't reopen it.
     await next_draw()
-    Window.focus("step")
+    game.return_focus()
   }
 
   <button
