@@ -208,3 +208,16 @@ test "while the outcome shows, each button that Tab reaches keeps its own keys" 
     tab.press("escape")
   }
 }
+
+test "a key that's still held from a step doesn't close the help" {
+  set_time_limit(120s)
+  key = each("space", "enter")
+  tab = open_game()
+  stamp(tab)
+  tab.key_down(key)
+  wait(3s)
+  tab.click("How to play")
+  tab.key_repeat(key)
+  tab.key_up(key)
+  expect tab.is_visible("Got it")
+}
