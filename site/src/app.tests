@@ -1,5 +1,5 @@
 import test_tabs { BrowserTab, css, wait }
-import ./playing { open_game, outcome, progress, stamp, steal_spoon }
+import ./playing { open_game, outcome, progress, small_windows, stamp, steal_spoon }
 
 with test_tabs
 
@@ -160,13 +160,6 @@ test "the help opens at its top, even where it has to scroll" {
   tab.click("How to play")
   expect is_in_window(tab, ".help h2", 640, 360)
 }
-
-// These are small phones less their browser's bars, and windows on each side of where the layout
-// changes.
-const small_windows = [
-  (320, 460), (320, 568), (375, 553), (500, 400), (568, 320), (640, 280), (576, 512), (576, 513),
-  (577, 513), (833, 513),
-]
 
 test "everything is in view in any small window, before a night, after it and in the help" {
   set_time_limit(300s)

@@ -5,6 +5,13 @@ import ./night { Night }
 import ./rehearsal { pause_before }
 import ./thieves { pass_time }
 
+// These are small phones less their browser's bars, and windows on each side of where the layout
+// changes.
+pub const small_windows = [
+  (320, 460), (320, 568), (375, 553), (500, 400), (568, 320), (640, 280), (576, 512), (576, 513),
+  (577, 513), (833, 513),
+]
+
 // Few frames make a long test quick, and steps are timed just as finely without them.
 pub fn open_game() -> BrowserTab {
   tab = open_tab("/")

@@ -1,8 +1,11 @@
 // The words in the picture, read back from its pixels.
 import test_tabs { BrowserTab, TestColor, css, wait }
-import ../playing { open_game }
+import ../heist { Heist }
+import ../playing { open_game, small_windows }
 import ../tremor { Region }
+import ./body { Spot, span }
 import ./camera { Camera }
+import ./footholds
 import ./pen { Point }
 
 with test_tabs
@@ -53,15 +56,21 @@ fn Picture.ink_height(self, ink: TestColor, from: Int, to: Int, y: Int) -> Int {
 // The first and last column of a word, and the height of its letters.
 data Word { left: Int, right: Int, height: Int }
 
+// The word in this ink that a level line crosses, between two places in the scene. Its height is
+// taken from its first `lead` columns.
+fn Picture.word(self, ink: TestColor, from: Point, to: F64, lead: Int = 40) -> Word? {
+  (start, y) = @pixel_of(from)
+  row = List.filled_by(@pixel_of(Point { x: to }).0 - start, x => start + x)
+  left = try row.first_where(x => is_like(@color(x, y), ink))
+  right = try row.last_where(x => is_like(@color(x, y), ink))
+  Word { left, right, height: @ink_height(ink, left, min(left + lead, right + 1), y) }
+}
+
 // The labels that show, read along the side of the bed. Each begins with a capital.
 fn Picture.labels(self) -> List<Word> {
-  (from, y) = @pixel_of(Point { x: 160.0, y: 620.0 })
-  to = @pixel_of(Point { x: 1150.0 }).0
-  row = List.filled_by(to - from, x => @color(from + x, y))
   Region.all.filter_map(region => {
-    left = from + try row.find_where(color => is_like(color, ink(region)))
-    right = from + try row.find_last_where(color => is_like(color, ink(region)))
-    Word { left, right, height: @ink_height(ink(region), left, min(left + 7, @width), y) }
+    (left, right) = span(region)
+    @word(ink(region), Point { x: max(left - 100.0, 160.0), y: 620.0 }, right + 150.0, lead: 7)
   })
 }
 
@@ -79,4 +88,39 @@ test "on a phone that's lying down, the three labels can be read, and have room 
   labels = Picture(open_game(), 800, 370).labels()
   expect labels.size == 3 and are_legible_and_apart(labels)
   expect labels[1].right - labels[1].left > 50
+}
+
+test "in any window, each word in the picture is legible and clear of the rest, or is left out" {
+  set_time_limit(300s)
+  tab = open_game()
+
+  // The camera comes to the thief, and a canceled pair brings up "still" and "Hushed!".
+  wait(5s)
+  tab.press("space")
+  wait(750ms)
+  tab.press("space")
+  wait(400ms)
+  x = footholds.spot_of(Heist(:spoon).route, 1).x
+  dial = Spot { x, depth: 0.0 }.at_rest() - Point { y: 145.0 }
+  for (width, height) in small_windows[..] + [(800, 370), (320, 620), (360, 640), (390, 800)] {
+    picture = Picture(tab, width, height)
+    labels = picture.labels()
+    expect (width, height, are_legible_and_apart(labels)) == (width, height, true)
+
+    // Only the very smallest picture has no room for labels.
+    expect labels.is_empty() == (picture.camera.scale < 0.2)
+
+    still = picture.word(ink(:belly), dial - Point { x: 90.0 }, dial.x + 90.0)
+    expect still is not none or picture.camera.scale < 0.35
+    if still is some(word) {
+      expect word.height >= least_height
+      expect F64(word.right - word.left) < 74.0 * picture.camera.scale
+    }
+
+    green = TestColor { r: 127, g: 240, b: 192 }
+    verdict = picture.word(green, Point { y: dial.y - 14.0 }, 800.0) else panic("no verdict")
+    expect verdict.height >= least_height and verdict.left > 3
+    expect verdict.right < picture.pixel_of(dial - Point { x: 60.0 }).0
+      or verdict.left > picture.pixel_of(dial + Point { x: 60.0 }).0
+  }
 }
