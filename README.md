@@ -92,6 +92,7 @@ page.
   - the ripples and the dial on each region, in both directions
   - each tremor's mark and line on the trace, and their sum, on the way back
   - the candle, the spoon and his waking
+- That the picture's words are as tall as 10-pixel type, and don't overlap, in fourteen windows.
 - The advice and verdicts, the figures on the page, saving, and the fit in windows down to 320 by
   460 and 640 by 280.
 
@@ -116,6 +117,9 @@ These were tried by hand in Chromium, since the test browser can't do them.
   shrink with its ringing. The cloth moves as freely on the way back as on the way out, so the loot
   shows in the ripples, but it only stretches so far. That and how the ripples spread are only a
   picture, and the meter doesn't depend on them.
+- Words in the picture are set at 10 pixels or more. As it shrinks, the labels lose their rates and
+  the dial its "still", and a verdict may move to the dial's right. A picture that's under about 130
+  pixels high has no labels.
 - A steady beat may win, but never the star for softness.
 - The climb takes two seconds, however he's ringing. So on the first night the last pair can be
   stamped together.

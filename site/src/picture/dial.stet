@@ -5,7 +5,7 @@ import math { pi, tau }
 import ../coach { Cue, Verdict, leeway }
 import ../night { Foothold }
 import ./colors
-import ./pen { Pen, Point, disc, eased, line, placed, write }
+import ./pen { Pen, Point, disc, eased, legible_size, line, placed, text_width, write }
 
 const radius = 46.0
 
@@ -39,6 +39,9 @@ fn paint_still(pen: Pen, foothold: Foothold) {
   paint_arc(pen, colors.calm, 1.0 / F64(foothold.figure.beats), leeway, 18.0)
   pen.global_alpha = 1
   disc(pen, colors.muted, 0.0, -radius, 8.5)
+
+  // In a small picture the word would run into the rim.
+  if text_width(pen, 20.0, "still").hypot(legible_size(pen, 20.0)) / 2.0 > radius - 9.0 { return }
   write(pen, colors.of_region(foothold.region), 20.0, "still", 0.0, 0.0)
 }
 
@@ -54,14 +57,18 @@ fn paint_arc(pen: Pen, color: Str, middle: F64, spread: F64, thickness: F64) {
   pen.restore()
 }
 
-pub fn paint_verdict(pen: Pen, verdict: Verdict, age: Int) {
+// The verdict goes to the left of the dial, unless it has had to grow past the room that's there.
+pub fn paint_verdict(pen: Pen, verdict: Verdict, age: Int, room_on_left: F64) {
   progress = F64(age) / verdict_time
   if progress >= 1.0 { return }
 
   pen.global_alpha = 1.0 - eased(progress * 2.0 - 1.0)
   color = if verdict.is_good { colors.calm } else { colors.alarm }
-  (x, y) = (-radius - 86.0, -eased(progress * 3.0) * 14.0)
-  line(pen, "rgb(12 13 32 / 0.9)", 34.0, "M{x - 48.0} {y} h96")
+  growth = legible_size(pen, 22.0) / 22.0
+  (gap, width) = (radius + 21.0, 130.0 * growth)
+  side = if gap + width <= room_on_left { -1.0 } else { 1.0 }
+  (x, y) = (side * (gap + width / 2.0), -eased(progress * 3.0) * 14.0)
+  line(pen, "rgb(12 13 32 / 0.9)", 34.0 * growth, "M{x - 48.0 * growth} {y} h{96.0 * growth}")
   write(pen, color, 22.0, verdict.words, x, y)
   pen.global_alpha = 1
 }

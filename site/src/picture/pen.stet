@@ -10,14 +10,19 @@ pub Point is vector
 // A canvas that's ready to paint, with its size in CSS pixels.
 pub data Sheet { pen: Pen, width: F64, height: F64 }
 
+// No word is set smaller than this many CSS pixels, however far its picture has shrunk.
+const smallest_words = 10.0
+
+// Beyond two pixels to one, a phone does more work for little that anyone can see.
+fn pixel_density() -> F64 { min(window.device_pixel_ratio, 2.0) }
+
 // Matches the canvas to the screen's pixels, and wipes it.
 pub fn fresh_sheet(canvas: HTMLCanvasElement) -> Sheet? {
   pen = try canvas.get_context("2d")
   (width, height) = (F64(canvas.client_width), F64(canvas.client_height))
   if width == 0.0 or height == 0.0 { return none }
 
-  // Beyond two pixels to one, a phone does more work for little that anyone can see.
-  density = min(window.device_pixel_ratio, 2.0)
+  density = pixel_density()
   columns = (width * density).round().to_int_clamped()
   rows = (height * density).round().to_int_clamped()
   if canvas.width != columns { canvas.width = columns }
@@ -86,9 +91,22 @@ pub fn line_through(pen: Pen, color: Str, width: F64, points: [Point]) {
   pen.stroke()
 }
 
-// Writes text that's centered on the point.
+// The size at which words are really set, in the pen's own units, when this size is asked for.
+pub fn legible_size(pen: Pen, size: F64) -> F64 {
+  transform = pen.get_transform()
+  max(size, (smallest_words * pixel_density() / transform.a.hypot(transform.b)).ceil())
+}
+
+fn set_font(pen: Pen, size: F64) { pen.font = "600 {legible_size(pen, size)}px system-ui, sans-serif" }
+
+pub fn text_width(pen: Pen, size: F64, text: Str) -> F64 {
+  set_font(pen, size)
+  pen.measure_text(text).width
+}
+
+// Writes text that's centered on the point. It may come out larger than `size`, so that it's legible.
 pub fn write(pen: Pen, color: Str, size: F64, text: Str, x: F64, y: F64) {
-  pen.font = "600 {size}px system-ui, sans-serif"
+  set_font(pen, size)
   pen.text_align = :center
   pen.text_baseline = :middle
   pen.fill_style = color

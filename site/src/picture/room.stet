@@ -2,13 +2,15 @@
 import browser
 import ../tremor { Region }
 import ../words
-import ./body { mattress_top, span }
+import ./body { mattress_top, scene_height, span }
 import ./colors
-import ./pen { Pen, Point, box, disc, eased, fill_downward, glow, line, placed, shape, write }
+import ./pen { Pen, Point, box, disc, eased, fill_downward, glow, legible_size, line, placed, shape, text_width, write }
 
 // The room goes on past the scene, to fill a window of any shape.
 const far_left = -1500.0
 const far_width = 4400.0
+
+const bedside_top = 594.0
 
 pub fn paint_behind(pen: Pen, seconds: F64) {
   box(pen, "#1c1e44", far_left, -1500.0, far_width, 2200.0)
@@ -62,10 +64,10 @@ fn paint_headboard(pen: Pen) {
 pub fn paint_in_front(pen: Pen) {
   fill_downward(pen, "#9397c6", mattress_top, "#63679a", 596.0)
   pen.fill_rect(far_left, mattress_top, 1390.0 - far_left, 32)
-  fill_downward(pen, "#402a3a", 594.0, "#241826", 640.0)
-  pen.fill_rect(far_left, 594, 1420.0 - far_left, 60)
+  fill_downward(pen, "#402a3a", bedside_top, "#241826", 640.0)
+  pen.fill_rect(far_left, bedside_top, 1420.0 - far_left, 60)
   paint_quilt(pen)
-  for region in Region.all { paint_label(pen, region) }
+  paint_labels(pen)
 }
 
 pub fn darken(pen: Pen, progress: F64) {
@@ -92,17 +94,27 @@ fn paint_quilt(pen: Pen) {
   line(pen, "#b8b4d8", 26.0, "M128 370 C158 430 164 520 148 602")
 }
 
-// Each region is named on the side of the bed, with the time that one of its wobbles takes.
-fn paint_label(pen: Pen, region: Region) {
-  (left, right) = span(region)
-  color = colors.of_region(region)
-  line(pen, color, 3.0, "M{left + 8.0} 604 H{right - 8.0}")
-  write(
-    pen,
-    color,
-    15.0,
-    "{region.title} · {words.seconds(region.wobble)}",
-    (left + right) / 2.0,
-    622.0,
-  )
+// Each region is named on the side of the bed, with the time that one of its wobbles takes. A small
+// picture has no room for the times, and the smallest has none for the names.
+fn paint_labels(pen: Pen) {
+  size = legible_size(pen, 15.0)
+  has_names = size <= scene_height - bedside_top
+  y = if has_names { min(622.0, scene_height - size / 2.0) } else { 622.0 }
+  line_y = if has_names { min(604.0, y - size / 2.0 - 4.0) } else { 604.0 }
+
+  // The ribs' label has a neighbor on each side, while those two can spread outward.
+  (ribs_left, ribs_right) = span(:ribs)
+  has_times = text_width(pen, size, full_label(:ribs)) + size <= ribs_right - ribs_left
+  for region in Region.all {
+    (left, right) = span(region)
+    color = colors.of_region(region)
+    line(pen, color, 3.0, "M{left + 8.0} {line_y} H{right - 8.0}")
+    if not has_names { continue }
+
+    label = if has_times { full_label(region) } else { "{region.title}" }
+    spread = max(text_width(pen, size, label) + size - (right - left), 0.0) / 2.0
+    write(pen, color, size, label, (left + right) / 2.0 + if region == :belly { -spread } else { spread }, y)
+  }
 }
+
+fn full_label(region: Region) -> Text { "{region.title} · {words.seconds(region.wobble)}" }

@@ -18,6 +18,8 @@ import ./ripples { Surface }
 import ./room
 import ./thief { Pose }
 
+const leftmost_dial = 232.0
+
 // `time` is the heist's own, except that it runs on after the end so that the ripples can die away.
 // `seconds` is how long the page has been open, for whatever moves by itself.
 pub data Shot { heist: Heist, time: Int, seconds: F64 }
@@ -68,11 +70,13 @@ pub fn paint(sheet: Sheet, shot: Shot, focus: F64) {
 // The dial follows the thief along, but doesn't bob with her, so that it's easy to read.
 fn paint_guidance(pen: Pen, shot: Shot, pose: Pose) {
   heist = shot.heist
-  x = max(pose.feet.x, 232.0)
+  x = max(pose.feet.x, leftmost_dial)
   placed(pen, Spot { x, depth: 0.0 }.at_rest() - Point { y: 145.0 }, () => {
     if heist.night.has_dial() and coach.next_cue(heist) is some(cue) { dial.paint(pen, cue) }
     if coach.last_verdict(heist) is some(verdict) {
-      dial.paint_verdict(pen, verdict, shot.time - heist.last_step_time())
+      // This goes by her foothold, so that the verdict doesn't change sides in midstride.
+      room_on_left = max(footholds.spot_of(heist.route, heist.steps_taken() - 1).x, leftmost_dial)
+      dial.paint_verdict(pen, verdict, shot.time - heist.last_step_time(), room_on_left)
     }
   })
 }
