@@ -1,5 +1,5 @@
-import test_tabs { BrowserTab, TestColor, css, wait }
-import ../playing { open_game, progress }
+import test_tabs { BoundingBox, BrowserTab, TestColor, css, wait }
+import ../playing { Twins, open_game, progress }
 
 with test_tabs
 
@@ -33,4 +33,34 @@ test "an upright phone shows his face from the belly, and a tap on it is a step"
   tab.finger_down(css("#scene"), x, y)
   tab.finger_up()
   expect progress(tab) == "3 of 20"
+}
+
+const narrow_windows = [(390, 800), (360, 640), (375, 667), (320, 660), (768, 1024), (860, 900)]
+
+// In each narrow window, a corner must show him, with no card over that place.
+fn check_corners(tab: BrowserTab) {
+  for (width, height) in narrow_windows {
+    tab.resize(width, height)
+    picture = tab.bounding_box(css("#scene"))
+    (x, y) = beard_in_corner(tab) else panic("his face is nowhere in view at {width} by {height}")
+    found = BoundingBox { x: picture.x + x, y: picture.y + y, width: 1.0, height: 1.0 }
+    expect tab.count(css(".sheet")) == 0 or not tab.bounding_box(css(".sheet")).overlaps(found)
+  }
+}
+
+test "any narrow window shows his face before a night, out, back, on the rope and under a card" {
+  set_time_limit(300s)
+  var twins = Twins(:spoon)
+  twins.pass(5000)
+  check_corners(twins.tab)
+  for step in 1..=20 {
+    twins.step_in_time(1400)
+    if step is 2 | 6 | 15 | 19 { check_corners(twins.tab) }
+  }
+
+  twins.pass(1800)
+  check_corners(twins.tab)
+  twins.pass(2000)
+  expect twins.tab.count(css(".goals")) == 1
+  check_corners(twins.tab)
 }
