@@ -22,6 +22,7 @@ you've gone to another with Tab.
 - **The meter** shows the motion at his head. He stirs while its needle is in the red, settles
   while it's in the green, and wakes at 100%. He can still wake during her two-second climb out.
 - **The trace** draws each tremor and their sum. On the way back it unrolls to show the whole night.
+- **The portrait** in a corner shows his face, whenever a narrow window leaves it out of view.
 
 There are five nights. They bring footholds in threes, buttons that ring twice as hard, heavier
 loot, and at last no dial. Each has three stars: for getting away, for keeping his stirring to 40%,
@@ -93,6 +94,8 @@ page.
   - each tremor's mark and line on the trace, and their sum, on the way back
   - the candle, the spoon and his waking
 - That the picture's words are as tall as 10-pixel type, and don't overlap, in fourteen windows.
+- That a narrow window has his face or his portrait in view, clear of the thief, the dial and the
+  cards. That the portrait stirs with him, and that a tap on it is a step.
 - The advice and verdicts, the figures on the page, saving, and the fit in windows down to 320 by
   460 and 640 by 280.
 
@@ -120,6 +123,10 @@ These were tried by hand in Chromium, since the test browser can't do them.
 - Words in the picture are set at 10 pixels or more. As it shrinks, the labels lose their rates and
   the dial its "still", and a verdict may move to the dial's right. A picture that's under about 130
   pixels high has no labels.
+- His face counts as out of view when the picture's edge cuts any of it off, and not when a card
+  lies over it. The portrait takes the top right corner, or another if something is in the way. If
+  the outcome covers nearly all of a short picture, as at 320 by 620, no corner is clear, and the
+  portrait is left out until the card goes.
 - A steady beat may win, but never the star for softness.
 - The climb takes two seconds, however he's ringing. So on the first night the last pair can be
   stamped together.

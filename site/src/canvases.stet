@@ -2,13 +2,25 @@
 import browser
 import ./game
 import ./picture/meter
-import ./picture/pen { Sheet, fresh_sheet }
+import ./picture/pen { Area, Sheet, fresh_sheet }
 import ./picture/scene { Shot }
 import ./picture/trace
 import ./sleep { calm_limit }
 
 fn current_shot(now: F64) -> Shot {
   Shot { heist: game.heist, time: game.ringing_time, seconds: now / 1000.0 }
+}
+
+// Where the briefing or the outcome is, measured from the canvas's corner.
+fn card_over(canvas: HTMLCanvasElement) -> Area? {
+  card = (try document.query_selector(".sheet")).get_bounding_client_rect()
+  corner = canvas.get_bounding_client_rect()
+  Area {
+    left: card.left - corner.left,
+    top: card.top - corner.top,
+    right: card.right - corner.left,
+    bottom: card.bottom - corner.top,
+  }
 }
 
 fn film_scene(canvas: HTMLCanvasElement) {
@@ -19,7 +31,7 @@ fn film_scene(canvas: HTMLCanvasElement) {
     shot = current_shot(now)
     focus += (shot.focus() - focus) * (1.0 - ((last_frame - now) / 350.0).exp())
     last_frame = now
-    if fresh_sheet(canvas) is some(sheet) { scene.paint(sheet, shot, focus) }
+    if fresh_sheet(canvas) is some(sheet) { scene.paint(sheet, shot, focus, card_over(canvas)) }
   }
 }
 

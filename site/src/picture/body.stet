@@ -5,6 +5,7 @@ import ./pen { Point }
 pub const scene_width = 1400.0
 pub const scene_height = 640.0
 pub const mattress_top = 565.0
+pub const bedside_top = 594.0
 
 pub const head_center = Point { x: 1185.0, y: 385.0 }
 

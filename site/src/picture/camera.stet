@@ -1,6 +1,6 @@
 // Which part of the scene shows. A wide window gets all of it, and a narrow one follows the thief.
 import ./body { scene_height, scene_width }
-import ./pen { Point }
+import ./pen { Area, Point }
 
 const narrowest_view = 560.0
 
@@ -15,5 +15,15 @@ pub fn Camera.new(width: F64, height: F64, focus: F64) -> Camera {
   Camera {
     offset: Point { x: width / 2.0 - middle * scale, y: height - scene_height * scale },
     scale,
+  }
+}
+
+// The part of the scene that appears in this part of the canvas.
+pub fn Camera.sees(self, area: Area) -> Area {
+  Area {
+    left: (area.left - @offset.x) / @scale,
+    top: (area.top - @offset.y) / @scale,
+    right: (area.right - @offset.x) / @scale,
+    bottom: (area.bottom - @offset.y) / @scale,
   }
 }

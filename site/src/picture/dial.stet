@@ -5,12 +5,18 @@ import math { pi, tau }
 import ../coach { Cue, Verdict, leeway }
 import ../night { Foothold }
 import ./colors
-import ./pen { Pen, Point, disc, eased, legible_size, line, placed, text_width, write }
+import ./pen { Area, Pen, Point, disc, eased, legible_size, line, placed, text_width, write }
 
 const radius = 46.0
 
 // A verdict shows for this many milliseconds.
 const verdict_time = 1000.0
+
+// All that a dial here can cover, along with a verdict on its left.
+pub fn area(middle: Point) -> Area {
+  rim = radius + 14.0
+  Area { left: middle.x - 225.0, top: middle.y - rim, right: middle.x + rim, bottom: middle.y + rim }
+}
 
 pub fn paint(pen: Pen, cue: Cue) {
   color = colors.of_region(cue.foothold.region)

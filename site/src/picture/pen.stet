@@ -7,6 +7,12 @@ pub type Pen = CanvasRenderingContext2D
 pub data Point { x: F64 = 0.0, y: F64 = 0.0 }
 pub Point is vector
 
+pub data Area { left: F64, top: F64, right: F64, bottom: F64 }
+
+pub fn Area.overlaps(self, other: Area) -> Bool {
+  @left < other.right and other.left < @right and @top < other.bottom and other.top < @bottom
+}
+
 // A canvas that's ready to paint, with its size in CSS pixels.
 pub data Sheet { pen: Pen, width: F64, height: F64 }
 

@@ -35,6 +35,43 @@ test "an upright phone shows his face from the belly, and a tap on it is a step"
   expect progress(tab) == "3 of 20"
 }
 
+test "a wide window has no portrait" {
+  set_time_limit(120s)
+  tab = open_game()
+  wait(5s)
+  tab.press("space")
+
+  // The portrait's rim would cross this short line, which runs down from the top near the right.
+  rim = TestColor { r: 243, g: 239, b: 255, a: 255 }
+  for (width, has_portrait) in [(1280, false), (390, true)] {
+    tab.resize(width, 800, pixel_ratio: 2.0)
+    edges = List.filled_by(40, y => tab.color_at(css("#scene"), F64(width - 55), F64(y) / 2.0))
+    expect edges.has(rim) == has_portrait
+  }
+}
+
+// Whether there's any white of an eye in the portrait, around the eye that's nearer the thief.
+fn is_peeking(tab: BrowserTab) -> Bool {
+  white = TestColor { r: 255, g: 250, b: 240, a: 255 }
+  List
+    .filled_by(16 * 16, cell => {
+      tab.color_at(css("#scene"), 328.0 + F64(cell % 16), 32.0 + F64(cell / 16))
+    })
+    .has(white)
+}
+
+test "the portrait shows him asleep after a canceled pair, and peeking as he stirs" {
+  set_time_limit(120s)
+  var twins = Twins(:spoon)
+  twins.tab.resize(390, 800, pixel_ratio: 2.0)
+  twins.pass(5000)
+  for _ in 0..2 { twins.step_in_time(0) }
+  expect beard_in_corner(twins.tab) is not none and not is_peeking(twins.tab)
+  for _ in 0..2 { twins.step() }
+  while twins.heist.stir < 135_000 and not twins.heist.stage.is_over() { twins.pass(50) }
+  expect twins.heist.stage == :sneaking and is_peeking(twins.tab)
+}
+
 const narrow_windows = [(390, 800), (360, 640), (375, 667), (320, 660), (768, 1024), (860, 900)]
 
 // In each narrow window, a corner must show him, with no card over that place.

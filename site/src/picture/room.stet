@@ -2,15 +2,13 @@
 import browser
 import ../tremor { Region }
 import ../words
-import ./body { mattress_top, scene_height, span }
+import ./body { bedside_top, mattress_top, scene_height, span }
 import ./colors
 import ./pen { Pen, Point, box, disc, eased, fill_downward, glow, legible_size, line, placed, shape, text_width, write }
 
 // The room goes on past the scene, to fill a window of any shape.
 const far_left = -1500.0
 const far_width = 4400.0
-
-const bedside_top = 594.0
 
 pub fn paint_behind(pen: Pen, seconds: F64) {
   box(pen, "#1c1e44", far_left, -1500.0, far_width, 2200.0)

@@ -13,7 +13,8 @@ import ./footholds
 import ./head { Mood }
 import ./loot
 import ./nightshirt
-import ./pen { Pen, Point, Sheet, placed }
+import ./pen { Area, Pen, Point, Sheet, placed }
+import ./portrait
 import ./ripples { Surface }
 import ./room
 import ./thief { Pose }
@@ -42,7 +43,8 @@ fn Shot.mood(self) -> Mood {
   }
 }
 
-pub fn paint(sheet: Sheet, shot: Shot, focus: F64) {
+// `card` is the part of the canvas that a card lies over.
+pub fn paint(sheet: Sheet, shot: Shot, focus: F64, card: Area?) {
   (pen, heist) = (sheet.pen, shot.heist)
   camera = Camera(sheet.width, sheet.height, focus)
   pen.translate(camera.offset.x, camera.offset.y)
@@ -65,13 +67,27 @@ pub fn paint(sheet: Sheet, shot: Shot, focus: F64) {
   thief.paint(pen, heist, pose, shot.seconds)
   paint_guidance(pen, shot, pose)
   if heist.stage == :benighted { room.darken(pen, F64(shot.time - heist.time) / 900.0) }
+
+  view = camera.sees(Area { left: 0.0, top: 0.0, right: sheet.width, bottom: sheet.height })
+  if portrait_frame(view, pose, card.map(area => camera.sees(area))) is some(frame) {
+    portrait.paint(pen, frame, shot.mood())
+  }
+}
+
+fn portrait_frame(view: Area, pose: Pose, card: Area?) -> Area? {
+  var taken: List<Area> = [pose.area(), dial.area(dial_middle(pose))]
+  if card is some(area) { taken.push(area) }
+  portrait.place(view, taken)
 }
 
 // The dial follows the thief along, but doesn't bob with her, so that it's easy to read.
+fn dial_middle(pose: Pose) -> Point {
+  Spot { x: max(pose.feet.x, leftmost_dial), depth: 0.0 }.at_rest() - Point { y: 145.0 }
+}
+
 fn paint_guidance(pen: Pen, shot: Shot, pose: Pose) {
   heist = shot.heist
-  x = max(pose.feet.x, leftmost_dial)
-  placed(pen, Spot { x, depth: 0.0 }.at_rest() - Point { y: 145.0 }, () => {
+  placed(pen, dial_middle(pose), () => {
     if heist.night.has_dial() and coach.next_cue(heist) is some(cue) { dial.paint(pen, cue) }
     if coach.last_verdict(heist) is some(verdict) {
       // This goes by her foothold, so that the verdict doesn't change sides in midstride.

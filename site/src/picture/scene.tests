@@ -1,5 +1,6 @@
 import math { tau }
 import test_tabs { BrowserTab, TestColor, css, open_tab, wait }
+import ../night { Night }
 import ../playing { Twins }
 
 with test_tabs
@@ -188,4 +189,55 @@ test "the spoon lies at his throat until the last step of the trip out" {
   tab.press("space")
   wait(20ms)
   expect color_of(tab, bowl) != silver
+}
+
+fn view_of(width: F64, height: F64, focus: F64) -> Area {
+  Camera(width, height, focus).sees(Area { left: 0.0, top: 0.0, right: width, bottom: height })
+}
+
+fn around(point: Point, reach: F64) -> Area {
+  Area {
+    left: point.x - reach,
+    top: point.y - reach,
+    right: point.x + reach,
+    bottom: point.y + reach,
+  }
+}
+
+test "wherever the camera lags to, either his face is in view or the portrait is, clear of her" (
+  night: Night,
+  width: u8,
+  height: u8,
+) {
+  route = night.route()
+  for focus in 200..=1200 by 25 {
+    view = view_of(320.0 + F64(width) * 4.0, 96.0 + F64(height) * 4.0, F64(focus))
+    for step in 0..route.size {
+      feet = footholds.spot_of(route, step).at_rest()
+      frame = portrait_frame(view, Pose { feet }, none) else {
+        // This is the end of his further eyebrow.
+        expect view.right > 1270.0
+        continue
+      }
+
+      expect view.right < 1280.0
+      expect view.left < frame.left and frame.right < view.right and view.top < frame.top
+      expect frame.bottom < 600.0
+      expect not frame.overlaps(around(feet - Point { y: 40.0 }, 45.0))
+      expect not frame.overlaps(around(dial_middle(Pose { feet }), 60.0))
+    }
+  }
+}
+
+test "while the camera keeps within a stride of her, a phone's portrait stays at the top right" {
+  (width, height) = each((390.0, 455.0), (360.0, 295.0), (320.0, 230.0))
+  route = each(Night.all).route()
+  for step in 0..route.size {
+    feet = footholds.spot_of(route, step).at_rest()
+    for lag in [-75.0, 0.0, 75.0] {
+      view = view_of(width, height, feet.x + lag)
+      frame = portrait_frame(view, Pose { feet }, none) else continue
+      expect frame.right > view.right - 10.0 and frame.top < view.top + 10.0
+    }
+  }
 }

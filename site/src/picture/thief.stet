@@ -4,7 +4,7 @@ import math { pi }
 import ../heist { Heist, climb_time }
 import ./colors
 import ./loot
-import ./pen { Pen, Point, disc, eased, line, oval, placed, shape }
+import ./pen { Area, Pen, Point, disc, eased, line, oval, placed, shape }
 
 const rope_end = Point { x: 165.0, y: 335.0 }
 
@@ -17,6 +17,11 @@ const leap_time = 300.0
 
 // `stride` rises from 0 to 1 and falls again in the course of a step.
 pub data Pose { feet: Point, stride: F64 = 0.0, is_on_rope: Bool = false }
+
+// All that she and her loot can cover.
+pub fn Pose.area(self) -> Area {
+  Area { left: @feet.x - 55.0, top: @feet.y - 90.0, right: @feet.x + 55.0, bottom: @feet.y + 10.0 }
+}
 
 // `points` has the place of each foothold on the route.
 pub fn pose_of(heist: Heist, points: [Point], time: Int) -> Pose {
