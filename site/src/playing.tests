@@ -60,9 +60,9 @@ pub fn Twins.step(edit self) {
 }
 
 // Takes the next step on its beat, or after this long a rest if it begins a figure.
-pub fn Twins.step_in_time(edit self, rest: Int) {
+pub fn Twins.step_in_time(edit self, rest: Int, late_by: Int = 0) {
   foothold = @heist.route[@heist.steps_taken()]
   gap = if foothold.place == 0 { rest } else { pause_before(foothold) }
-  if @heist.stage != :waiting { @pass(@heist.last_step_time() + gap - @heist.time) }
+  if @heist.stage != :waiting { @pass(@heist.last_step_time() + gap + late_by - @heist.time) }
   @step()
 }

@@ -1,0 +1,64 @@
+import test_tabs { TestColor, css }
+import ../coach
+import ../night { Night }
+import ../playing { Twins }
+import ./body { Spot }
+import ./camera { Camera }
+import ./footholds
+
+with test_tabs
+
+const white = TestColor { r: 255, g: 255, b: 255, a: 255 }
+const green = TestColor { r: 127, g: 240, b: 192, a: 255 }
+
+// The color this far round the dial and this far from its middle, once she's on her foothold.
+fn dial_color(twins: Twins, turn: F64, distance: F64 = 46.0) -> TestColor {
+  x = footholds.spot_of(twins.heist.route, twins.heist.steps_taken() - 1).x
+  middle = Spot { x: max(x, 232.0), depth: 0.0 }.at_rest() - Point { y: 145.0 }
+  point = middle + Point { x: (turn * tau).sin(), y: -(turn * tau).cos() } * distance
+  box = twins.tab.bounding_box(css("#scene"))
+  camera = Camera(box.width, box.height, 0.0)
+  at = camera.offset + point * camera.scale
+  twins.tab.color_at(css("#scene"), at.x, at.y)
+}
+
+// Checks all round the rim that the green, bright or faint, is at this turn and nowhere else.
+fn check_green(twins: Twins, aim: F64) {
+  bead = coach.next_cue(twins.heist)?.ringing.turn else panic("no cue")
+  for place in 0..25 {
+    turn = F64(place) / 25.0
+    color = dial_color(twins, turn, distance: 51.5)
+    is_green = color.g > color.r + 40 and color.g > color.b
+    if turns_between(turn, aim) > 0.085 { expect (place, is_green) == (place, false) }
+    if turns_between(turn, aim) < 0.055 and turns_between(turn, bead) > 0.05 {
+      expect (place, is_green) == (place, true)
+    }
+  }
+}
+
+fn turns_between(a: F64, b: F64) -> F64 { 0.5 - ((a - b).floor_mod(1.0) - 0.5).abs() }
+
+test "in a three, the green is a third of the way round, and the bead is in it on the beat" {
+  set_time_limit(120s)
+  var twins = Twins(:egg)
+  for _ in 0..3 { twins.step_in_time(1400) }
+  twins.pass(150)
+  expect dial_color(twins, 1.0 / 3.0) == green and dial_color(twins, 0.5) != green
+  check_green(twins, 1.0 / 3.0)
+  twins.pass(350)
+  expect dial_color(twins, 1.0 / 3.0) == white
+}
+
+test "after each step out and back, on or off the beat, the green is where the next should land" {
+  set_time_limit(300s)
+  (night, lateness) = each((Night.egg, 0), (Night.harp, 0), (Night.egg, 70))
+  var twins = Twins(night)
+  for foothold in night.route()[1..] {
+    twins.step_in_time(1400, late_by: lateness)
+    twins.pass(150)
+
+    // On a dial that's still, the faint green is for the step after the next.
+    aim = coach.next_cue(twins.heist)?.aim else (1.0 / F64(foothold.figure.beats))
+    check_green(twins, aim)
+  }
+}
