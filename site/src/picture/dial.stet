@@ -15,7 +15,12 @@ const verdict_time = 1000.0
 // All that a dial here can cover, along with a verdict on its left.
 pub fn area(middle: Point) -> Area {
   rim = radius + 14.0
-  Area { left: middle.x - 225.0, top: middle.y - rim, right: middle.x + rim, bottom: middle.y + rim }
+  Area {
+    left: middle.x - 225.0,
+    top: middle.y - rim,
+    right: middle.x + rim,
+    bottom: middle.y + rim,
+  }
 }
 
 pub fn paint(pen: Pen, cue: Cue) {

@@ -62,3 +62,27 @@ test "after each step out and back, on or off the beat, the green is where the n
     check_green(twins, aim)
   }
 }
+
+// The dial is darker than anything on the wall, and has a bead or a red mark at its top.
+fn shows_any_dial(twins: Twins) -> Bool {
+  marks = [
+    white,
+    TestColor { r: 255, g: 107, b: 107, a: 255 },
+    TestColor { r: 169, g: 174, b: 214, a: 255 },
+  ]
+  marks.has(dial_color(twins, 0.0))
+    or [0.0, 0.25, 0.5].all(turn => dial_color(twins, turn, distance: 58.0).b < 50)
+    or [1.0 / 3.0, 0.5].any(turn => dial_color(twins, turn) == green)
+}
+
+test "the last night has no dial after any step, out or back, while the night before has" {
+  set_time_limit(300s)
+  night = each(Night.moon, Night.harp)
+  var twins = Twins(night)
+  for step in 1..=twins.heist.route.size {
+    twins.step_in_time(1400)
+    twins.pass(200)
+    has_next_step = step < twins.heist.route.size
+    expect (step, shows_any_dial(twins)) == (step, night == :harp and has_next_step)
+  }
+}
