@@ -1,4 +1,7 @@
+import test_tabs { BrowserTab, TestColor, css }
 import ../night { Night }
+import ../playing { Twins }
+import ./camera { Camera }
 
 test "each foothold lies on its own region, and clearly further along than the one before" {
   route = each(Night.all).route()
@@ -11,5 +14,50 @@ test "each foothold lies on its own region, and clearly further along than the o
     // A patch is 26 units wide.
     stride = x - spot_of(route, step - 1).x
     expect (if foothold.trip == :out { stride } else { -stride }) > 26.0
+  }
+}
+
+fn color_of(tab: BrowserTab, point: Point) -> TestColor {
+  box = tab.bounding_box(css("#scene"))
+  camera = Camera(box.width, box.height, 0.0)
+  at = camera.offset + point * camera.scale
+  tab.color_at(css("#scene"), at.x, at.y)
+}
+
+// Whether the foothold here is wider than a patch, and how many holes it has.
+fn look_of(tab: BrowserTab, middle: Point) -> (Bool, Int) {
+  ink = TestColor { r: 20, g: 22, b: 46, a: 255 }
+  patch_colors = [
+    TestColor { r: 255, g: 190, b: 92, a: 255 },
+    TestColor { r: 98, g: 205, b: 255, a: 255 },
+    TestColor { r: 227, g: 155, b: 255, a: 255 },
+  ]
+  holes = [(-5.0, -2.5), (5.0, -2.5), (-5.0, 2.5), (5.0, 2.5)]
+  (
+    [-16.5, 16.5].any(x => patch_colors.has(color_of(tab, middle + Point { x }))),
+    holes.count(((x, y)) => color_of(tab, middle + Point { x, y }) == ink),
+  )
+}
+
+// These count from 1.
+table buttons(night: Night) -> List<Int> {
+  :purse => [4, 7, 22, 25]
+  :harp  => [5, 8, 23, 26]
+  else   => []
+}
+
+test "the buttons are drawn larger and with holes, and no other foothold is" with test_tabs {
+  set_time_limit(120s)
+  night = each(Night.all)
+  Twins { tab, heist } = Twins(night)
+  tab.resize(1280, 800, pixel_ratio: 2.0)
+  for step in 0..heist.route.size {
+    // The way back is faint until she has the loot. No time passes, so the cloth stays at rest.
+    if step * 2 == heist.route.size {
+      for _ in 0..step { tab.press("space") }
+    }
+
+    expected = if buttons(night).has(step + 1) { (true, 4) } else { (false, 0) }
+    expect (step + 1, look_of(tab, spot_of(heist.route, step).at_rest())) == (step + 1, expected)
   }
 }
