@@ -32,7 +32,13 @@ pub view Help(on.close) {
     </ul>
     <p><kbd>"Space"</kbd> " or a tap steps, and " <kbd>"R"</kbd> " starts over."</p>
     // The page doesn't hear a dialog's keys, so it can't stop a Space that's held from a step.
-    <button class="primary" on.click={on.close()} on.keydown.space={if event.repeat { event.prevent_default() }}>"Got it"</button>
+    <button
+      class="primary"
+      on.click={on.close()}
+      on.keydown.space={if event.repeat { event.prevent_default() }}
+    >
+      "Got it"
+    </button>
   </dialog.Dialog>
 }
 

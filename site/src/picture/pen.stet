@@ -103,14 +103,17 @@ pub fn legible_size(pen: Pen, size: F64) -> F64 {
   max(size, (smallest_words * pixel_density() / transform.a.hypot(transform.b)).ceil())
 }
 
-fn set_font(pen: Pen, size: F64) { pen.font = "600 {legible_size(pen, size)}px system-ui, sans-serif" }
+fn set_font(pen: Pen, size: F64) {
+  pen.font = "600 {legible_size(pen, size)}px system-ui, sans-serif"
+}
 
 pub fn text_width(pen: Pen, size: F64, text: Str) -> F64 {
   set_font(pen, size)
   pen.measure_text(text).width
 }
 
-// Writes text that's centered on the point. It may come out larger than `size`, so that it's legible.
+// Writes text that's centered on the point. It may come out larger than `size`, so that it's
+// legible.
 pub fn write(pen: Pen, color: Str, size: F64, text: Str, x: F64, y: F64) {
   set_font(pen, size)
   pen.text_align = :center

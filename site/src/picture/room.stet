@@ -4,7 +4,10 @@ import ../tremor { Region }
 import ../words
 import ./body { bedside_top, mattress_top, scene_height, span }
 import ./colors
-import ./pen { Pen, Point, box, disc, eased, fill_downward, glow, legible_size, line, placed, shape, text_width, write }
+import ./pen {
+  Pen, Point, box, disc, eased, fill_downward, glow, legible_size, line, placed, shape, text_width,
+  write,
+}
 
 // The room goes on past the scene, to fill a window of any shape.
 const far_left = -1500.0
@@ -111,7 +114,14 @@ fn paint_labels(pen: Pen) {
 
     label = if has_times { full_label(region) } else { "{region.title}" }
     spread = max(text_width(pen, size, label) + size - (right - left), 0.0) / 2.0
-    write(pen, color, size, label, (left + right) / 2.0 + if region == :belly { -spread } else { spread }, y)
+    write(
+      pen,
+      color,
+      size,
+      label,
+      (left + right) / 2.0 + if region == :belly { -spread } else { spread },
+      y,
+    )
   }
 }
 
