@@ -39,12 +39,13 @@ would overflow at times near Int's limits, but a heist's times are proved to sta
 | Rule | Where |
 |-|-|
 | While the thief is on foot, a step moves her exactly one foothold, and starts one tremor at that moment, with that foothold's rate and force. The step itself can't panic. Time passing never moves her. | heist.stet |
-| The meter's reading is the sum of every step's tremor as it reaches his head, and no step or tick takes a tremor away. | heist.stet, tremor.stet |
+| The meter's reading is the sum of every step's tremor as it reaches his head, during a night or at any time after it, and no step or tick takes a tremor away. | heist.stet, tremor.stet |
 | Every tremor gets to his head, at between about two thirds of its force and all of it. A heavier step never shakes him less. | tremor.stet |
 | Two equal steps on one region, half a wobble apart, leave at most a sixteenth of one step's force (plus rounding) once the second has arrived. A whole wobble apart, they at least double the first. | tremor.stet |
 | The belly, ribs and collarbone all ring at different rates. Half and a third of each wobble are whole ticks of the 10 ms clock, so a step can land exactly on its beat. | tremor.stet, heist.stet |
 | A step on a foothold of the trip back is heavier than one on a like foothold of the trip out. | night.stet |
 | His stirring changes only with the meter's reading. It falls while that's calm, until it's 0. It always rises while it isn't, and rises no less for more motion. Three seconds at twice the calm limit would fill it. He wakes exactly when it's full. | heist.stet, sleep.stet |
+| Once a night is over, neither a step nor time changes it, so its outcome, stirring and stars stay as they were. | heist.stet |
 | Nobody escapes without treading on every foothold. The candle can't end a heist early or during the climb, and nobody is still on foot once it's out. | heist.stet |
 | A heist has stars only if it's an escape, which earns one. It earns another exactly when his stirring never read more than 40%, and another exactly when her last step came within the night's par of her first. | stars.stet, heist.stet |
 | Adding a result keeps the better of it and that night's best, and changes no other night's. | stars.stet |
@@ -52,9 +53,9 @@ would overflow at times near Int's limits, but a heist's times are proved to sta
 | The trace calls its painter once for every tremor of the heist that it's given. | picture/trace.stet |
 
 The proofs stop short of the screen and the keys. None says what a canvas shows, which heist it's
-handed, how many steps an event takes, which time a press runs the clock to, or what's saved. Nor is
-it proved that a tick can't panic. The last two rows also rest on Stet's experimental model of a
-page.
+handed, how many steps an event takes, which time a press runs the clock to, how long it has been
+since the end, or what's saved. Nor is it proved that a tick can't panic. The last two rows also
+rest on Stet's experimental model of a page.
 
 ### Only tested
 
@@ -88,10 +89,12 @@ page.
   while the outcome, the stars, the gauges and the trace stay put.
 - That between presses the thief never jumps from one place to another, however the night ends.
 - That the pictures show what the rules say. The tests read the canvases' pixels at chosen moments,
-  nearly all on the first night:
+  on the first night unless another is named:
   - the needle, and the thief on her foothold, after every step out and back
   - the ripples and the dial on each region, in both directions
   - each tremor's mark and line on the trace, and their sum, on the way back
+  - the dial's green after every step of nights 2 and 4, and that night 5 has no dial after any
+  - which footholds are drawn as buttons, on every night
   - the candle, the spoon and his waking
 - That the picture's words are as tall as 10-pixel type, and don't overlap, in fourteen windows.
 - That a narrow window has his face or his portrait in view, clear of the thief, the dial and the

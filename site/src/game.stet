@@ -6,7 +6,6 @@ import ./night { Night }
 import ./rehearsal
 import ./sound
 import ./stars { Record }
-import ./tremor { motion_at_ear }
 
 // A player can keep the beat through a stall of the screen, so that counts as time. A longer gap
 // than this, as when the computer sleeps, counts as none.
@@ -38,13 +37,18 @@ var was_hidden = false
 pub live shows_outcome = @time_since_end >= outcome_delay
 
 // Only a player's own escape leads on to another night.
-pub live next_night = if @heist.stage == :escaped and not @is_showing { @heist.night.next() } else { none }
+pub live next_night = if @heist.stage == :escaped and not @is_showing {
+  @heist.night.next()
+} else {
+  none
+}
 
-// The heist's own time stops when it ends, but its tremors ring on. This is the time that they keep.
+// The heist's own time stops when it ends, but its tremors ring on. This is the time that they
+// keep.
 pub live ringing_time = @heist.time + @time_since_end
 
 // What the needle shows, during a heist and after it.
-pub live motion_at_head = motion_at_ear(@heist.tremors, @ringing_time)
+pub live motion_at_head = @heist.meter(since_end: @time_since_end)
 
 pub fn begin(night: Night) {
   @heist = Heist(night)
@@ -57,7 +61,9 @@ pub fn begin(night: Night) {
 pub fn go_on() { begin(@next_night else @heist.night) }
 
 // Gives the focus to the button that Space should work.
-pub fn return_focus() { Window.focus(if @shows_outcome { "go-on" } else { "step" }) }
+pub fn return_focus() {
+  Window.focus(if @shows_outcome { "go-on" } else { "step" })
+}
 
 pub fn show_how() {
   begin(@heist.night)

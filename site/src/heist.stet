@@ -72,11 +72,13 @@ pub fn Heist.has_loot(self) -> Bool { @steps_taken() * 2 >= @route.size }
 
 pub fn Heist.last_step_time(self) -> Int { @tremors.last()?.at else 0 }
 
-// What the meter reads, which is the sum of every tremor as it reaches his head.
-pub fn Heist.meter(self) -> Int {
-  claim result == @tremors.sum(tremor => tremor.at_ear(@time))
+// What the meter reads, which is the sum of every tremor as it reaches his head. The tremors ring
+// on after the heist's own time has stopped, so it can also be read a while after the end.
+pub fn Heist.meter(self, since_end: Int = 0) -> Int {
+  spec now = @time + since_end
+  claim result == @tremors.sum(tremor => tremor.at_ear(now))
 
-  motion_at_ear(@tremors, @time)
+  motion_at_ear(@tremors, @time + since_end)
 }
 
 // Answers one press, however soon it comes after the last.
