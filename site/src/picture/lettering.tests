@@ -117,8 +117,9 @@ test "in any window, each word in the picture is legible and clear of the rest, 
       expect F64(word.right - word.left) < 74.0 * picture.camera.scale
     }
 
+    // This stops short of the portrait, whose nightcap can blend with its rim to a like green.
     green = TestColor { r: 127, g: 240, b: 192 }
-    verdict = picture.word(green, Point { y: dial.y - 14.0 }, 800.0) else panic("no verdict")
+    verdict = picture.word(green, Point { y: dial.y - 14.0 }, 570.0) else panic("no verdict")
     expect verdict.height >= least_height and verdict.left > 3
     expect verdict.right < picture.pixel_of(dial - Point { x: 60.0 }).0
       or verdict.left > picture.pixel_of(dial + Point { x: 60.0 }).0
