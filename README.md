@@ -27,7 +27,26 @@ you've gone to another with Tab.
 There are five nights. They bring footholds in threes, buttons that ring twice as hard, heavier
 loot, and at last no dial. Each has three stars: for getting away, for keeping his stirring to 40%,
 and for speed. The browser keeps your best. The game waits while the tab is hidden or the help is
-open.
+open. A narrow window opens on the thief, and follows her.
+
+### The Hoard
+
+The sixth choice is open from the start. She makes up to five trips in one night, over the footholds
+of nights 1 to 5, and has no dial for the fifth. Every tremor rings on from one trip to the next,
+and his stirring carries over.
+
+- **The sack** holds all that she takes. The treasures are worth 10, 20, 30, 40 and 50 gold, and each
+  adds 10% of an empty-handed step to every later step, out or back. Buttons double that.
+- **The candle** gains 20 s with each treasure, but never holds more than 45 s.
+- **At the rope,** after trips 1 to 4, she waits while the candle burns. A press begins the next trip,
+  and commits her to all of it. **C** or **Climb** starts the climb, and so does the candle going
+  out. After trip 5 she climbs at once.
+- **The trace** and Step's count keep to the current trip. The trace also has whatever was still
+  ringing when that began.
+- **Gold** is kept only by the player's own escape, which adds the sack's to a total in the browser.
+  That also keeps the best haul: the most treasures, and among equals the shortest time from first
+  step to last. An exact tie isn't a new best. The Hoard has no stars.
+- **Show me** plays two trips and climbs, and saves nothing.
 
 ## The rules that it keeps
 
