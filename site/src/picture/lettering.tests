@@ -94,7 +94,7 @@ test "in any window, each word in the picture is legible and clear of the rest, 
   set_time_limit(300s)
   tab = open_game()
 
-  // The camera comes to the thief, and a canceled pair brings up "still" and "Hushed!".
+  // A canceled pair brings up "still" and "Hushed!".
   wait(5s)
   tab.press("space")
   wait(750ms)

@@ -25,13 +25,9 @@ const leftmost_dial = 232.0
 // `seconds` is how long the page has been open, for whatever moves by itself.
 pub data Shot { heist: Heist, time: Int, seconds: F64 }
 
-// How far across the scene a narrow window should be looking. It opens on the giant's face, which
-// it would otherwise not show until the thief got there.
+// How far across the scene a narrow window should be looking.
 pub fn Shot.focus(self) -> F64 {
-  if @heist.stage == :woken or (@heist.stage == :waiting and @seconds < 2.5) {
-    return head_center.x
-  }
-
+  if @heist.stage == :woken { return head_center.x }
   footholds.spot_of(@heist.route, max(@heist.steps_taken() - 1, 0)).x
 }
 

@@ -1,5 +1,5 @@
 import math { tau }
-import test_tabs { BrowserTab, TestColor, css, open_tab, wait }
+import test_tabs { BrowserTab, TestColor, css, open_blank_tab, open_tab, wait }
 import ../night { Night }
 import ../playing { Twins }
 
@@ -240,4 +240,37 @@ test "while the camera keeps within a stride of her, a phone's portrait stays at
       expect frame.right > view.right - 10.0 and frame.top < view.top + 10.0
     }
   }
+}
+
+// This looks where the camera would have the point if it were on the thief, at the belly.
+fn check_opens_on_thief(tab: BrowserTab) {
+  wait(50ms)
+  hat = Point { x: 156.0, y: 260.0 }
+  expect color_of(tab, hat) == TestColor { r: 255, g: 93, b: 93, a: 255 }
+  picture = tab.bounding_box(css("#scene"))
+  camera = Camera(picture.width, picture.height, 0.0)
+  feet = camera.offset + Point { x: 165.0, y: 345.0 } * camera.scale
+  expect picture.y + feet.y < tab.bounding_box(css(".briefing")).y
+
+  tab.press("space")
+  wait(100ms)
+  expect rim_color(tab, 0.5) == green
+  expect rim_color(tab, 0.95) == TestColor { r: 255, g: 107, b: 107, a: 255 }
+  for turn in [0.25, 0.75] {
+    expect rim_color(tab, turn) == TestColor { r: 58, g: 63, b: 115, a: 255 }
+  }
+}
+
+test "an upright phone opens on the thief and has the dial in view at once, even after he woke" {
+  set_time_limit(120s)
+  tab = open_blank_tab()
+  tab.resize(390, 800, pixel_ratio: 2.0)
+  tab.visit("/")
+  check_opens_on_thief(tab)
+
+  // His waking takes the camera to his face.
+  for _ in 0..8 { tab.press("space") }
+  wait(3s)
+  tab.click("Try again")
+  check_opens_on_thief(tab)
 }
