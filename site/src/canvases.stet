@@ -32,7 +32,12 @@ fn film_scene(canvas: HTMLCanvasElement) {
 
     // The camera glides after the thief, but cuts to her at the start, so that the dial is in view
     // for her second step wherever the last heist ended.
-    catching_up = if shot.heist.steps_taken() <= 1 { 1.0 } else { 1.0 - ((last_frame - now) / 350.0).exp() }
+    catching_up = if shot.heist.steps_taken() <= 1 {
+      1.0
+    } else {
+      1.0 - ((last_frame - now) / 350.0).exp()
+    }
+
     focus += (shot.focus() - focus) * catching_up
     last_frame = now
     if fresh_sheet(canvas) is some(sheet) { scene.paint(sheet, shot, focus, card_over(canvas)) }

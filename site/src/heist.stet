@@ -67,7 +67,7 @@ pub fn Heist.steps_taken(self) -> Int { @tremors.size }
 
 pub fn Heist.next_foothold(self) -> Foothold? { @route.get(@steps_taken()) }
 
-// The loot is at the last foothold of the trip out.
+// The loot is at the last foothold of the way out.
 pub fn Heist.has_loot(self) -> Bool { @steps_taken() * 2 >= @route.size }
 
 pub fn Heist.last_step_time(self) -> Int { @tremors.last()?.at else 0 }

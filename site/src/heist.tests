@@ -26,7 +26,7 @@ test "presses at the very same moment each take a step, until the footholds run 
 test "she has the loot from the last step out, on every night" {
   var heist = Heist(each(Night.all))
   for foothold in heist.night.route() {
-    expect heist.has_loot() == (foothold.trip == :back)
+    expect heist.has_loot() == (foothold.way == :back)
     heist.step()
   }
 
@@ -44,7 +44,7 @@ fn plain_motion(night: Night, foothold: Foothold, age: Int) -> F64 {
   wobbles = (F64(age) - lag) / wobble
   if wobbles < 0.0 or wobbles > 8.0 { return 0.0 }
   button = if foothold.figure == :button and foothold.place == 1 { 2.0 } else { 1.0 }
-  load = if foothold.trip == :back { 1.2 + 0.05 * F64(Int(night)) } else { 1.0 }
+  load = if foothold.way == :back { 1.2 + 0.05 * F64(Int(night)) } else { 1.0 }
   1000.0 * button * load * reach * (1.0 - wobbles / 8.0) * (tau * wobbles).sin()
 }
 

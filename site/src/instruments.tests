@@ -93,7 +93,7 @@ test "the needle shows the motion that stirs him after every step, out and back 
     // Rests this short keep him ringing, so that the needle is seldom upright.
     twins.step_in_time(400)
     twins.pass(360)
-    if check_meter(twins) and foothold.trip == :back { reds_on_way_back += 1 }
+    if check_meter(twins) and foothold.way == :back { reds_on_way_back += 1 }
   }
 
   expect reds_on_way_back == 3

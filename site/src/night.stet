@@ -9,10 +9,10 @@ pub table Figure | size: Int | beats: Int {
   button         | 3         | 2
 }
 
-pub type Trip = out | back
+pub type Way = out | back
 
 // `place` counts from 0 within the foothold's figure.
-pub data Foothold { region: Region, trip: Trip, figure: Figure, place: Int }
+pub data Foothold { region: Region, way: Way, figure: Figure, place: Int }
 
 // `load` is the weight of a step with the loot, as a percentage of one without it. A swift thief
 // takes her last step within `par` milliseconds of her first.
@@ -65,8 +65,8 @@ pub fn Night.route(self) -> List<Foothold> {
   route
 }
 
-fn lay(figure: Figure, region: Region, trip: Trip) -> List<Foothold> {
-  List.filled_by(figure.size, place => Foothold { region, trip, figure, place })
+fn lay(figure: Figure, region: Region, way: Way) -> List<Foothold> {
+  List.filled_by(figure.size, place => Foothold { region, way, figure, place })
 }
 
 // The button is the middle foothold of its figure.
@@ -77,8 +77,8 @@ pub const plain_force = 1000
 // How hard a step on this foothold shakes him.
 pub fn Night.force_on(self, foothold: Foothold) -> u16 {
   spec unloaded = if foothold.is_button() { 2 * plain_force } else { plain_force }
-  claim if foothold.trip == :out { result == unloaded } else { result > unloaded }
+  claim if foothold.way == :out { result == unloaded } else { result > unloaded }
 
   force = if foothold.is_button() { 2 * plain_force } else { plain_force }
-  u16(if foothold.trip == :back { force * @load / 100 } else { force })
+  u16(if foothold.way == :back { force * @load / 100 } else { force })
 }

@@ -9,7 +9,7 @@ test "a route crosses the belly, ribs and collarbone, and comes back over them" 
 
 test "the first half of a route is the trip out, and the rest the trip back" (night: Night) {
   route = night.route()
-  for index, foothold in route { expect (foothold.trip == :out) == (index * 2 < route.size) }
+  for index, foothold in route { expect (foothold.way == :out) == (index * 2 < route.size) }
 }
 
 test "every night goes up over all three regions, and down the same way, in whole figures" {

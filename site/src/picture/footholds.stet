@@ -19,14 +19,14 @@ pub fn spot_of(route: [Foothold], index: Int) -> Spot {
   foothold = route[index]
   var before = 0.0, whole = 0.0
   for position, other in route {
-    if other.region != foothold.region or other.trip != foothold.trip { continue }
+    if other.region != foothold.region or other.way != foothold.way { continue }
     whole += gap_before(other)
     if position <= index { before += gap_before(other) }
   }
 
   (left, right) = span(foothold.region)
   along = (right - left) * (before - 0.8) / whole
-  match foothold.trip {
+  match foothold.way {
     :out => Spot { x: left + along, depth: outward_depth }
     :back => Spot { x: right - along, depth: homeward_depth }
   }
@@ -51,7 +51,7 @@ pub fn paint(pen: Pen, heist: Heist, points: [Point]) {
 
 // The footholds that she has used are faint, and so is the way back until she needs it.
 fn opacity(heist: Heist, index: Int) -> F64 {
-  is_later = heist.route[index].trip == :back and not heist.has_loot()
+  is_later = heist.route[index].way == :back and not heist.has_loot()
   if is_later or index + 1 < heist.steps_taken() { 0.3 } else { 1.0 }
 }
 

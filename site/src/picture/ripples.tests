@@ -41,7 +41,7 @@ test "after every step of every night, the cloth under her swings as that region
       expect Surface { ripples: [own] }.point(spot).y.is_near(expected, 0.8)
 
       // What's left in the other regions moves her a little, and more so with the loot.
-      leftovers = if foothold.trip == :out { 2.5 } else { 3.2 }
+      leftovers = if foothold.way == :out { 2.5 } else { 3.2 }
       expect Surface(heist, time).point(spot).y.is_near(expected, leftovers)
     }
   }
