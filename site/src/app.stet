@@ -40,7 +40,7 @@ fn hear_key(event: KeyEvent) {
 
   // Space that's still held from a step mustn't press a button that has since taken the focus.
   if event.key == " " and event.repeat { event.prevent_default() }
-  if event.key is "r" | "R" and not has_modifier(event) { game.begin(game.heist.night) }
+  if event.key is "r" | "R" and not has_modifier(event) { game.start_over() }
 }
 
 fn has_modifier(event: KeyEvent) -> Bool { event.ctrl or event.meta or event.alt }
@@ -63,7 +63,7 @@ view Page() {
       } else if game.shows_outcome {
         <Outcome heist={game.heist}/>
       } else if game.heist.stage == :waiting {
-        <Briefing night={game.heist.night}/>
+        <Briefing night={game.heist.trip().night}/>
       }
     </div>
     <footer>

@@ -23,11 +23,13 @@ pub view Outcome(heist: Heist) {
   <section class="sheet outcome" aria-label="Outcome">
     <h2>{words.headline(heist)}</h2>
     <p>{words.summary(heist)}</p>
-    if heist.stage == :escaped { <Goals heist={heist}/> }
+    if heist.stage == :escaped and heist.choice is :night(night) {
+      <Goals heist={heist} night={night}/>
+    }
     <div class="row">
       if game.next_night is not none {
         <GoOn label="Next night"/>
-        <button on.click={game.begin(heist.night)}>"Try again"</button>
+        <button on.click={game.start_over()}>"Try again"</button>
       } else {
         <GoOn label="Try again"/>
       }
@@ -50,7 +52,7 @@ view GoOn(label: Str) {
   <button id="go-on" class="primary" autofocus on.click={game.go_on()}>{label}</button>
 }
 
-view Goals(heist: Heist) {
+view Goals(heist: Heist, night: Night) {
   <ul class="goals">
     for goal in Goal.all {
       is_met = goal.is_met(heist)
@@ -58,7 +60,7 @@ view Goals(heist: Heist) {
         <b role="img" aria-label={if is_met { "Earned" } else { "Missed" }}>
           "★"
         </b>
-        <span>{words.goal(goal, heist.night)}</span>
+        <span>{words.goal(goal, night)}</span>
       </li>
     }
   </ul>

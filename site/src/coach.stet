@@ -26,7 +26,7 @@ fn cue_for(heist: Heist, step: Int, time: Int) -> Cue {
 }
 
 fn weight(heist: Heist, step: Int) -> F64 {
-  F64(heist.night.force_on(heist.route[step])) / F64(plain_force)
+  F64(heist.choice.force_on(heist.route[step])) / F64(plain_force)
 }
 
 // Two wobbles add as arrows do, so this is the law of cosines.

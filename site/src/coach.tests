@@ -2,7 +2,7 @@ import ./night { Night }
 import ./thieves { pass_time }
 
 fn after(night: Night, pauses: [Int]) -> Heist {
-  var heist = Heist(night)
+  var heist = Heist(:night(night))
   for pause in pauses {
     pass_time(edit heist, pause)
     heist.step()
@@ -41,7 +41,7 @@ fn follow_dial(edit heist: Heist, steps: Int) {
 }
 
 test "following the dial wins every night" {
-  var heist = Heist(each(Night.all))
+  var heist = Heist(:night(each(Night.all)))
   follow_dial(edit heist, heist.route.size)
   pass_time(edit heist, 2000)
   expect heist.stage == :escaped

@@ -1,6 +1,7 @@
 // The heist that's being played, and the clock that drives it.
 import browser
 import storage
+import ./choice { Choice }
 import ./heist { Heist, tick_time }
 import ./night { Night }
 import ./rehearsal
@@ -18,7 +19,7 @@ live saved = storage.slot("stars", Record())
 
 pub live record = @saved.value
 
-pub var heist = Heist(@record.first_unwon() else :spoon)
+pub var heist = Heist(:night(@record.first_unwon() else :spoon))
 
 // Whether the page is playing the heist by itself, to show how it's done.
 pub var is_showing = false
@@ -37,10 +38,9 @@ var was_hidden = false
 pub live shows_outcome = @time_since_end >= outcome_delay
 
 // Only a player's own escape leads on to another night.
-pub live next_night = if @heist.stage == :escaped and not @is_showing {
-  @heist.night.next()
-} else {
-  none
+pub live next_night = match @heist.choice {
+  :night(night) if @heist.stage == :escaped and not @is_showing => night.next()
+  else => none
 }
 
 // The heist's own time stops when it ends, but its tremors ring on. This is the time that they
@@ -50,15 +50,19 @@ pub live ringing_time = @heist.time + @time_since_end
 // What the needle shows, during a heist and after it.
 pub live motion_at_head = @heist.meter(since_end: @time_since_end)
 
-pub fn begin(night: Night) {
-  @heist = Heist(night)
+pub fn begin(choice: Choice) {
+  @heist = Heist(choice)
   @is_showing = false
   @time_since_end = 0
   Window.focus("step")
 }
 
+pub fn start_over() { begin(@heist.choice) }
+
 // The first button of the outcome, or of the card after Show me, does this.
-pub fn go_on() { begin(@next_night else @heist.night) }
+pub fn go_on() {
+  if @next_night is some(night) { begin(:night(night)) } else { start_over() }
+}
 
 // Gives the focus to the button that Space should work.
 pub fn return_focus() {
@@ -66,7 +70,7 @@ pub fn return_focus() {
 }
 
 pub fn show_how() {
-  begin(@heist.night)
+  start_over()
   @is_showing = true
 }
 
@@ -115,8 +119,8 @@ fn tick() {
   @heist.tick()
   sound.play_wobbles(@heist, @heist.time - tick_time)
   if @heist.stage.is_over() { sound.play_ending(@heist.stage) }
-  if @heist.stage == :escaped and not @is_showing {
-    save_stars(@heist.night, stars.earned_by(@heist))
+  if @heist.stage == :escaped and not @is_showing and @heist.choice is :night(night) {
+    save_stars(night, stars.earned_by(@heist))
   }
 }
 
@@ -131,7 +135,7 @@ fn save_stars(night: Night, earned: stars.Stars) { @saved.change(it => it.add(ni
 // A press is timed by when it happened, and not by the last frame, so a slow screen is no handicap.
 pub fn press(time_stamp: F64) {
   catch_up(time_stamp)
-  if @is_showing { begin(@heist.night) } else { step() }
+  if @is_showing { start_over() } else { step() }
 }
 
 pub fn press_pointer(event: PointerEvent) {

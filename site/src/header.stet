@@ -22,7 +22,7 @@ pub view Header() {
         class="ghost icon"
         aria-label="Start over"
         title="Start over (R)"
-        on.click={game.begin(game.heist.night)}
+        on.click={game.start_over()}
       >
         <Icon name={icons.rotate_ccw}/>
       </button>
@@ -70,8 +70,8 @@ view NightButton(night: Night) {
     class="plain night"
     aria-label="Night {night.number()}"
     title="{night.title}, {@stars} of 3 stars"
-    aria-pressed={night == game.heist.night}
-    on.click={game.begin(night)}
+    aria-pressed={game.heist.choice == :night(night)}
+    on.click={game.begin(:night(night))}
   >
     "{night.number()}"
     <small>{"★".repeat(@stars)}<span class="unearned">{"★".repeat(3 - @stars)}</span></small>

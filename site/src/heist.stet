@@ -1,5 +1,7 @@
-// One attempt at one night. It changes in just two ways: the thief steps, or time passes.
-import ./night { Foothold, Night }
+// One attempt at one night, or at the Hoard. It changes in just two ways: the thief steps, or time
+// passes.
+import ./choice { Choice }
+import ./night { Foothold, Trip }
 import ./sleep { Stir, calm_limit, stir_after, waking_point }
 import ./tremor { Region, Tremor, motion_at_ear }
 
@@ -27,7 +29,7 @@ pub fn Stage.is_over(self) -> Bool { self is :escaped | :woken | :benighted }
 // There's a tremor for each step so far, which also says how far along the route the thief is.
 // `time` counts from her first step, and stops when the heist is over.
 pub type Heist {
-  pub readonly night: Night,
+  pub readonly choice: Choice,
   pub readonly route: List<Foothold>,
   pub readonly stage: Stage = :waiting,
   pub readonly time: Int = 0,
@@ -43,7 +45,7 @@ pub type Heist {
   // Each tremor rings at the rate of the foothold that made it, and as hard as that step was.
   claim every step in 0..@tremors.size {
     @tremors[step].region == @route[step].region
-      and @tremors[step].force == @night.force_on(@route[step])
+      and @tremors[step].force == @choice.force_on(@route[step])
   }
   claim (@stage == :woken) == (@stir == waking_point)
   claim @stir <= @worst_stir
@@ -57,18 +59,23 @@ pub type Heist {
   claim 0 <= @time <= candle_time + climb_time + tick_time
   claim every tremor in @tremors { 0 <= tremor.at <= @time and tremor.at < candle_time }
 
-pub fn Heist.new(night: Night) -> Heist {
-  claim result.night == night and result.route == night.route() and result.stage == :waiting
+pub fn Heist.new(choice: Choice) -> Heist {
+  claim result.choice == choice and result.route == choice.route() and result.stage == :waiting
 
-  Heist { night, route: night.route() }
+  Heist { choice, route: choice.route() }
 }
 
 pub fn Heist.steps_taken(self) -> Int { @tremors.size }
 
 pub fn Heist.next_foothold(self) -> Foothold? { @route.get(@steps_taken()) }
 
-// The loot is at the last foothold of the way out.
-pub fn Heist.has_loot(self) -> Bool { @steps_taken() * 2 >= @route.size }
+// The trip that she's on, which lasts until the first step of the next.
+pub fn Heist.trip(self) -> Trip { Trip(@route, max(@steps_taken() - 1, 0)) }
+
+pub fn Heist.steps_this_trip(self) -> Int { @steps_taken() - @trip().start }
+
+// Whether she has this trip's treasure.
+pub fn Heist.has_loot(self) -> Bool { @steps_taken() >= @trip().turn() }
 
 pub fn Heist.last_step_time(self) -> Int { @tremors.last()?.at else 0 }
 
@@ -100,7 +107,7 @@ pub fn Heist.step(edit self) {
 
   if not @stage.takes_steps() { return }
   foothold = @route[@tremors.size]
-  @tremors.push(Tremor { region: foothold.region, at: @time, force: @night.force_on(foothold) })
+  @tremors.push(Tremor { region: foothold.region, at: @time, force: @choice.force_on(foothold) })
   @stage = if @tremors.size == @route.size { :climbing } else { :sneaking }
 }
 
@@ -113,7 +120,7 @@ pub fn Heist.tick(edit self) {
   }
 
   // Time never moves the thief, or takes a tremor away.
-  claim @tremors == old @tremors and @route == old @route and @night == old @night
+  claim @tremors == old @tremors and @route == old @route and @choice == old @choice
 
   // The star for softness goes by the most that he has really stirred, no more and no less.
   claim @worst_stir == max(old @worst_stir, @stir)

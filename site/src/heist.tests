@@ -1,16 +1,17 @@
 import math { tau }
 import random
+import ./night { Night }
 import ./rehearsal { pause_before }
 import ./thieves { pass_time, played }
 
 test "nothing happens, and the candle doesn't burn, until the first step" {
-  var heist = Heist(:spoon)
+  var heist = Heist(:night(:spoon))
   pass_time(edit heist, 60_000)
-  expect heist == Heist(:spoon)
+  expect heist == Heist(:night(:spoon))
 }
 
 test "presses at the very same moment each take a step, until the footholds run out" {
-  var heist = Heist(:spoon)
+  var heist = Heist(:night(:spoon))
   for presses in 1..=25 {
     heist.step()
     expect heist.steps_taken() == min(presses, 20)
@@ -24,8 +25,8 @@ test "presses at the very same moment each take a step, until the footholds run 
 }
 
 test "she has the loot from the last step out, on every night" {
-  var heist = Heist(each(Night.all))
-  for foothold in heist.night.route() {
+  var heist = Heist(:night(each(Night.all)))
+  for foothold in heist.choice.route() {
     expect heist.has_loot() == (foothold.way == :back)
     heist.step()
   }
@@ -53,7 +54,7 @@ test "a whole night agrees with a plain model, however far off the beat she is" 
   seed: u16,
   sloppiness: u8,
 ) {
-  var rng = random.new(seed), heist = Heist(night), route = night.route()
+  var rng = random.new(seed), heist = Heist(:night(night)), route = night.route()
   var stepped_at = List<Int>(), due = 0, stir = 0
   for tick in 0..5000 {
     now = tick * 10
@@ -86,8 +87,8 @@ test "a whole night agrees with a plain model, however far off the beat she is" 
 }
 
 test "the climb takes two seconds" {
-  var heist = Heist(:spoon)
-  for foothold in heist.night.route() {
+  var heist = Heist(:night(:spoon))
+  for foothold in heist.choice.route() {
     pass_time(edit heist, pause_before(foothold))
     heist.step()
   }
@@ -99,7 +100,7 @@ test "the climb takes two seconds" {
 }
 
 test "a thief who stands still loses the candle, and he sleeps on" {
-  var heist = Heist(:spoon)
+  var heist = Heist(:night(:spoon))
   heist.step()
   pass_time(edit heist, 44_990)
   expect heist.stage == :sneaking

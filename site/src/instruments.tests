@@ -89,7 +89,7 @@ fn check_meter(twins: Twins) -> Bool {
 test "the needle shows the motion that stirs him after every step, out and back and on the rope" {
   set_time_limit(180s)
   var twins = Twins(:spoon), reds_on_way_back = 0
-  for foothold in twins.heist.night.route() {
+  for foothold in twins.heist.choice.route() {
     // Rests this short keep him ringing, so that the needle is seldom upright.
     twins.step_in_time(400)
     twins.pass(360)

@@ -11,8 +11,8 @@ pub table Figure | size: Int | beats: Int {
 
 pub type Way = out | back
 
-// `place` counts from 0 within the foothold's figure.
-pub data Foothold { region: Region, way: Way, figure: Figure, place: Int }
+// `night` is the one whose route it's on, and `place` counts from 0 within its figure.
+pub data Foothold { night: Night, region: Region, way: Way, figure: Figure, place: Int }
 
 // `load` is the weight of a step with the loot, as a percentage of one without it. A swift thief
 // takes her last step within `par` milliseconds of her first.
@@ -55,30 +55,40 @@ pub fn Night.route(self) -> List<Foothold> {
 
   var route = List<Foothold>()
   for region in Region.all {
-    for figure in figures(self, region) { route.append(lay(figure, region, :out)) }
+    for figure in figures(self, region) { route.append(lay(self, figure, region, :out)) }
   }
 
   for region in Region.all.reversed() {
-    for figure in figures(self, region).reversed() { route.append(lay(figure, region, :back)) }
+    for figure in figures(self, region).reversed() {
+      route.append(lay(self, figure, region, :back))
+    }
   }
 
   route
 }
 
-fn lay(figure: Figure, region: Region, way: Way) -> List<Foothold> {
-  List.filled_by(figure.size, place => Foothold { region, way, figure, place })
+fn lay(night: Night, figure: Figure, region: Region, way: Way) -> List<Foothold> {
+  List.filled_by(figure.size, place => Foothold { night, region, way, figure, place })
 }
+
+// One night's footholds, there and back, within a route that may have several nights'. `start` is
+// how many steps come before it.
+pub data Trip { night: Night, start: Int, size: Int }
+
+// The trip that this step of the route belongs to.
+pub fn Trip.new(route: [Foothold], step: Int) -> Trip {
+  night = route[step].night
+  Trip {
+    night,
+    start: route.count(foothold => Int(foothold.night) < Int(night)),
+    size: route.count(foothold => foothold.night == night),
+  }
+}
+
+// How many steps she has taken when she gets its treasure, which is at the end of the way out.
+pub fn Trip.turn(self) -> Int { @start + @size / 2 }
 
 // The button is the middle foothold of its figure.
 pub fn Foothold.is_button(self) -> Bool { @figure == :button and @place == 1 }
 
 pub const plain_force = 1000
-
-// How hard a step on this foothold shakes him.
-pub fn Night.force_on(self, foothold: Foothold) -> u16 {
-  spec unloaded = if foothold.is_button() { 2 * plain_force } else { plain_force }
-  claim if foothold.way == :out { result == unloaded } else { result > unloaded }
-
-  force = if foothold.is_button() { 2 * plain_force } else { plain_force }
-  u16(if foothold.way == :back { force * @load / 100 } else { force })
-}

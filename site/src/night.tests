@@ -1,3 +1,5 @@
+import ./choice { Choice }
+
 fn spelled(night: Night) -> Text {
   night.route().map(foothold => foothold.region.title.first_bytes(1)).join("")
 }
@@ -29,12 +31,12 @@ test "every night goes up over all three regions, and down the same way, in whol
 }
 
 test "a button rings twice as hard, and the purse adds 30% to every step back" {
-  forces = Night.purse.route().map(foothold => Night.purse.force_on(foothold))
+  forces = Night.purse.route().map(foothold => Choice.night(:purse).force_on(foothold))
   expect forces[..5] == [1000, 1000, 1000, 2000, 1000]
   expect forces[forces.size - 5..] == [1300, 2600, 1300, 1300, 1300]
 }
 
-expect Night.all.map(night => night.force_on(night.route().reversed()[0]))
+expect Night.all.map(night => Choice.night(night).force_on(night.route().reversed()[0]))
   == [1200, 1250, 1300, 1350, 1400]
 
 expect Night.spoon.next() == some(Night.egg)

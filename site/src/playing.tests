@@ -46,7 +46,7 @@ pub data Twins { tab: BrowserTab, heist: Heist }
 pub fn Twins.new(night: Night) -> Twins {
   tab = open_game()
   tab.click("Night {night.number()}")
-  Twins { tab, heist: Heist(night) }
+  Twins { tab, heist: Heist(:night(night)) }
 }
 
 pub fn Twins.pass(edit self, milliseconds: Int) {

@@ -14,28 +14,29 @@ pub type Stars = Int where 0 <= it <= 3
 pub fn Goal.is_met(self, heist: Heist) -> Bool {
   // The limits are spelled out afresh, so that a slip in a constant or a helper can't move them
   // too. The page rounds his stirring down, so anything short of 41% reads as 40% or less.
-  spec got_away = heist.stage == :escaped
+  spec got_away = heist.stage == :escaped and heist.choice != :hoard
   claim if self == :escape { result == got_away }
   claim if self == :softly {
     result == (got_away and heist.worst_stir * 100 < waking_point * 41)
   }
 
-  claim if self == :swiftly {
+  claim if heist.choice == :hoard { not result }
+  claim if self == :swiftly and heist.choice is :night(played) {
     result
-      == (got_away
-        and heist.tremors[heist.tremors.size - 1].at - heist.tremors[0].at <= heist.night.par)
+      == (got_away and heist.tremors[heist.tremors.size - 1].at - heist.tremors[0].at <= played.par)
   }
 
+  :night(night) = heist.choice else return false
   heist.stage == :escaped and match self {
     :escape => true
     :softly => percent_awake(heist.worst_stir) <= soft_limit
-    :swiftly => heist.last_step_time() <= heist.night.par
+    :swiftly => heist.last_step_time() <= night.par
   }
 }
 
 pub fn earned_by(heist: Heist) -> Stars {
-  claim (result > 0) == (heist.stage == :escaped)
-  claim if heist.stage == :escaped {
+  claim (result > 0) == (heist.stage == :escaped and heist.choice != :hoard)
+  claim if heist.stage == :escaped and heist.choice != :hoard {
     result
       == 1
         + (if Goal.softly.is_met(heist) { 1 } else { 0 })

@@ -31,7 +31,7 @@ test "the star for softness is given at 40%, and not at 41%" {
 // The rehearsed steps, with the rest before the last figure drawn out to end at this time.
 fn finished_at(night: Night, time: Int) -> Heist {
   spare = time - played(night, pause_before).last_step_time()
-  var heist = Heist(night)
+  var heist = Heist(:night(night))
   for step, foothold in night.route() {
     is_last_rest = foothold.place == 0 and step + foothold.figure.size == heist.route.size
     pass_time(edit heist, pause_before(foothold) + if is_last_rest { spare } else { 0 })

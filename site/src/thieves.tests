@@ -8,7 +8,7 @@ pub fn pass_time(edit heist: Heist, milliseconds: Int) {
 
 // Plays a night to its end. `pause` says how long to wait before stepping onto each foothold.
 pub fn played(night: Night, pause: fn(Foothold) -> Int) -> Heist {
-  var heist = Heist(night)
+  var heist = Heist(:night(night))
   for foothold in night.route() {
     pass_time(edit heist, pause(foothold))
     heist.step()

@@ -23,9 +23,9 @@ fn advice_on_foot(heist: Heist, next: Foothold) -> Text {
     return "He's stirring! If the needle stays in the green, he'll settle while you wait."
   }
 
-  is_turning_back = (heist.steps_taken() - next.place) * 2 == heist.route.size
+  is_turning_back = heist.steps_taken() - next.place == heist.trip().turn()
   loot = if is_turning_back {
-    "Got it! Steps are now {heist.night.load - 100}% heavier. "
+    "Got it! Steps are now {heist.choice.load_on(next) - 100}% heavier. "
   } else {
     ""
   }
@@ -52,7 +52,7 @@ pub fn headline(heist: Heist) -> Text {
   match heist.stage {
     :woken => "He's awake!"
     :benighted => "The candle went out"
-    else => "{heist.night.title} is yours"
+    else => "{heist.trip().night.title} is yours"
   }
 }
 

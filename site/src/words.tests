@@ -3,7 +3,7 @@ import ./thieves { pass_time }
 
 // Each piece of advice that a perfect thief is given, without the repeats.
 fn advice_through(night: Night) -> List<Text> {
-  var heist = Heist(night), lines = List<Text>()
+  var heist = Heist(:night(night)), lines = List<Text>()
   for foothold in night.route() {
     pass_time(edit heist, pause_before(foothold))
     if lines.last() != some(advice(heist)) { lines.push(advice(heist)) }
@@ -29,7 +29,7 @@ expect advice_through(:harp)[..2] == [
 ]
 
 test "a thief who has stirred him is told to wait" {
-  var heist = Heist(:spoon)
+  var heist = Heist(:night(:spoon))
   heist.step()
   heist.step()
   pass_time(edit heist, 2500)

@@ -100,7 +100,7 @@ test "in any window, each word in the picture is legible and clear of the rest, 
   wait(750ms)
   tab.press("space")
   wait(400ms)
-  x = footholds.spot_of(Heist(:spoon).route, 1).x
+  x = footholds.spot_of(Heist(:night(:spoon)).route, 1).x
   dial = Spot { x, depth: 0.0 }.at_rest() - Point { y: 145.0 }
   for (width, height) in small_windows[..] + [(800, 370), (320, 620), (360, 640), (390, 800)] {
     picture = Picture(tab, width, height)

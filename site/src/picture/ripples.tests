@@ -5,7 +5,7 @@ import ./body { mattress_top }
 
 // How far the cloth has sunk under the thief, a quarter of a wobble after her last step.
 fn sunk_after(pauses: [Int]) -> F64 {
-  var heist = Heist(:spoon)
+  var heist = Heist(:night(:spoon))
   for pause in pauses {
     pass_time(edit heist, pause)
     heist.step()
@@ -28,8 +28,8 @@ fn expected_sinking(heist: Heist, region: Region, time: Int) -> F64 {
 }
 
 test "after every step of every night, the cloth under her swings as that region does" {
-  var heist = Heist(each(Night.all))
-  for step, foothold in heist.night.route() {
+  var heist = Heist(:night(each(Night.all)))
+  for step, foothold in heist.choice.route() {
     pass_time(edit heist, pause_before(foothold))
     heist.step()
     spot = footholds.spot_of(heist.route, step)
@@ -48,7 +48,7 @@ test "after every step of every night, the cloth under her swings as that region
 }
 
 test "each region's ripple starts at its latest footfall, and lasts until its own tremors fade" {
-  var heist = Heist(:spoon)
+  var heist = Heist(:night(:spoon))
   for _ in 0..9 { heist.step() }
   feet = [3, 7, 8].map(step => footholds.spot_of(heist.route, step).at_rest())
 
@@ -67,7 +67,7 @@ test "each region's ripple starts at its latest footfall, and lasts until its ow
 
 // Plays in time up to this step, counting from 0, and takes it once all has died away.
 fn step_from_stillness(night: Night, step: Int) -> Heist {
-  var heist = Heist(night)
+  var heist = Heist(:night(night))
   for foothold in night.route()[..step] {
     pass_time(edit heist, pause_before(foothold))
     heist.step()
@@ -115,7 +115,7 @@ test "from stillness, any loaded step ripples more than any like step out, at ev
 }
 
 test "however he's shaken, the nightshirt meets the mattress and doesn't sink through it" {
-  var heist = Heist(:moon)
+  var heist = Heist(:night(:moon))
   for _ in 0..each(1, 6, 15, 30) { heist.step() }
   for time in 0..1500 by 70 {
     surface = Surface(heist, time)

@@ -84,7 +84,7 @@ fn dial_middle(pose: Pose) -> Point {
 fn paint_guidance(pen: Pen, shot: Shot, pose: Pose) {
   heist = shot.heist
   placed(pen, dial_middle(pose), () => {
-    if heist.night.has_dial() and coach.next_cue(heist) is some(cue) { dial.paint(pen, cue) }
+    if coach.next_cue(heist) is some(cue) and cue.foothold.night.has_dial() { dial.paint(pen, cue) }
     if coach.last_verdict(heist) is some(verdict) {
       // This goes by her foothold, so that the verdict doesn't change sides in midstride.
       room_on_left = max(footholds.spot_of(heist.route, heist.steps_taken() - 1).x, leftmost_dial)
@@ -95,5 +95,5 @@ fn paint_guidance(pen: Pen, shot: Shot, pose: Pose) {
 
 fn paint_prize(pen: Pen, heist: Heist, surface: Surface) {
   at = surface.point(Spot { x: 985.0, depth: 0.0 }) - Point { y: 16.0 }
-  placed(pen, at, () => loot.paint(pen, heist.night), turn: 0.2)
+  placed(pen, at, () => loot.paint(pen, heist.trip().night), turn: 0.2)
 }

@@ -17,7 +17,7 @@ fn color_of(tab: BrowserTab, point: Point) -> TestColor {
 
 // The color on the dial's rim, this far round, while the thief is on the first foothold.
 fn rim_color(tab: BrowserTab, turn: F64) -> TestColor {
-  spot = footholds.spot_of(Heist(:spoon).route, 0)
+  spot = footholds.spot_of(Heist(:night(:spoon)).route, 0)
   middle = Spot { ..spot, depth: 0.0 }.at_rest() - Point { y: 145.0 }
   color_of(tab, middle + Point { x: (turn * tau).sin(), y: -(turn * tau).cos() } * 46.0)
 }
@@ -40,7 +40,7 @@ test "the thief is drawn on the foothold that she has reached" {
   tab.press("space")
   wait(750ms)
   for index in 0..3 {
-    hat = footholds.spot_of(Heist(:spoon).route, index).at_rest() - Point { y: 75.0 }
+    hat = footholds.spot_of(Heist(:night(:spoon)).route, index).at_rest() - Point { y: 75.0 }
     expect (color_of(tab, hat) == TestColor { r: 255, g: 93, b: 93, a: 255 }) == (index == 1)
   }
 }
@@ -48,7 +48,7 @@ test "the thief is drawn on the foothold that she has reached" {
 test "all the way out and back, she's drawn on her foothold, under a dial at that region's rate" {
   set_time_limit(300s)
   var twins = Twins(:spoon)
-  route = twins.heist.night.route()
+  route = twins.heist.choice.route()
   for step, foothold in route {
     twins.step_in_time(1400)
     twins.pass(foothold.region.wobble / 4 / 10 * 10)
@@ -69,7 +69,7 @@ test "the last night has no dial" {
   tab.click("Night 5")
   tab.press("space")
   wait(100ms)
-  spot = footholds.spot_of(Heist(:moon).route, 0)
+  spot = footholds.spot_of(Heist(:night(:moon)).route, 0)
   middle = Spot { x: max(spot.x, 232.0), depth: 0.0 }.at_rest() - Point { y: 145.0 }
   expect color_of(tab, middle + Point { y: 46.0 }) != green
   tab.click("Night 1")
@@ -110,7 +110,7 @@ fn trough_and_crest(heist: Heist, spot: Spot, wobble: Int) -> (Int, Int) {
 test "a step on any region, out or back, darkens the cloth as it sinks and pales it as it rises" {
   set_time_limit(300s)
   var twins = Twins(:spoon)
-  route = twins.heist.night.route()
+  route = twins.heist.choice.route()
 
   // These are the first steps onto each region. Each spot is in a pale stripe just below her feet.
   watched = [0, 4, 8, 10, 12, 16]
@@ -162,7 +162,7 @@ test "he opens his eyes when he wakes" {
 
 // Whether some of the lettering beside the dial has this color.
 fn is_verdict_in(tab: BrowserTab, color: TestColor) -> Bool {
-  spot = footholds.spot_of(Heist(:spoon).route, 1)
+  spot = footholds.spot_of(Heist(:night(:spoon)).route, 1)
   middle = Spot { ..spot, depth: 0.0 }.at_rest() - Point { x: 132.0, y: 159.0 }
   List.filled_by(20, x => middle + Point { x: F64(x) * 1.5 }).any(at => color_of(tab, at) == color)
 }

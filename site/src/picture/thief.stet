@@ -64,7 +64,12 @@ pub fn paint(pen: Pen, heist: Heist, pose: Pose, seconds: F64) {
     if heist.has_loot() { pen.scale(-1, 1) }
     if pose.is_on_rope { pen.translate(-9, 0) }
     if heist.has_loot() {
-      placed(pen, Point { x: -22.0, y: -52.0 }, () => loot.paint(pen, heist.night), turn: -0.4)
+      placed(
+        pen,
+        Point { x: -22.0, y: -52.0 },
+        () => loot.paint(pen, heist.trip().night),
+        turn: -0.4,
+      )
     }
 
     paint_limbs(pen, pose)

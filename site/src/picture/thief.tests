@@ -10,8 +10,8 @@ fn pose_at(heist: Heist, time: Int) -> Pose {
 
 test "if he wakes while she's on the rope, that's where she stays" {
   // The last three steps come all at once.
-  var heist = Heist(:harp)
-  for step, foothold in heist.night.route() {
+  var heist = Heist(:night(:harp))
+  for step, foothold in heist.choice.route() {
     if step < 28 { pass_time(edit heist, pause_before(foothold)) }
     heist.step()
   }
@@ -37,7 +37,7 @@ fn follow(edit heist: Heist, milliseconds: Int) {
 test "between presses she never jumps from one place to another, however the night ends" {
   night = each(Night.all)
   (rushed, gap) = (each(0..=6), each(0, 150, 300))
-  var heist = Heist(night)
+  var heist = Heist(:night(night))
   for step, foothold in night.route() {
     is_rushed = step + rushed >= heist.route.size
     follow(edit heist, if is_rushed { gap } else { pause_before(foothold) })

@@ -6,8 +6,8 @@ import ../thieves { pass_time }
 import ../tremor { Region }
 
 test "the trace scrolls on the way out, and has every tremor on the way back" {
-  var heist = Heist(:moon)
-  for foothold in heist.night.route()[..14] {
+  var heist = Heist(:night(:moon))
+  for foothold in heist.choice.route()[..14] {
     pass_time(edit heist, pause_before(foothold))
     heist.step()
   }
@@ -21,7 +21,7 @@ test "the trace scrolls on the way out, and has every tremor on the way back" {
 }
 
 test "from 600 ms after she takes the loot, the paper reaches from the first step to now" {
-  var heist = Heist(each(Night.all)), time_with_loot = 0
+  var heist = Heist(:night(each(Night.all))), time_with_loot = 0
   while not heist.stage.is_over() {
     if is_step_due(heist) { heist.step() }
     heist.tick()
