@@ -1,7 +1,8 @@
-// One attempt at one night, or at the Hoard. It changes in just two ways: the thief steps, or time
-// passes.
+// One attempt at one night, or at the Hoard. It changes in just three ways: the thief steps, she
+// chooses to climb, or time passes.
 import ./choice { Choice }
-import ./night { Foothold, Trip }
+import ./night { Foothold, Trip, Way }
+import ./sack { Treasures }
 import ./sleep { Stir, calm_limit, stir_after, waking_point }
 import ./tremor { Region, Tremor, motion_at_ear }
 
@@ -17,12 +18,16 @@ claim every region: Region {
 // Without it, she could just wait for every tremor to fade.
 pub const candle_time = 45_000
 
+// In the Hoard each treasure adds this much to the candle, as far as there's room.
+const refill_time = 20_000
+
 // After her last step the thief has to climb the rope, and until she's up he can still wake.
 pub const climb_time = 2000
 
-pub type Stage = waiting | sneaking | climbing | escaped | woken | benighted
+// She's `at_rope` between two trips of the Hoard, free to go back for more or to get out.
+pub type Stage = waiting | sneaking | at_rope | climbing | escaped | woken | benighted
 
-pub fn Stage.takes_steps(self) -> Bool { self is :waiting | :sneaking }
+pub fn Stage.takes_steps(self) -> Bool { self is :waiting | :sneaking | :at_rope }
 
 pub fn Stage.is_over(self) -> Bool { self is :escaped | :woken | :benighted }
 
@@ -36,12 +41,19 @@ pub type Heist {
   pub readonly tremors: List<Tremor> = [],
   pub readonly stir: Stir = 0,
   pub readonly worst_stir: Stir = 0,
+  pub readonly candle_end: Int = candle_time,
+  pub readonly climb_start: Int? = none,
 }
   claim @tremors.size <= @route.size
   // She's never stuck without a foothold to step to.
   claim if @stage.takes_steps() { @tremors.size < @route.size }
-  // Nobody gets away without treading on every foothold.
-  claim if @stage is :climbing | :escaped { @tremors.size == @route.size }
+  // Nobody gets away without treading on every foothold, or in the Hoard from the middle of a trip.
+  claim if @stage is :at_rope | :climbing | :escaped {
+    @tremors.size == @route.size
+      or (@choice == :hoard
+        and @route[@tremors.size - 1].way == :back
+        and @route[@tremors.size].way == :out)
+  }
   // Each tremor rings at the rate of the foothold that made it, and as hard as that step was.
   claim every step in 0..@tremors.size {
     @tremors[step].region == @route[step].region
@@ -53,11 +65,20 @@ pub type Heist {
   claim (@stage == :waiting) == @tremors.is_empty()
   claim if @stage == :waiting { @time == 0 and @worst_stir == 0 } else { @tremors[0].at == 0 }
   // Nobody is still on foot once the candle is out, or on the rope once the climb is done.
-  claim if @stage == :sneaking { @time < candle_time }
-  claim if @stage == :climbing { @time < @tremors[@tremors.size - 1].at + climb_time }
-  // So every time is within about 47 seconds, far from where a tremor's arithmetic could overflow.
-  claim 0 <= @time <= candle_time + climb_time + tick_time
-  claim every tremor in @tremors { 0 <= tremor.at <= @time and tremor.at < candle_time }
+  claim if @stage.takes_steps() { @time < @candle_end and @climb_start is none }
+  claim if @stage == :climbing {
+    @climb_start is some(start)
+      and start <= @time < start + climb_time
+      and start < @candle_end + tick_time
+  }
+  // On the five nights, the candle is never refilled and the climb starts with her last step.
+  claim if @choice != :hoard { @candle_end == candle_time }
+  claim if @choice != :hoard and @stage == :climbing { @climb_start == some(@last_step_time()) }
+  // The candle never holds more than it began with.
+  claim candle_time <= @candle_end <= @time + candle_time
+  // So no time is anywhere near where a tremor's arithmetic could overflow.
+  claim 0 <= @time <= @candle_end + climb_time + tick_time
+  claim every tremor in @tremors { 0 <= tremor.at <= @time and tremor.at < @candle_end }
 
 pub fn Heist.new(choice: Choice) -> Heist {
   claim result.choice == choice and result.route == choice.route() and result.stage == :waiting
@@ -77,6 +98,15 @@ pub fn Heist.steps_this_trip(self) -> Int { @steps_taken() - @trip().start }
 // Whether she has this trip's treasure.
 pub fn Heist.has_loot(self) -> Bool { @steps_taken() >= @trip().turn() }
 
+// How many treasures are in her sack, if this is the Hoard.
+pub fn Heist.treasures(self) -> Treasures {
+  sack.treasures_at(@route[min(@steps_taken(), @route.size - 1)])
+}
+
+pub fn Heist.gold(self) -> Int { sack.gold(@treasures()) }
+
+pub fn Heist.candle_left(self) -> Int { max(@candle_end - @time, 0) }
+
 pub fn Heist.last_step_time(self) -> Int { @tremors.last()?.at else 0 }
 
 // What the meter reads, which is the sum of every tremor as it reaches his head. The tremors ring
@@ -88,13 +118,31 @@ pub fn Heist.meter(self, since_end: Int = 0) -> Int {
   motion_at_ear(@tremors, @time + since_end)
 }
 
+// Whether, in the Hoard, her last step ended one way and her next begins the other.
+spec fn turns(heist: Heist, from: Way, to: Way) -> Bool {
+  steps = heist.tremors.size
+  heist.choice == :hoard
+    and 0 < steps < heist.route.size
+    and heist.route[steps - 1].way == from
+    and heist.route[steps].way == to
+}
+
 // Answers one press, however soon it comes after the last.
 pub fn Heist.step(edit self) {
-  claim if old @stage is :waiting | :sneaking {
+  claim if old @stage is :waiting | :sneaking | :at_rope {
     @tremors.size == old @tremors.size + 1
       and @tremors[..@tremors.size - 1] == old @tremors
       and @tremors[@tremors.size - 1].at == @time
-      and @stage == (if @tremors.size == @route.size { Stage.climbing } else { Stage.sneaking })
+      and (@stage == :climbing) == (@tremors.size == @route.size)
+      and (@stage == :at_rope) == turns(self, :back, :out)
+      and @stage is :sneaking | :at_rope | :climbing
+      and @climb_start == (if @stage == :climbing { some(@time) } else { none })
+      and @candle_end - @time
+        == (if turns(self, :out, :back) {
+          min(old @candle_end - @time + 20_000, 45_000)
+        } else {
+          old @candle_end - @time
+        })
   } else {
     identical(self, old self)
   }
@@ -103,16 +151,43 @@ pub fn Heist.step(edit self) {
   claim never panics
 
   // The step itself doesn't disturb him. Only its tremor can, once that has reached him.
-  claim identical(self, Heist { ..old self, tremors: @tremors, stage: @stage })
+  claim identical(self, Heist {
+    ..old self,
+    tremors: @tremors,
+    stage: @stage,
+    candle_end: @candle_end,
+    climb_start: @climb_start,
+  })
 
   if not @stage.takes_steps() { return }
   foothold = @route[@tremors.size]
   @tremors.push(Tremor { region: foothold.region, at: @time, force: @choice.force_on(foothold) })
-  @stage = if @tremors.size == @route.size { :climbing } else { :sneaking }
+  @stage = :sneaking
+  if @tremors.size == @route.size {
+    @stage = :climbing
+    @climb_start = @time
+  } else if @choice == :hoard and @route[@tremors.size].way != foothold.way {
+    match foothold.way {
+      :out => @candle_end = min(@candle_end + refill_time, @time + candle_time)
+      :back => @stage = :at_rope
+    }
+  }
+}
+
+pub fn Heist.climb(edit self) {
+  claim if old @stage == :at_rope {
+    identical(self, Heist { ..old self, stage: :climbing, climb_start: some(@time) })
+  } else {
+    identical(self, old self)
+  }
+
+  if @stage != :at_rope { return }
+  @stage = :climbing
+  @climb_start = @time
 }
 
 pub fn Heist.tick(edit self) {
-  spec is_running = old @stage is :sneaking | :climbing
+  spec is_running = old @stage is :sneaking | :at_rope | :climbing
   claim if is_running {
     @time == old @time + tick_time and @stir == stir_after(old @stir, @meter())
   } else {
@@ -121,6 +196,7 @@ pub fn Heist.tick(edit self) {
 
   // Time never moves the thief, or takes a tremor away.
   claim @tremors == old @tremors and @route == old @route and @choice == old @choice
+  claim @candle_end == old @candle_end
 
   // The star for softness goes by the most that he has really stirred, no more and no less.
   claim @worst_stir == max(old @worst_stir, @stir)
@@ -133,22 +209,39 @@ pub fn Heist.tick(edit self) {
     (@stage == :escaped)
       == (old @stage == :climbing
         and @stir < waking_point
-        and @time >= @last_step_time() + climb_time)
+        and old @climb_start is some(start)
+        and @time >= start + 2000)
   }
 
   // The candle can't cost her the night early, or once she has reached the rope.
-  claim if is_running and @stage == :benighted { old @stage == :sneaking and @time >= candle_time }
+  claim if is_running and @stage == :benighted { old @stage == :sneaking and @time >= @candle_end }
 
-  if @stage is not :sneaking | :climbing { return }
+  // Time starts a climb only by putting the candle out while she waits, and never undoes one.
+  claim if old @stage == :at_rope and @stage != :woken {
+    if @time < @candle_end {
+      @stage == :at_rope
+    } else {
+      @stage == :climbing and @climb_start == some(@time)
+    }
+  }
+
+  claim if old @stage == :sneaking { @stage is :sneaking | :woken | :benighted }
+  claim if old @stage == :climbing {
+    @stage is :climbing | :woken | :escaped and @climb_start == old @climb_start
+  }
+
+  if @stage is not :sneaking | :at_rope | :climbing { return }
   @time += tick_time
   @stir = stir_after(@stir, motion_at_ear(@tremors, @time))
   @worst_stir = max(@worst_stir, @stir)
-  last_step = @tremors.last()?.at else 0
   if @stir == waking_point {
     @stage = :woken
-  } else if @stage == :climbing and @time >= last_step + climb_time {
+  } else if @climb_start is some(start) and @time >= start + climb_time {
     @stage = :escaped
-  } else if @stage == :sneaking and @time >= candle_time {
+  } else if @stage == :sneaking and @time >= @candle_end {
     @stage = :benighted
+  } else if @stage == :at_rope and @time >= @candle_end {
+    @stage = :climbing
+    @climb_start = @time
   }
 }

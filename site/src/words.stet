@@ -2,6 +2,7 @@
 import ./heist { Heist }
 import ./night { Foothold, Night }
 import ./rehearsal { pause_before }
+import ./sack
 import ./sleep { percent_awake }
 import ./stars { Goal, soft_limit }
 
@@ -11,6 +12,7 @@ pub fn seconds(milliseconds: Int) -> Text { "{(F64(milliseconds) / 1000.0).to_fi
 pub fn advice(heist: Heist) -> Text {
   match heist.stage {
     :waiting | :sneaking => advice_on_foot(heist, heist.route[heist.steps_taken()])
+    :at_rope => advice_at_rope(heist, heist.route[heist.steps_taken()])
     :climbing => "Up the rope! Hold your breath…"
     :escaped => "She's away, and he's still snoring."
     :woken => "Fee, fi, fo, fum!"
@@ -30,6 +32,14 @@ fn advice_on_foot(heist: Heist, next: Foothold) -> Text {
     ""
   }
 
+  "{loot}{timing(next)}"
+}
+
+fn advice_at_rope(heist: Heist, next: Foothold) -> Text {
+  "She has {heist.gold()} gold. Climb, or go for {sack.worth(next.night)} more. {timing(next)}"
+}
+
+fn timing(next: Foothold) -> Text {
   gap = seconds(pause_before(Foothold { ..next, place: 1 }))
   steps = match next.figure {
     :pair => "two steps, {gap} apart."
@@ -37,7 +47,7 @@ fn advice_on_foot(heist: Heist, next: Foothold) -> Text {
     :button => "three steps, {gap} apart. The button rings twice as hard."
   }
 
-  "{loot}{next.region.title}: {steps}"
+  "{next.region.title}: {steps}"
 }
 
 pub table briefing(night: Night) -> Str {

@@ -1,5 +1,5 @@
 import ./night { Night }
-import ./thieves { pass_time }
+import ./thieves { hoarded, pass_time }
 
 // Each piece of advice that a perfect thief is given, without the repeats.
 fn advice_through(night: Night) -> List<Text> {
@@ -38,3 +38,18 @@ test "a thief who has stirred him is told to wait" {
 
 expect Night.all.map(night => goal(:swiftly, night))
   == ["Within 19 s", "Within 20 s", "Within 25 s", "Within 23 s", "Within 27 s"]
+
+test "in the Hoard, the advice gives the sack's weight at each turn and the stakes at the rope" {
+  expect [10, 32, 117].map(steps => advice(hoarded(steps, rest: 1600))) == [
+    "Got it! Steps are now 10% heavier. Collarbone: two steps, 0.36 s apart.",
+    "Got it! Steps are now 20% heavier. Collarbone: two steps, 0.36 s apart.",
+    "Got it! Steps are now 50% heavier. Collarbone: two steps, 0.36 s apart.",
+  ]
+  expect [20, 21, 44, 72, 102].map(steps => advice(hoarded(steps))) == [
+    "She has 10 gold. Climb, or go for 20 more. Belly: two steps, 0.75 s apart.",
+    "Belly: two steps, 0.75 s apart.",
+    "She has 30 gold. Climb, or go for 30 more. Belly: two steps, 0.75 s apart.",
+    "She has 60 gold. Climb, or go for 40 more. Belly: three steps, 0.50 s apart.",
+    "She has 100 gold. Climb, or go for 50 more. Belly: two steps, 0.75 s apart.",
+  ]
+}
