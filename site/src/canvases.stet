@@ -76,7 +76,7 @@ pub view Trace() {
   <canvas
     id="trace"
     role="img"
-    aria-label="A trace of {game.heist.steps_taken().with_noun("tremor", "tremors")}"
+    aria-label="A trace of {game.heist.steps_this_trip().with_noun("tremor", "tremors")}"
     on.mount={await film(element, sheet => trace.paint(sheet, game.heist))}
   ></canvas>
 }

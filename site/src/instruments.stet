@@ -2,13 +2,19 @@
 import ./canvases { Meter, Trace }
 import ./game
 import ./heist { candle_time }
-import ./picture/trace { shows_whole_night }
+import ./picture/trace { shows_whole_trip }
 import ./sleep { percent_awake }
 
 pub view Instruments() {
   <figure class="instrument trace">
     <figcaption>
-      if shows_whole_night(game.heist) { "Every tremor of the night" } else { "The latest tremors" }
+      if not shows_whole_trip(game.heist) {
+        "The latest tremors"
+      } else if game.heist.choice == :hoard {
+        "Every tremor of the trip"
+      } else {
+        "Every tremor of the night"
+      }
       ", and their sum in bold"
     </figcaption>
     <Trace/>

@@ -15,7 +15,7 @@ const short_length = 8000
 // The line stops this far short of the paper's end.
 const margin = 400
 
-// The strip along the bottom has a mark for each step.
+// The strip along the bottom has a mark for each step of the trip.
 const strip_height = 8.0
 
 // The stretch of time that shows, and the size at which it does.
@@ -41,18 +41,20 @@ fn Paper.plot(self, from: Int, to: Int, motion: fn(Int) -> Int) -> List<Point> {
   points
 }
 
-pub fn shows_whole_night(heist: Heist) -> Bool { heist.has_loot() or heist.stage.is_over() }
+pub fn shows_whole_trip(heist: Heist) -> Bool { heist.has_loot() or heist.stage.is_over() }
 
-// The stretch of time that shows. It scrolls on the way out, and unrolls to the start of the night
+// The stretch of time that shows. It scrolls on the way out, and unrolls to the start of the trip
 // when she takes the loot.
 fn times_shown(heist: Heist) -> (Int, Int) {
-  to = max(heist.time + margin, short_length)
-  if heist.stage.is_over() { return (0, to) }
+  trip = heist.trip()
+  start = if heist.stage == :waiting { 0 } else { heist.tremors[trip.start].at }
+  to = max(heist.time + margin, start + short_length)
+  if heist.stage.is_over() { return (start, to) }
   if not heist.has_loot() { return (to - short_length, to) }
 
-  since_loot = heist.time - heist.tremors[heist.route.size / 2 - 1].at
-  rolled_up = F64(to - short_length) * (1.0 - eased(F64(since_loot) / 600.0))
-  (rolled_up.to_int_clamped(), to)
+  since_loot = heist.time - heist.tremors[trip.turn() - 1].at
+  rolled_up = F64(to - short_length - start) * (1.0 - eased(F64(since_loot) / 600.0))
+  (start + rolled_up.to_int_clamped(), to)
 }
 
 pub fn paint(sheet: Sheet, heist: Heist) {
@@ -68,6 +70,7 @@ pub fn paint(sheet: Sheet, heist: Heist) {
   (top, bottom) = (paper.y(-calm_limit), paper.y(calm_limit))
   box(pen, "#1f3c49", 0.0, top, paper.width, bottom - top)
   for tremor in heist.tremors { paint_tremor(pen, paper, tremor, heist.time) }
+  for tremor in heist.tremors[heist.trip().start..] { paint_mark(pen, paper, tremor) }
 
   // The sum is red all along, and then white wherever it's within the calm band.
   sum = paper.plot(0, heist.time, time => motion_at_ear(heist.tremors, time))
@@ -79,11 +82,14 @@ pub fn paint(sheet: Sheet, heist: Heist) {
   disc(pen, colors.moonlight, paper.x(heist.time), paper.y(heist.meter()), 4.0)
 }
 
+fn paint_mark(pen: Pen, paper: Paper, tremor: Tremor) {
+  line(pen, colors.of_region(tremor.region), 4.0, "M{paper.x(tremor.at)} {paper.height + 2.0} v4")
+}
+
 fn paint_tremor(pen: Pen, paper: Paper, tremor: Tremor, now: Int) {
   color = colors.of_region(tremor.region)
   arrival = tremor.at + tremor.region.lag
   end = min(arrival + tremor.region.wobble * wobbles_to_fade, now)
-  line(pen, color, 4.0, "M{paper.x(tremor.at)} {paper.height + 2.0} v4")
   if end <= max(arrival, paper.from) { return }
 
   pen.global_alpha = 0.4

@@ -2,7 +2,7 @@ import test_tabs { BoundingBox, BrowserTab, TestColor, css }
 import ../night { Night }
 import ../playing { Twins }
 import ../rehearsal { is_step_due, pause_before }
-import ../thieves { pass_time }
+import ../thieves { hoarded, pass_time, waited_out }
 import ../tremor { Region }
 
 test "the trace scrolls on the way out, and has every tremor on the way back" {
@@ -31,6 +31,16 @@ test "from 600 ms after she takes the loot, the paper reaches from the first ste
   }
 
   expect heist.stage == :escaped
+}
+
+test "in the Hoard the paper keeps to the trip, on the way out and back, at the rope and at the end" {
+  expect times_shown(hoarded(20)) == (0, 18_880)
+  expect times_shown(hoarded(21)) == (19_880, 27_880)
+  expect times_shown(hoarded(31)) == (20_890, 28_890)
+  expect times_shown(hoarded(33)) == (19_880, 30_650)
+  expect times_shown(hoarded(44)) == (19_880, 39_620)
+  expect times_shown(waited_out(hoarded(44))) == (19_880, 75_940)
+  expect times_shown(waited_out(hoarded(21))) == (19_880, 53_940)
 }
 
 table ink(region: Region) -> TestColor {
