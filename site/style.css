@@ -95,6 +95,21 @@ h1 {
   color: inherit;
 }
 
+/* This lies on his side, clear of the thief, the dial, the treasure and his face. */
+#climb {
+  position: absolute;
+  bottom: min(9%, 3rem);
+  left: 50%;
+  translate: -50%;
+  box-shadow: 0 0 0 0.2rem var(--night);
+  font: 700 1.25rem var(--font-heading);
+}
+
+#climb kbd {
+  background: none;
+  font-size: 0.75rem;
+}
+
 .instrument {
   display: grid;
   grid-template: auto minmax(0, 1fr) / minmax(0, 1fr);
@@ -147,6 +162,21 @@ h1 {
   background: var(--alarm);
 }
 
+/* The Hoard has a third gauge in the same space. */
+.crowded {
+  gap: 0;
+}
+
+.crowded .gauge p {
+  margin-bottom: 0.1rem;
+  font-size: 0.9rem;
+  line-height: 1.1;
+}
+
+.crowded .track {
+  height: 0.25rem;
+}
+
 header nav, .tools {
   display: flex;
   gap: 0.35rem;
@@ -166,6 +196,11 @@ header nav, .tools {
   font-weight: 700;
   line-height: 1.1;
   text-align: center;
+}
+
+.night.hoard {
+  width: 3.6rem;
+  font-size: 0.8rem;
 }
 
 .night:hover, .night[aria-pressed="true"] {
@@ -393,6 +428,15 @@ kbd {
     font-size: 1.5rem;
   }
 
+  #climb {
+    padding-inline: 0.7rem;
+    font-size: 1.1rem;
+  }
+
+  #climb kbd {
+    display: none;
+  }
+
   /* On a small screen the briefing covers the trace, which is still empty, and not the thief. */
   .briefing {
     position: fixed;
@@ -414,7 +458,12 @@ kbd {
     padding-block: 0.15rem;
   }
 
+  header nav {
+    gap: 0.2rem;
+  }
+
   .night {
+    width: 2.35rem;
     height: 2rem;
   }
 

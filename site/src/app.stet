@@ -41,6 +41,9 @@ fn hear_key(event: KeyEvent) {
   // Space that's still held from a step mustn't press a button that has since taken the focus.
   if event.key == " " and event.repeat { event.prevent_default() }
   if event.key is "r" | "R" and not has_modifier(event) { game.start_over() }
+  if event.key is "c" | "C" and not has_modifier(event) and not event.repeat {
+    game.climb(event.time_stamp)
+  }
 }
 
 fn has_modifier(event: KeyEvent) -> Bool { event.ctrl or event.meta or event.alt }
@@ -63,7 +66,9 @@ view Page() {
       } else if game.shows_outcome {
         <Outcome heist={game.heist}/>
       } else if game.heist.stage == :waiting {
-        <Briefing night={game.heist.trip().night}/>
+        <Briefing choice={game.heist.choice}/>
+      } else if game.heist.stage == :at_rope {
+        <ClimbButton/>
       }
     </div>
     <footer>
@@ -99,6 +104,22 @@ view StepButton() {
     on.keyup.space.prevent={}
   >
     <strong>{@label}</strong>
-    <small id="progress">"{game.heist.steps_taken()} of {game.heist.route.size}"</small>
+    <small id="progress">"{game.heist.steps_this_trip()} of {game.heist.trip().size}"</small>
+  </button>
+}
+
+// A pointer mustn't bring the focus here, or if it slid off, the Space for the next step would
+// climb.
+view ClimbButton() {
+  <button
+    id="climb"
+    class="primary"
+    aria-label="Climb"
+    aria-keyshortcuts="C"
+    on.mousedown.prevent={}
+    on.click={game.climb(event.time_stamp)}
+  >
+    "Climb"
+    <kbd>"C"</kbd>
   </button>
 }

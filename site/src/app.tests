@@ -214,7 +214,7 @@ test "wherever a click or a tap lands, the page keeps the focus" {
   set_time_limit(180s)
   tab = open_game()
   for part in [
-    ".night:last-child", ".prompt", "#scene", "h1", "#advice", "#step", "#trace",
+    ".hoard", "[aria-label='Night 5']", ".prompt", "#scene", "h1", "#advice", "#step", "#trace",
     "#meter", ".gauges", "[aria-label=Sound]", "[aria-label='Start over']", ".briefing button",
   ] {
     tab.click(css(part))

@@ -1,4 +1,5 @@
 // The cards that lie over the picture before and after a heist.
+import ./choice { Choice }
 import ./game
 import ./heist { Heist }
 import ./night { Night }
@@ -6,10 +7,18 @@ import ./stars { Goal }
 import ./words
 
 // The briefing says to tap, so a tap on it takes the first step.
-pub view Briefing(night: Night) {
+pub view Briefing(choice: Choice) {
   <section class="sheet briefing" on.pointerdown={game.press_pointer(event)}>
-    <h2><small>"Night {night.number()} "</small>{night.title}</h2>
-    <p>{words.briefing(night)}</p>
+    match choice {
+      :night(night) => {
+        <h2><small>"Night {night.number()} "</small>{night.title}</h2>
+        <p>{words.briefing(night)}</p>
+      }
+      :hoard => {
+        <h2>"The Hoard"</h2>
+        <p>{words.hoard_briefing}</p>
+      }
+    }
     <div class="row">
       <p class="prompt">"Tap or press " <kbd>"Space"</kbd> " to step"</p>
       <button class="small" on.pointerdown={event.stop_propagation()} on.click={game.show_how()}>

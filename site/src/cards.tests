@@ -194,7 +194,8 @@ test "while the outcome shows, each button that Tab reaches keeps its own keys" 
     (2, css(".outcome")),
     (-1, css(".help")),
     (-2, css(".game:has(.outcome) [aria-label=Sound][aria-pressed=false]")),
-    (-4, css(".briefing h2", text: "Night 5 The Bottled Moon")),
+    (-4, css(".briefing h2", text: "The Hoard")),
+    (-5, css(".briefing h2", text: "Night 5 The Bottled Moon")),
   ] {
     tab.click("Night 1")
     stamp(tab)

@@ -141,3 +141,9 @@ pub fn press(time_stamp: F64) {
 pub fn press_pointer(event: PointerEvent) {
   if event.button == 0 { press(event.time_stamp) }
 }
+
+// Show me makes its own choice at the rope.
+pub fn climb(time_stamp: F64) {
+  catch_up(time_stamp)
+  if not @is_showing { @heist.climb() }
+}

@@ -16,6 +16,7 @@ pub view Header() {
     <h1>"Across the Sleeping Giant"</h1>
     <nav aria-label="Nights">
       for night in Night.all { <NightButton night={night}/> }
+      <HoardButton/>
     </nav>
     <div class="tools">
       <button
@@ -75,5 +76,16 @@ view NightButton(night: Night) {
   >
     "{night.number()}"
     <small>{"★".repeat(@stars)}<span class="unearned">{"★".repeat(3 - @stars)}</span></small>
+  </button>
+}
+
+view HoardButton() {
+  <button
+    class="plain night hoard"
+    aria-label="The Hoard"
+    aria-pressed={game.heist.choice == :hoard}
+    on.click={game.begin(:hoard)}
+  >
+    "Hoard"
   </button>
 }

@@ -3,6 +3,7 @@ import ./canvases { Meter, Trace }
 import ./game
 import ./heist { candle_time }
 import ./picture/trace { shows_whole_trip }
+import ./sack
 import ./sleep { percent_awake }
 
 pub view Instruments() {
@@ -28,9 +29,9 @@ pub view Instruments() {
 
 view Gauges() {
   live stirred = percent_awake(game.heist.stir)
-  live seconds_left = max(candle_time - game.heist.time, 0).ceil_div(1000)
+  live seconds_left = game.heist.candle_left().ceil_div(1000)
 
-  <div class="instrument gauges">
+  <div class="instrument gauges" class.crowded={game.heist.choice == :hoard}>
     <Gauge label="Stirring" reading="{@stirred}%" percent={@stirred} is_urgent={@stirred > 50}/>
     <Gauge
       label="Candle"
@@ -38,6 +39,10 @@ view Gauges() {
       percent={@seconds_left * 100_000 / candle_time}
       is_urgent={@seconds_left <= 10}
     />
+    if game.heist.choice == :hoard {
+      gold = game.heist.gold()
+      <Gauge label="Gold" reading="{gold}" percent={gold * 100 / sack.gold(5)} is_urgent={false}/>
+    }
   </div>
 }
 

@@ -49,6 +49,12 @@ pub fn Twins.new(night: Night) -> Twins {
   Twins { tab, heist: Heist(:night(night)) }
 }
 
+pub fn Twins.hoard() -> Twins {
+  tab = open_game()
+  tab.click("The Hoard")
+  Twins { tab, heist: Heist(:hoard) }
+}
+
 pub fn Twins.pass(edit self, milliseconds: Int) {
   wait(Duration.from_ms(milliseconds))
   pass_time(edit @heist, milliseconds)
@@ -65,4 +71,14 @@ pub fn Twins.step_in_time(edit self, rest: Int, late_by: Int = 0) {
   gap = if foothold.place == 0 { rest } else { pause_before(foothold) }
   if @heist.stage != :waiting { @pass(@heist.last_step_time() + gap + late_by - @heist.time) }
   @step()
+}
+
+// Plays in time until she has taken this many steps in all.
+pub fn Twins.play_to(edit self, steps: Int, rest: Int = 1400) {
+  for _ in @heist.steps_taken()..steps { @step_in_time(rest) }
+}
+
+pub fn Twins.climb(edit self) {
+  @tab.press("c")
+  @heist.climb()
 }

@@ -58,6 +58,8 @@ pub table briefing(night: Night) -> Str {
   :moon  => "There's no dial tonight. Go by the ripples and the sound. Half a wobble is up when the cloth has sunk under her feet and risen back to level."
 }
 
+pub const hoard_briefing = "Up to five trips, with an ever heavier sack. At the rope, step to go back for more and risk it all, or Climb (C) to keep your gold."
+
 pub fn headline(heist: Heist) -> Text {
   match heist.stage {
     :woken => "He's awake!"

@@ -1,0 +1,138 @@
+// The choice at the rope, on the page.
+import test_tabs { BrowserTab, css, wait }
+import ./playing { Twins, open_game, progress }
+
+with test_tabs
+
+const climbing = "Up the rope! Hold your breath…"
+
+fn advice(tab: BrowserTab) -> Text { tab.texts(css("#advice")).join("") }
+
+fn gauges(tab: BrowserTab) -> List<Text> { tab.texts(css(".gauge")) }
+
+test "C does nothing on the way, and at the rope starts a two-second climb that Space can't undo" {
+  set_time_limit(120s)
+  var twins = Twins.hoard()
+  tab = twins.tab
+  expect tab.attribute("The Hoard", "aria-pressed") == some("true")
+  expect tab.attribute("Night 1", "aria-pressed") == some("false")
+  twins.climb()
+  twins.play_to(5)
+  twins.climb()
+  expect progress(tab) == "5 of 20" and not tab.is_visible("Climb")
+
+  twins.play_to(9)
+  twins.pass(360)
+  expect gauges(tab)[1..] == ["Candle 37 s", "Gold 0"]
+  twins.step()
+  expect gauges(tab)[1..] == ["Candle 45 s", "Gold 10"]
+
+  twins.play_to(20)
+  expect progress(tab) == "20 of 20" and gauges(tab)[1] == "Candle 36 s"
+  expect advice(tab).starts_with("She has 10 gold. Climb, or go for 20 more.")
+  tab.press("ctrl+c")
+  wait(1s)
+  expect tab.is_visible("Climb")
+  tab.press("c")
+  tab.press("space")
+  expect progress(tab) == "20 of 20" and not tab.is_visible("Climb")
+  wait(1990ms)
+  expect advice(tab) == climbing
+  wait(10ms)
+  expect advice(tab) == "She's away, and he's still snoring."
+}
+
+// Stamps through the first trip in no time, so that nothing has reached his head yet.
+fn rush_to_rope(tab: BrowserTab) {
+  tab.click("The Hoard")
+  for _ in 0..20 { tab.press("space") }
+  expect tab.is_visible("Climb")
+}
+
+fn has_focus(tab: BrowserTab) -> Bool { tab.count(css("main:focus-within")) == 1 }
+
+test "no way of climbing is a step, and each leaves the page with the focus" {
+  set_time_limit(120s)
+  tab = open_game()
+  for way in ["c", "shift+c", "click", "double click", "tap", "space", "enter"] {
+    rush_to_rope(tab)
+    match way {
+      "click" => tab.click("Climb")
+      "double click" => tab.double_click("Climb")
+      "tap" => tab.tap("Climb")
+      "space" | "enter" => tab.press_in("Climb", way)
+      else => tab.press(way)
+    }
+
+    expect (way, advice(tab), progress(tab), has_focus(tab)) == (way, climbing, "20 of 20", true)
+  }
+}
+
+test "any press at the rope begins the next trip, even after a pointer has slid off Climb" {
+  set_time_limit(120s)
+  tab = open_game()
+  for way in ["space", "enter", "Step", "picture"] {
+    rush_to_rope(tab)
+    tab.hover("Climb")
+    tab.pointer_down()
+    tab.hover(css("#trace"))
+    tab.pointer_up()
+    match way {
+      "Step" => tab.tap("Step")
+      "picture" => tab.tap(css("#scene"))
+      else => tab.press(way)
+    }
+
+    tab.press("c")
+    expect (way, progress(tab), tab.is_visible("Climb")) == (way, "1 of 24", false)
+    expect advice(tab) == "Belly: two steps, 0.75 s apart."
+  }
+}
+
+test "a press that began before Climb appeared doesn't climb" {
+  set_time_limit(120s)
+  tab = open_game()
+  rush_to_rope(tab)
+  (button, picture) = (tab.bounding_box("Climb"), tab.bounding_box(css("#scene")))
+  (x, y) = (button.x + 20.0 - picture.x, button.y + 15.0 - picture.y)
+  for way in ["finger", "mouse", "c"] {
+    tab.press("r")
+    for _ in 0..19 { tab.press("space") }
+    match way {
+      "finger" => {
+        tab.finger_down(css("#scene"), x, y)
+        tab.finger_up()
+      }
+      "mouse" => {
+        tab.point_at(css("#scene"), x, y)
+        tab.pointer_down()
+        tab.pointer_up()
+      }
+      else => {
+        tab.key_down("c")
+        tab.tap("Step")
+        tab.key_repeat("c")
+        tab.key_up("c")
+      }
+    }
+
+    expect (way, tab.is_visible("Climb")) == (way, true)
+  }
+}
+
+test "the candle and C wait while the help is open" {
+  set_time_limit(120s)
+  tab = open_game()
+  rush_to_rope(tab)
+  tab.click("How to play")
+  tab.press("c")
+  wait(3s)
+  tab.press("escape")
+  expect tab.is_visible("Climb") and gauges(tab)[1] == "Candle 45 s"
+}
+
+test "a night of the five has no Climb and no gold" {
+  tab = open_game()
+  for _ in 0..20 { tab.press("space") }
+  expect advice(tab) == climbing and not tab.is_visible("Climb") and gauges(tab).size == 2
+}
