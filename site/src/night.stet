@@ -88,6 +88,8 @@ pub fn Trip.new(route: [Foothold], step: Int) -> Trip {
 // How many steps she has taken when she gets its treasure, which is at the end of the way out.
 pub fn Trip.turn(self) -> Int { @start + @size / 2 }
 
+pub fn Trip.end(self) -> Int { @start + @size }
+
 // The button is the middle foothold of its figure.
 pub fn Foothold.is_button(self) -> Bool { @figure == :button and @place == 1 }
 

@@ -75,6 +75,17 @@ fn shows_any_dial(twins: Twins) -> Bool {
     or [1.0 / 3.0, 0.5].any(turn => dial_color(twins, turn) == green)
 }
 
+test "the Hoard has a dial after every step until the 102nd, and none from then on" {
+  set_time_limit(400s)
+  var twins = Twins.hoard()
+  twins.tab.set_frame_rate(1)
+  for step in 1..=132 {
+    twins.step_in_time(1400)
+    twins.pass(200)
+    expect (step, shows_any_dial(twins)) == (step, step < 102)
+  }
+}
+
 test "the last night has no dial after any step, out or back, while the night before has" {
   set_time_limit(300s)
   night = each(Night.moon, Night.harp)

@@ -1,7 +1,7 @@
 // Where the footholds are on the nightshirt, and the patches and buttons that mark them.
 import browser
 import ../heist { Heist }
-import ../night { Foothold }
+import ../night { Foothold, Trip }
 import ./body { Spot, span }
 import ./colors
 import ./pen { Pen, Point, disc, line_through, oval }
@@ -19,7 +19,12 @@ pub fn spot_of(route: [Foothold], index: Int) -> Spot {
   foothold = route[index]
   var before = 0.0, whole = 0.0
   for position, other in route {
-    if other.region != foothold.region or other.way != foothold.way { continue }
+    if other.night != foothold.night
+        or other.region != foothold.region
+        or other.way != foothold.way {
+      continue
+    }
+
     whole += gap_before(other)
     if position <= index { before += gap_before(other) }
   }
@@ -32,26 +37,33 @@ pub fn spot_of(route: [Foothold], index: Int) -> Spot {
   }
 }
 
+// The trip whose footholds and treasure show. From the rope, that's the next one.
+pub fn trip_shown(heist: Heist) -> Trip {
+  Trip(heist.route, min(heist.steps_taken(), heist.route.size - 1))
+}
+
 // `points` has the place of each foothold on the route.
 pub fn paint(pen: Pen, heist: Heist, points: [Point]) {
-  for index, foothold in heist.route {
-    pen.global_alpha = opacity(heist, index)
-    if foothold.place > 0 {
+  trip = trip_shown(heist)
+  for index in trip.start..trip.end() {
+    pen.global_alpha = opacity(heist, trip, index)
+    if heist.route[index].place > 0 {
       line_through(pen, colors.ink, 3.0, points[index - 1..index + 1])
     }
   }
 
-  for index, foothold in heist.route {
-    pen.global_alpha = opacity(heist, index)
-    paint_foothold(pen, foothold, points[index], is_next: index == heist.steps_taken())
+  for index in trip.start..trip.end() {
+    pen.global_alpha = opacity(heist, trip, index)
+    is_next = index == heist.steps_taken() and heist.climb_start is none
+    paint_foothold(pen, heist.route[index], points[index], is_next)
   }
 
   pen.global_alpha = 1
 }
 
 // The footholds that she has used are faint, and so is the way back until she needs it.
-fn opacity(heist: Heist, index: Int) -> F64 {
-  is_later = heist.route[index].way == :back and not heist.has_loot()
+fn opacity(heist: Heist, trip: Trip, index: Int) -> F64 {
+  is_later = heist.route[index].way == :back and heist.steps_taken() < trip.turn()
   if is_later or index + 1 < heist.steps_taken() { 0.3 } else { 1.0 }
 }
 

@@ -1,4 +1,5 @@
 import test_tabs { BrowserTab, TestColor, css }
+import ../choice { Choice }
 import ../night { Night }
 import ../playing { Twins }
 import ./camera { Camera }
@@ -15,6 +16,13 @@ test "each foothold lies on its own region, and clearly further along than the o
     stride = x - spot_of(route, step - 1).x
     expect (if foothold.way == :out { stride } else { -stride }) > 26.0
   }
+}
+
+test "each trip of the Hoard has its footholds just where its night has them" {
+  route = Choice.hoard.route()
+  expect List.filled_by(route.size, step => spot_of(route, step)) == Night.all.flat_map(
+    night => List.filled_by(night.route().size, step => spot_of(night.route(), step))
+  )
 }
 
 fn color_of(tab: BrowserTab, point: Point) -> TestColor {

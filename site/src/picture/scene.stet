@@ -47,13 +47,13 @@ pub fn paint(sheet: Sheet, shot: Shot, focus: F64, card: Area?) {
   pen.scale(camera.scale, camera.scale)
 
   room.paint_behind(pen, shot.seconds)
-  candle.paint(pen, max(1.0 - F64(heist.time) / F64(candle_time), 0.0), shot.seconds)
+  candle.paint(pen, F64(heist.candle_left()) / F64(candle_time), shot.seconds)
   surface = Surface(heist, shot.time)
   nightshirt.paint(pen, surface)
   room.paint_in_front(pen)
   nightshirt.paint_arm(pen)
   head.paint(pen, shot.mood())
-  if not heist.has_loot() { paint_prize(pen, heist, surface) }
+  paint_prize(pen, heist, surface)
 
   points =
     List.filled_by(heist.route.size, index => surface.point(footholds.spot_of(heist.route, index)))
@@ -94,6 +94,9 @@ fn paint_guidance(pen: Pen, shot: Shot, pose: Pose) {
 }
 
 fn paint_prize(pen: Pen, heist: Heist, surface: Surface) {
+  trip = footholds.trip_shown(heist)
+  if heist.steps_taken() >= trip.turn() { return }
+
   at = surface.point(Spot { x: 985.0, depth: 0.0 }) - Point { y: 16.0 }
-  placed(pen, at, () => loot.paint(pen, heist.trip().night), turn: 0.2)
+  placed(pen, at, () => loot.paint(pen, trip.night), turn: 0.2)
 }

@@ -274,3 +274,51 @@ test "an upright phone opens on the thief and has the dial in view at once, even
   tab.click("Try again")
   check_opens_on_thief(tab)
 }
+
+// How wide the sack is, measured through its middle, which is behind her.
+fn sack_width(twins: Twins) -> Int {
+  heist = twins.heist
+  feet = Surface(heist, heist.time).point(footholds.spot_of(heist.route, heist.steps_taken() - 1))
+  behind = if heist.has_loot() { 1.0 } else { -1.0 }
+  burlap = TestColor { r: 201, g: 154, b: 91, a: 255 }
+  List
+    .filled_by(60, x => feet + Point { x: behind * F64(x), y: -36.0 })
+    .count(at => color_of(twins.tab, at) == burlap)
+}
+
+test "in the Hoard the sack swells, the candle grows back, and the rope shows the next trip" {
+  set_time_limit(300s)
+  var twins = Twins.hoard(), widths = List<Int>()
+  tab = twins.tab
+  tab.set_frame_rate(1)
+  (wax, candle_top) = (TestColor { r: 243, g: 227, b: 189, a: 255 }, Point { x: 1054.0, y: 100.0 })
+  twins.play_to(9)
+  twins.pass(300)
+  widths.push(sack_width(twins))
+  expect color_of(tab, candle_top) != wax
+  twins.play_to(10)
+  twins.pass(300)
+  widths.push(sack_width(twins))
+  expect color_of(tab, candle_top) == wax
+
+  // Night 2 has a foothold of the belly here, and night 1 doesn't. Its egg is at his throat.
+  patch = footholds.spot_of(Night.egg.route(), 3)
+  for steps in [19, 20] {
+    twins.play_to(steps)
+    twins.pass(300)
+    surface = Surface(twins.heist, twins.heist.time)
+    egg = surface.point(Spot { x: 985.0, depth: 0.0 }) - Point { y: 16.0 }
+    expect (color_of(tab, egg) == TestColor { r: 255, g: 210, b: 87, a: 255 }) == (steps == 20)
+    expect (color_of(tab, surface.point(patch)) == TestColor { r: 255, g: 190, b: 92, a: 255 })
+      == (steps == 20)
+  }
+
+  for steps in [32, 58] {
+    twins.play_to(steps)
+    twins.pass(300)
+    widths.push(sack_width(twins))
+  }
+
+  expect widths[0] > 0
+  for treasures in 1..=3 { expect widths[treasures] >= widths[treasures - 1] + 4 }
+}

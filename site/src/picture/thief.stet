@@ -5,6 +5,7 @@ import ../heist { Heist, climb_time }
 import ./colors
 import ./loot
 import ./pen { Area, Pen, Point, disc, eased, line, oval, placed, shape }
+import ./swag
 
 const rope_end = Point { x: 165.0, y: 335.0 }
 
@@ -32,9 +33,9 @@ pub fn pose_of(heist: Heist, points: [Point], time: Int) -> Pose {
   since_step = F64(time - heist.last_step_time())
 
   // If he wakes after she has leaped, she stops where she is, or as soon as she has the rope.
-  since_leap = F64(heist.time - heist.last_step_time()) - leap_delay
-  if steps == heist.route.size and since_leap > 0.0 {
-    return climbing_pose(here, min(since_step - leap_delay, max(since_leap, leap_time)))
+  if heist.climb_start is some(start) and F64(heist.time - start) > leap_delay {
+    since_leap = F64(heist.time - start) - leap_delay
+    return climbing_pose(here, min(F64(time - start) - leap_delay, max(since_leap, leap_time)))
   }
 
   hop(if steps == 1 { rope_end } else { points[steps - 2] }, here, since_step / stride_time)
@@ -63,13 +64,11 @@ pub fn paint(pen: Pen, heist: Heist, pose: Pose, seconds: F64) {
   placed(pen, pose.feet, () => {
     if heist.has_loot() { pen.scale(-1, 1) }
     if pose.is_on_rope { pen.translate(-9, 0) }
-    if heist.has_loot() {
-      placed(
-        pen,
-        Point { x: -22.0, y: -52.0 },
-        () => loot.paint(pen, heist.trip().night),
-        turn: -0.4,
-      )
+    match heist.choice {
+      :night(night) => if heist.has_loot() {
+        placed(pen, Point { x: -22.0, y: -52.0 }, () => loot.paint(pen, night), turn: -0.4)
+      }
+      :hoard => swag.paint(pen, heist.treasures())
     }
 
     paint_limbs(pen, pose)

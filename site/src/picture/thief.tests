@@ -1,6 +1,6 @@
 import ../night { Night }
 import ../rehearsal { pause_before }
-import ../thieves { pass_time }
+import ../thieves { hoarded, pass_time }
 import ./footholds
 
 fn pose_at(heist: Heist, time: Int) -> Pose {
@@ -46,4 +46,14 @@ test "between presses she never jumps from one place to another, however the nig
   }
 
   follow(edit heist, 2 * climb_time)
+}
+
+test "in the Hoard she stands at the rope until she climbs or steps, and doesn't jump for either" {
+  var heist = hoarded(each(20, 44, 72, 102))
+  follow(edit heist, each(150, 3000))
+  expect pose_at(heist, heist.time).feet.x < 240.0 and not pose_at(heist, heist.time).is_on_rope
+  is_climbing = each(true, false)
+  if is_climbing { heist.climb() } else { heist.step() }
+  follow(edit heist, 2 * climb_time)
+  expect pose_at(heist, heist.time).is_on_rope == is_climbing
 }

@@ -49,12 +49,12 @@ table ink(region: Region) -> TestColor {
   :collarbone => TestColor { r: 227, g: 155, b: 255, a: 255 }
 }
 
-// The trace once it has unrolled, worked out afresh: the whole night across, and 1800 each way.
-data Chart { heist: Heist, width: F64, height: F64 }
+// The trace once it has unrolled, worked out afresh: the whole trip across, and 1800 each way.
+data Chart { heist: Heist, width: F64, height: F64, start: Int = 0 }
 
 fn Chart.point(self, time: Int, motion: Int) -> Point {
   Point {
-    x: 4.0 + (@width - 4.0) * F64(time) / F64(@heist.time + 400),
+    x: 4.0 + (@width - 4.0) * F64(time - @start) / F64(@heist.time + 400 - @start),
     y: (@height - 8.0) / 2.0 * (1.0 + F64(motion) / 1800.0),
   }
 }
@@ -132,4 +132,34 @@ test "on the way back, every step so far has its mark, its line and its part in 
     expect twins.heist.has_loot() and not twins.heist.stage.is_over()
     check_every_tremor(twins)
   }
+}
+
+test "at the rope it has a mark for each step of this trip, and lines that ring on from the last"
+    with test_tabs {
+  set_time_limit(300s)
+  var twins = Twins.hoard()
+  twins.play_to(44)
+  twins.pass(200)
+  (tab, heist) = (twins.tab, twins.heist)
+  box = tab.bounding_box(css("#trace"))
+  chart = Chart { heist, width: box.width.round(), height: box.height.round(), start: 19_880 }
+  for tremor in heist.tremors[20..] {
+    mark = pixel(tab, box, Point { ..chart.point(tremor.at, 0), y: chart.height - 4.0 })
+    expect mark == ink(tremor.region)
+  }
+
+  strip = List.filled_by(
+    chart.width.to_int_clamped(),
+    x => pixel(tab, box, Point { x: F64(x), y: chart.height - 4.0 }).a > 0,
+  )
+  expect List.filled_by(strip.size - 1, x => strip[x + 1] and not strip[x]).count(it => it) == 24
+
+  // These are the first crests of steps 19 and 20 on the paper, before step 21 has reached him.
+  for tremor in heist.tremors[18..20] {
+    line = pixel(tab, box, chart.point(19_900, tremor.at_ear(19_900)))
+    expect tremor.at_ear(19_900).abs() > 600 and has_hue(line, ink(:belly)) and line.a > 20
+  }
+
+  expect tab.name_of(css("#trace")) == "A trace of 24 tremors"
+  expect tab.texts(css(".trace figcaption")) == ["Every tremor of the trip, and their sum in bold"]
 }
