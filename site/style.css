@@ -258,6 +258,11 @@ kbd {
   font-weight: 600;
 }
 
+.winnings {
+  color: var(--gold);
+  font-weight: 600;
+}
+
 .night small {
   display: block;
   color: var(--gold);

@@ -17,6 +17,7 @@ pub view Briefing(choice: Choice) {
       :hoard => {
         <h2>"The Hoard"</h2>
         <p>{words.hoard_briefing}</p>
+        <p class="winnings">{words.winnings(game.winnings)}</p>
       }
     }
     <div class="row">
@@ -32,6 +33,7 @@ pub view Outcome(heist: Heist) {
   <section class="sheet outcome" aria-label="Outcome">
     <h2>{words.headline(heist)}</h2>
     <p>{words.summary(heist)}</p>
+    if game.receipt is some(receipt) { <p class="winnings">{words.receipt(receipt)}</p> }
     if heist.stage == :escaped and heist.choice is :night(night) {
       <Goals heist={heist} night={night}/>
     }

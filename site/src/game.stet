@@ -7,6 +7,7 @@ import ./night { Night }
 import ./rehearsal
 import ./sound
 import ./stars { Record }
+import ./treasury { Haul, Receipt, Treasury, haul_of }
 
 // A player can keep the beat through a stall of the screen, so that counts as time. A longer gap
 // than this, as when the computer sleeps, counts as none.
@@ -18,6 +19,13 @@ const outcome_delay = 1400
 live saved = storage.slot("stars", Record())
 
 pub live record = @saved.value
+
+live saved_gold = storage.slot("hoard", Treasury())
+
+pub live winnings = @saved_gold.value
+
+// What this heist added to the winnings, once she has escaped from the Hoard.
+pub var receipt: Receipt? = none
 
 pub var heist = Heist(:night(@record.first_unwon() else :spoon))
 
@@ -53,6 +61,7 @@ pub live motion_at_head = @heist.meter(since_end: @time_since_end)
 pub fn begin(choice: Choice) {
   @heist = Heist(choice)
   @is_showing = false
+  @receipt = none
   @time_since_end = 0
   Window.focus("step")
 }
@@ -122,6 +131,8 @@ fn tick() {
   if @heist.stage == :escaped and not @is_showing and @heist.choice is :night(night) {
     save_stars(night, stars.earned_by(@heist))
   }
+
+  if not @is_showing and haul_of(@heist) is some(haul) { save_haul(haul) }
 }
 
 fn step() {
@@ -131,6 +142,8 @@ fn step() {
 }
 
 fn save_stars(night: Night, earned: stars.Stars) { @saved.change(it => it.add(night, earned)) }
+
+fn save_haul(haul: Haul) { @receipt = @saved_gold.change(it => it.add(haul)) }
 
 // A press is timed by when it happened, and not by the last frame, so a slow screen is no handicap.
 pub fn press(time_stamp: F64) {

@@ -80,12 +80,16 @@ view NightButton(night: Night) {
 }
 
 view HoardButton() {
+  live treasures = game.winnings.best?.treasures else 0
+
   <button
     class="plain night hoard"
     aria-label="The Hoard"
+    title="The Hoard, {@treasures} of 5 treasures"
     aria-pressed={game.heist.choice == :hoard}
     on.click={game.begin(:hoard)}
   >
     "Hoard"
+    <small>"{@treasures} of 5"</small>
   </button>
 }

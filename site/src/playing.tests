@@ -49,8 +49,7 @@ pub fn Twins.new(night: Night) -> Twins {
   Twins { tab, heist: Heist(:night(night)) }
 }
 
-pub fn Twins.hoard() -> Twins {
-  tab = open_game()
+pub fn Twins.hoard(take tab: BrowserTab) -> Twins {
   tab.click("The Hoard")
   Twins { tab, heist: Heist(:hoard) }
 }

@@ -12,7 +12,7 @@ fn gauges(tab: BrowserTab) -> List<Text> { tab.texts(css(".gauge")) }
 
 test "C does nothing on the way, and at the rope starts a two-second climb that Space can't undo" {
   set_time_limit(120s)
-  var twins = Twins.hoard()
+  var twins = Twins.hoard(open_game())
   tab = twins.tab
   expect tab.attribute("The Hoard", "aria-pressed") == some("true")
   expect tab.attribute("Night 1", "aria-pressed") == some("false")

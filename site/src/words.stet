@@ -5,6 +5,7 @@ import ./rehearsal { pause_before }
 import ./sack
 import ./sleep { percent_awake }
 import ./stars { Goal, soft_limit }
+import ./treasury { Receipt, Treasury }
 
 pub fn seconds(milliseconds: Int) -> Text { "{(F64(milliseconds) / 1000.0).to_fixed(2)} s" }
 
@@ -60,20 +61,39 @@ pub table briefing(night: Night) -> Str {
 
 pub const hoard_briefing = "Up to five trips, with an ever heavier sack. At the rope, step to go back for more and risk it all, or Climb (C) to keep your gold."
 
+fn treasures(count: Int) -> Text { count.with_noun("treasure", "treasures") }
+
+pub fn winnings(so_far: Treasury) -> Text {
+  total = "Total: {so_far.total} gold."
+  best = so_far.best else return "No best haul yet. {total}"
+  "Best: {treasures(best.treasures)} in {seconds(best.time)}. {total}"
+}
+
+pub fn receipt(given: Receipt) -> Text {
+  "{if given.is_new_best { "A new best! " } else { "" }}Your total is now {given.total} gold."
+}
+
 pub fn headline(heist: Heist) -> Text {
   match heist.stage {
     :woken => "He's awake!"
     :benighted => "The candle went out"
-    else => "{heist.trip().night.title} is yours"
+    else => match heist.choice {
+      :night(night) => "{night.title} is yours"
+      :hoard => "Away with {treasures(heist.treasures())}"
+    }
   }
 }
 
 pub fn summary(heist: Heist) -> Text {
-  progress = "You took {heist.steps_taken()} of {heist.route.size} steps."
+  (progress, feat) = match heist.choice {
+    :night(_) => ("You took {heist.steps_taken()} of {heist.route.size} steps.", "There and back")
+    :hoard => ("She dropped {heist.gold()} gold.", "{heist.gold()} gold")
+  }
+
   match heist.stage {
     :woken => "{progress} Half a wobble between steps cancels, but a whole one doubles."
     :benighted => "{progress} Don't wait for a wobble to fade when you can cancel it."
-    else => "There and back in {seconds(heist.last_step_time())}, and his stirring peaked at {percent_awake(heist.worst_stir)}%."
+    else => "{feat} in {seconds(heist.last_step_time())}, and his stirring peaked at {percent_awake(heist.worst_stir)}%."
   }
 }
 

@@ -1,7 +1,7 @@
 import math { tau }
 import test_tabs { BrowserTab, TestColor, css, open_blank_tab, open_tab, wait }
 import ../night { Night }
-import ../playing { Twins }
+import ../playing { Twins, open_game }
 
 with test_tabs
 
@@ -288,7 +288,7 @@ fn sack_width(twins: Twins) -> Int {
 
 test "in the Hoard the sack swells, the candle grows back, and the rope shows the next trip" {
   set_time_limit(300s)
-  var twins = Twins.hoard(), widths = List<Int>()
+  var twins = Twins.hoard(open_game()), widths = List<Int>()
   tab = twins.tab
   tab.set_frame_rate(1)
   (wax, candle_top) = (TestColor { r: 243, g: 227, b: 189, a: 255 }, Point { x: 1054.0, y: 100.0 })

@@ -1,6 +1,6 @@
 import test_tabs { BoundingBox, BrowserTab, TestColor, css }
 import ../night { Night }
-import ../playing { Twins }
+import ../playing { Twins, open_game }
 import ../rehearsal { is_step_due, pause_before }
 import ../thieves { hoarded, pass_time, waited_out }
 import ../tremor { Region }
@@ -137,7 +137,7 @@ test "on the way back, every step so far has its mark, its line and its part in 
 test "at the rope it has a mark for each step of this trip, and lines that ring on from the last"
     with test_tabs {
   set_time_limit(300s)
-  var twins = Twins.hoard()
+  var twins = Twins.hoard(open_game())
   twins.play_to(44)
   twins.pass(200)
   (tab, heist) = (twins.tab, twins.heist)

@@ -1,0 +1,163 @@
+// What the Hoard's endings say, and what they leave in the browser.
+import test_tabs { BrowserTab, css, open_tab, wait }
+import ./playing { Twins, open_game, outcome, progress }
+
+with test_tabs
+
+// The climb, and then the wait for the card.
+const until_card = 3400ms
+
+const nothing_won = "No best haul yet. Total: 0 gold."
+
+fn slow_tab() -> BrowserTab {
+  tab = open_game()
+  tab.set_frame_rate(1)
+  tab
+}
+
+// Plays the Hoard afresh in this tab, up to this step.
+fn play(tab: BrowserTab, steps: Int, rest: Int = 1400) -> Twins {
+  var twins = Twins.hoard(tab)
+  twins.play_to(steps, rest: rest)
+  twins
+}
+
+// What the briefing says has been won, after a reload.
+fn winnings(tab: BrowserTab) -> Text {
+  tab.reload()
+  tab.click("The Hoard")
+  tab.texts(css(".winnings")).join("")
+}
+
+test "each escape adds its gold, and only more treasures or less time make a new best" {
+  set_time_limit(600s)
+  tab = slow_tab()
+  _ = play(tab, 20)
+  wait(1s)
+  tab.press("c")
+  wait(until_card)
+  expect outcome(tab) == [
+    "Away with 1 treasure",
+    "10 gold in 18.48 s, and his stirring peaked at 6%.",
+    "A new best! Your total is now 10 gold.",
+  ]
+  expect tab.texts(css(".outcome button")) == ["Try again"] and tab.count(css(".goals")) == 0
+  expect tab.texts(css(".hoard small")) == ["1 of 5"]
+  tab.press("space")
+  expect tab.texts(css(".briefing :is(h2, .winnings)"))
+    == ["The Hoard", "Best: 1 treasure in 18.48 s. Total: 10 gold."]
+
+  for (rest, summary, receipt) in [
+    (1400, "39.22 s, and his stirring peaked at 11%", "A new best! Your total is now 40 gold."),
+    (1400, "39.22 s, and his stirring peaked at 11%", "Your total is now 70 gold."),
+    (1000, "31.62 s, and his stirring peaked at 17%", "A new best! Your total is now 100 gold."),
+  ] {
+    var twins = play(tab, 21, rest: rest)
+    expect progress(tab) == "1 of 24"
+    twins.play_to(44, rest: rest)
+    tab.tap("Climb")
+    wait(until_card)
+    expect outcome(tab) == ["Away with 2 treasures", "30 gold in {summary}.", receipt]
+  }
+
+  expect winnings(tab) == "Best: 2 treasures in 31.62 s. Total: 100 gold."
+  expect tab.texts(css(".hoard small")) == ["2 of 5"]
+  expect tab.texts(css(".night .unearned")) == ["★★★", "★★★", "★★★", "★★★", "★★★"]
+}
+
+test "all five trips end in a climb that nobody asked for, and 150 gold" {
+  set_time_limit(400s)
+  tab = play(slow_tab(), 132).tab
+  expect progress(tab) == "30 of 30" and not tab.is_visible("Climb")
+  wait(until_card)
+  expect outcome(tab) == [
+    "Away with 5 treasures",
+    "150 gold in 116.82 s, and his stirring peaked at 67%.",
+    "A new best! Your total is now 150 gold.",
+  ]
+}
+
+test "a thief who waits out the candle at the rope keeps her gold, and keeps it only once" {
+  set_time_limit(300s)
+  tab = play(slow_tab(), 20).tab
+  wait(35_060ms + until_card)
+  expect outcome(tab)[1] == "10 gold in 18.48 s, and his stirring peaked at 6%."
+  tab.press("c")
+  tab.click(css("#scene"))
+  wait(5s)
+  expect winnings(tab) == "Best: 1 treasure in 18.48 s. Total: 10 gold."
+}
+
+test "if he wakes or the candle ends the night, she drops her gold" {
+  set_time_limit(300s)
+  (pause, headline) = each((0, "He's awake!"), (750, "The candle went out"))
+  var twins = play(slow_tab(), 19)
+  twins.pass(pause)
+  twins.step()
+  if pause > 0 {
+    twins.pass(53_480 - twins.heist.time)
+    twins.step()
+  }
+
+  wait(6s)
+  tab = twins.tab
+  expect outcome(tab).size == 2 and outcome(tab)[0] == headline
+  expect outcome(tab)[1].starts_with("She dropped 10 gold.")
+  expect tab.texts(css(".outcome button")) == ["Try again", "Show me"]
+  expect winnings(tab) == nothing_won
+}
+
+test "starting over or leaving during the climb adds nothing" {
+  set_time_limit(300s)
+  tab = play(slow_tab(), 20).tab
+  tab.press("c")
+  wait(1s)
+  match each(0..3) {
+    0 => tab.press("r")
+    1 => tab.click("Night 2")
+    else => tab.reload()
+  }
+
+  wait(until_card)
+  expect winnings(tab) == nothing_won
+}
+
+test "two tabs that are played at once both add their gold, and a tie is no new best" {
+  set_time_limit(300s)
+  var first = Twins.hoard(slow_tab())
+  var second = Twins.hoard(slow_tab())
+  first.play_to(1)
+  second.play_to(1)
+  for _ in 1..20 {
+    first.step_in_time(1000)
+    second.step()
+  }
+
+  first.climb()
+  wait(100ms)
+  second.climb()
+  wait(until_card)
+  expect outcome(first.tab)[2] == "A new best! Your total is now 10 gold."
+  expect outcome(second.tab)[2] == "Your total is now 20 gold."
+  expect winnings(first.tab) == "Best: 1 treasure in 14.88 s. Total: 20 gold."
+}
+
+test "gold and a better haul that another tab saved unheard are kept" {
+  set_time_limit(300s)
+  tab = play(slow_tab(), 20).tab
+  tab.store(:local, "hoard", `{"total":60,"best":{"treasures":3,"time":70000}}`, is_heard: false)
+  tab.press("c")
+  wait(until_card)
+  expect outcome(tab)[2] == "Your total is now 70 gold."
+  expect winnings(tab) == "Best: 3 treasures in 70.00 s. Total: 70 gold."
+}
+
+test "winnings that can't be read count as none" {
+  tab = open_tab("/")
+  tab.store(
+    :local,
+    "hoard",
+    each("nonsense", `{"total":-5}`, `{"total":5,"best":{"treasures":6,"time":1}}`),
+  )
+  expect winnings(tab) == nothing_won
+}
