@@ -124,6 +124,7 @@ fn catch_up(now: F64) {
 }
 
 fn tick() {
+  if @is_showing and rehearsal.is_climb_due(@heist) { @heist.climb() }
   if @is_showing and rehearsal.is_step_due(@heist) { step() }
   @heist.tick()
   sound.play_wobbles(@heist, @heist.time - tick_time)

@@ -1,5 +1,5 @@
 // What the Hoard's endings say, and what they leave in the browser.
-import test_tabs { BrowserTab, css, open_tab, wait }
+import test_tabs { BrowserTab, css, open_blank_tab, open_tab, wait }
 import ./playing { Twins, open_game, outcome, progress }
 
 with test_tabs
@@ -160,4 +160,29 @@ test "winnings that can't be read count as none" {
     each("nonsense", `{"total":-5}`, `{"total":5,"best":{"treasures":6,"time":1}}`),
   )
   expect winnings(tab) == nothing_won
+}
+
+test "stars from before the Hoard still open, and its Show me makes two trips and saves nothing" {
+  set_time_limit(300s)
+  stars = `{"best":{"spoon":3}}`
+  tab = open_blank_tab()
+  tab.store(:local, "stars", stars)
+  tab.visit("/")
+  tab.set_frame_rate(1)
+  expect tab.attribute("Night 1", "title") == some("The Silver Spoon, 3 of 3 stars")
+  tab.click("The Hoard")
+  expect tab.texts(css(".winnings, .hoard small")) == ["0 of 5", nothing_won]
+
+  // The choice at the rope isn't the player's to make.
+  tab.click("Show me")
+  wait(19s)
+  tab.press("c")
+  expect progress(tab) == "20 of 20" and tab.count(css("#climb")) == 0
+  wait(21s)
+  expect progress(tab) == "24 of 24" and tab.has_text(css("#advice"), "Up the rope!")
+  wait(until_card)
+  expect outcome(tab)[0] == "That's how it's done" and tab.has_text(css("#advice"), "She's away")
+  tab.click("Let me try")
+  expect tab.texts(css(".briefing :is(h2, .winnings)")) == ["The Hoard", nothing_won]
+  expect tab.stored(:local, "hoard") is none and tab.stored(:local, "stars") == some(stars)
 }

@@ -29,6 +29,12 @@ pub view Help(on.close) {
         " shows the motion that reaches his head. He stirs while the needle is in the red, settles while it's in the green, and wakes at 100%."
       </li>
       <li><b>"The loot"</b> " makes every step back heavier."</li>
+      <li>
+        <b>"The Hoard"</b>
+        " is up to five trips in one night. Each treasure is worth more than the last and adds 20 s to the candle, but makes every later step heavier. Back at the rope, a step commits her to a whole new trip, while Climb or "
+        <kbd>"C"</kbd>
+        " takes her out. The gold is yours only if she gets away."
+      </li>
     </ul>
     <p><kbd>"Space"</kbd> " or a tap steps, and " <kbd>"R"</kbd> " starts over."</p>
     // The page doesn't hear a dialog's keys, so it can't stop a Space that's held from a step.

@@ -14,3 +14,6 @@ pub fn is_step_due(heist: Heist) -> Bool {
   foothold = heist.next_foothold() else return false
   heist.stage == :waiting or heist.time >= heist.last_step_time() + pause_before(foothold)
 }
+
+// Two trips of the Hoard are enough to show both sides of the choice at the rope.
+pub fn is_climb_due(heist: Heist) -> Bool { heist.stage == :at_rope and heist.treasures() == 2 }
