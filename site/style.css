@@ -98,7 +98,7 @@ h1 {
 /* This lies on his side, clear of the thief, the dial, the treasure and his face. */
 #climb {
   position: absolute;
-  bottom: min(9%, 3rem);
+  bottom: min(9%, 9vw, 3rem);
   left: 50%;
   translate: -50%;
   box-shadow: 0 0 0 0.2rem var(--night);

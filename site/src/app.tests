@@ -1,5 +1,5 @@
 import test_tabs { BrowserTab, css, wait }
-import ./playing { open_game, outcome, progress, small_windows, stamp, steal_spoon }
+import ./playing { Twins, open_game, outcome, progress, small_windows, stamp, steal_spoon }
 
 with test_tabs
 
@@ -182,6 +182,33 @@ test "everything is in view in any small window, before a night, after it and in
 
     expect (width, height, is_in_window(tab, parts, width, height)) == (width, height, true)
     if shown == ".help" { tab.press("escape") }
+  }
+}
+
+test "the six choices and all of the Hoard are in view in any small window, from start to card" {
+  set_time_limit(300s)
+  tab = open_game()
+  tab.set_frame_rate(1)
+  tab.store(:local, "hoard", `{"total":12340,"best":{"treasures":5,"time":116820}}`)
+  var twins = Twins.hoard(tab)
+  for shown in [".briefing", "#climb", ".outcome"] {
+    if shown == "#climb" { twins.play_to(20) }
+    if shown == ".outcome" {
+      twins.climb()
+      twins.pass(3400)
+    }
+
+    expect tab.count(css(shown)) == 1 and tab.count(css("nav button")) == 6
+    for (width, height) in small_windows[..] + [(390, 800), (800, 370)] {
+      tab.resize(width, height)
+      is_in_view = is_in_window(tab, "button, canvas, .gauge, {shown}", width, height)
+      expect (shown, width, height, is_in_view) == (shown, width, height, true)
+      expect not tab.overflows_horizontally(css(".hoard"))
+      panel = tab.bounding_box(css(".gauges"))
+      for gauge in tab.bounding_boxes(css(".gauge")) {
+        expect panel.y <= gauge.y and gauge.y + gauge.height <= panel.y + panel.height
+      }
+    }
   }
 }
 

@@ -1,7 +1,7 @@
 import math { tau }
 import test_tabs { BrowserTab, TestColor, css, open_blank_tab, open_tab, wait }
 import ../night { Night }
-import ../playing { Twins, open_game }
+import ../playing { Twins, open_game, small_windows }
 
 with test_tabs
 
@@ -266,6 +266,7 @@ test "an upright phone opens on the thief and has the dial in view at once, even
   tab = open_blank_tab()
   tab.resize(390, 800, pixel_ratio: 2.0)
   tab.visit("/")
+  if each(false, true) { tab.click("The Hoard") }
   check_opens_on_thief(tab)
 
   // His waking takes the camera to his face.
@@ -321,4 +322,34 @@ test "in the Hoard the sack swells, the candle grows back, and the rope shows th
 
   expect widths[0] > 0
   for treasures in 1..=3 { expect widths[treasures] >= widths[treasures - 1] + 4 }
+}
+
+test "in any window, Climb covers neither the thief, the dial, the next treasure, his face nor Step" {
+  set_time_limit(300s)
+  var twins = Twins.hoard(open_game())
+  tab = twins.tab
+  tab.set_frame_rate(1)
+  twins.play_to(20)
+  for (width, height) in small_windows[..]
+      + [(360, 640), (390, 800), (320, 1100), (800, 370), (1280, 800)] {
+    tab.resize(width, height)
+    (button, picture) = (tab.bounding_box("Climb"), tab.bounding_box(css("#scene")))
+    (left, top) = (button.x - picture.x, button.y - picture.y)
+    covered = Camera(picture.width, picture.height, 0.0)
+      .sees(Area { left, top, right: left + button.width, bottom: top + button.height })
+    var kept_clear: List<Area> = [
+      around(head_center, 90.0),
+      around(Point { x: 985.0, y: 360.0 }, 25.0),
+    ]
+    for steps in [20, 44, 72, 102] {
+      // However he's shaken, the cloth sinks no further than 63 units.
+      feet = footholds.spot_of(twins.heist.route, steps - 1).at_rest()
+      kept_clear.push(Area { ..Pose { feet }.area(), bottom: feet.y + 63.0 })
+      kept_clear.push(around(dial_middle(Pose { feet }), 60.0))
+    }
+
+    expect (width, height, kept_clear.find_where(area => area.overlaps(covered)))
+      == (width, height, none)
+    expect not button.overlaps(tab.bounding_box("Step"))
+  }
 }
