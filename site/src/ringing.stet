@@ -13,6 +13,7 @@ pub fn Ringing.new(tremors: [Tremor], region: Region, time: Int) -> Ringing {
   for tremor in tremors {
     if tremor.region != region { continue }
     size = F64(tremor.strength(time)) / F64(plain_force)
+    if size == 0.0 { continue }
     angle = tau * F64(time - tremor.at) / F64(region.wobble)
     swing += size * angle.sin()
     speed += size * angle.cos()

@@ -72,14 +72,22 @@ pub fn paint(sheet: Sheet, heist: Heist) {
   for tremor in heist.tremors { paint_tremor(pen, paper, tremor, heist.time) }
   for tremor in heist.tremors[heist.trip().start..] { paint_mark(pen, paper, tremor) }
 
+  // Most of the Hoard's tremors can have died away before the paper begins.
+  felt = heist.tremors.filter(tremor => fading_time(tremor) > from)
+
   // The sum is red all along, and then white wherever it's within the calm band.
-  sum = paper.plot(0, heist.time, time => motion_at_ear(heist.tremors, time))
+  sum = paper.plot(0, heist.time, time => motion_at_ear(felt, time))
   line_through(pen, colors.alarm, 2.5, sum)
   pen.save()
   pen.clip(Path2D("M0 {top} H{paper.width} V{bottom} H0 Z"))
   line_through(pen, colors.moonlight, 2.7, sum)
   pen.restore()
   disc(pen, colors.moonlight, paper.x(heist.time), paper.y(heist.meter()), 4.0)
+}
+
+// When the last of the tremor gets to his head.
+fn fading_time(tremor: Tremor) -> Int {
+  tremor.at + tremor.region.lag + tremor.region.wobble * wobbles_to_fade
 }
 
 fn paint_mark(pen: Pen, paper: Paper, tremor: Tremor) {
@@ -89,7 +97,7 @@ fn paint_mark(pen: Pen, paper: Paper, tremor: Tremor) {
 fn paint_tremor(pen: Pen, paper: Paper, tremor: Tremor, now: Int) {
   color = colors.of_region(tremor.region)
   arrival = tremor.at + tremor.region.lag
-  end = min(arrival + tremor.region.wobble * wobbles_to_fade, now)
+  end = min(fading_time(tremor), now)
   if end <= max(arrival, paper.from) { return }
 
   pen.global_alpha = 0.4
