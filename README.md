@@ -53,27 +53,33 @@ and his stirring carries over.
 ### Proved
 
 The rules use whole numbers only. The proofs are about calls that return. A tremor's arithmetic
-would overflow at times near Int's limits, but a heist's times are proved to stay within 47.01 s.
+would overflow at times near Int's limits, but a heist's times are proved to stay within 47.01 s, or
+147.01 s in the Hoard.
 
 | Rule | Where |
 |-|-|
 | While the thief is on foot, a step moves her exactly one foothold, and starts one tremor at that moment, with that foothold's rate and force. The step itself can't panic. Time passing never moves her. | heist.stet |
-| The meter's reading is the sum of every step's tremor as it reaches his head, during a night or at any time after it, and no step or tick takes a tremor away. | heist.stet, tremor.stet |
+| The meter's reading is the sum of every step's tremor, from every trip, as it reaches his head, during a night or at any time after it. No step, climb or tick takes a tremor away. | heist.stet, tremor.stet |
 | Every tremor gets to his head, at between about two thirds of its force and all of it. A heavier step never shakes him less. | tremor.stet |
 | Two equal steps on one region, half a wobble apart, leave at most a sixteenth of one step's force (plus rounding) once the second has arrived. A whole wobble apart, they at least double the first. | tremor.stet |
 | The belly, ribs and collarbone all ring at different rates. Half and a third of each wobble are whole ticks of the 10 ms clock, so a step can land exactly on its beat. | tremor.stet, heist.stet |
-| A step on a foothold of the trip back is heavier than one on a like foothold of the trip out. | night.stet |
+| On the five nights, a step on the way back is heavier than a like one on the way out. In the Hoard, each treasure in the sack adds 10% of an empty-handed step, and a button doubles the whole. | choice.stet |
+| The sack starts empty, and gains one treasure with each step that ends a way out, and with no other. One to five of them come to 10, 30, 60, 100 and 150 gold. | heist.stet, sack.stet |
+| Such a step in the Hoard adds 20 s to the candle, up to 45 s. Nothing else adds to it, and nothing does on the five nights. | heist.stet |
+| She waits at the rope just when she has ended a trip of the Hoard that has another after it. Choosing to climb starts the climb then, does nothing at any other time, and is no step. A candle that goes out while she waits starts it too, unless he wakes in that tick. Nothing undoes a climb, and she's away 2 s into it if he's still asleep. | heist.stet |
 | His stirring changes only with the meter's reading. It falls while that's calm, until it's 0. It always rises while it isn't, and rises no less for more motion. Three seconds at twice the calm limit would fill it. He wakes exactly when it's full. | heist.stet, sleep.stet |
-| Once a night is over, neither a step nor time changes it, so its outcome, stirring and stars stay as they were. | heist.stet |
-| Nobody escapes without treading on every foothold. The candle can't end a heist early or during the climb, and nobody is still on foot once it's out. | heist.stet |
-| A heist has stars only if it's an escape, which earns one. It earns another exactly when his stirring never read more than 40%, and another exactly when her last step came within the night's par of her first. | stars.stet, heist.stet |
+| Once a night is over, no step, climb or time changes it, so its outcome, stirring and stars stay as they were. | heist.stet |
+| Nobody escapes one of the five nights without treading on every foothold, or the Hoard from the middle of a trip. The candle can't end a heist early, at the rope or during the climb, and nobody is still on foot once it's out. | heist.stet |
+| A heist has stars only if it's an escape from one of the five nights, which earns one. It earns another exactly when his stirring never read more than 40%, and another exactly when her last step came within the night's par of her first. | stars.stet, heist.stet |
 | Adding a result keeps the better of it and that night's best, and changes no other night's. | stars.stet |
+| Adding a haul adds exactly its gold to the total. It becomes the best exactly when there's none yet, or it has more treasures, or as many in less time. So the best never gets worse. | treasury.stet |
+| The function that saves a haul is called only by the clock, never during Show me, and only with the treasures and time of the escape from the Hoard that has just been made. A heist that's over gets no more ticks. | app.stet, treasury.stet |
 | Nothing takes a step but a press and the clock, and a press runs the clock on before it steps. The clock steps only during Show me, and the function that saves stars isn't called then. | app.stet |
 | The trace calls its painter once for every tremor of the heist that it's given. | picture/trace.stet |
 
 The proofs stop short of the screen and the keys. None says what a canvas shows, which heist it's
 handed, how many steps an event takes, which time a press runs the clock to, how long it has been
-since the end, or what's saved. Nor is it proved that a tick can't panic. The last two rows also
+since the end, or what's saved. Nor is it proved that a tick can't panic. The last three rows also
 rest on Stet's experimental model of a page.
 
 ### Only tested
@@ -82,6 +88,11 @@ rest on Stet's experimental model of a page.
   stamp when no frame has come since the last. That it can't go on to press a card's button.
 - That a fresh Space or Enter works the first button of the card at the end of a night, wherever
   the player has clicked or tapped, and that a button reached by Tab keeps its own keys.
+- That an escape's gold is saved, and just once, and that a loss, starting over, leaving or Show me
+  saves none. That two tabs add to one total.
+- That C and Climb are never a step, and that a press that began before Climb showed doesn't work it.
+- Which footholds each trip of the Hoard has. A hundred nights of it, which end in every way, are
+  compared with a plain model at every tick.
 - That the page keeps the focus, without which a key would be timed by when it was handled.
 - That a night goes by exactly the time that it's in view, at as little as one frame a second.
 - That a tremor is shaped like a fading sine wave, and that threes and buttons cancel. The rates,
@@ -115,11 +126,14 @@ rest on Stet's experimental model of a page.
   - the dial's green after every step of nights 2 and 4, and that night 5 has no dial after any
   - which footholds are drawn as buttons, on every night
   - the candle, the spoon and his waking
+  - in the Hoard, the sack, the candle's refill, the next trip from the rope, the trace of trip 2,
+    and whether there's a dial after each step
+  - the thief and the dial as an upright phone opens
 - That the picture's words are as tall as 10-pixel type, and don't overlap, in fourteen windows.
 - That a narrow window has his face or his portrait in view, clear of the thief, the dial and the
   cards. That the portrait stirs with him, and that a tap on it is a step.
 - The advice and verdicts, the figures on the page, saving, and the fit in windows down to 320 by
-  460 and 640 by 280.
+  460 and 640 by 280. That Climb covers neither the thief, the dial nor Step.
 
 ### Not checked by any test
 
@@ -157,14 +171,22 @@ These were tried by hand in Chromium, since the test browser can't do them.
 - A late press isn't backdated. The clock never runs backward, so one that's heard only after a
   later frame counts from that frame.
 - A stall of the screen counts as time, unless it's over 2 s, when it counts as none.
+- A narrow window cuts to the thief whenever a night begins, and not only as the page opens.
+- At the rope she stays on her last foothold. The advice also gives the next figure's timing, and
+  keeps to the gold even if he's stirring. The next trip stays in the picture once she climbs.
+- Climb works on a click, and not as the pointer goes down, since it can't be undone. A C that's
+  held from before the rope doesn't climb. During Show me there's no Climb, and C does nothing.
+- The sack's gold is a third gauge. The trace's spoken label counts the current trip's steps.
+- A hidden tab isn't leaving: the climb waits, like the rest of the game.
 
 ## The code
 
-Everything is in site/src. The rules are tremor, night, sleep, heist and stars. ringing, coach,
-rehearsal and words work out the advice. game has the state and the clock, whose frames come through
-a port so that a test can hold them back. picture/ paints the canvases, and the rest are the views
-and the sound.
+Everything is in site/src. The rules are tremor, night, sack, choice, sleep, heist, stars and
+treasury. ringing, coach, rehearsal and words work out the advice. game has the state and the clock,
+whose frames come through a port so that a test can hold them back. picture/ paints the canvases,
+and the rest are the views and the sound.
 
-The page uses Stet's look, icons and dialog. It leaves widgets/shortcuts, since there's only one
-shortcut, and a step needs its key's time stamp and has to ignore repeats. The briefing and the
-outcome aren't dialogs, because the trace and the choice of night have to stay usable beside them.
+The page uses Stet's look, icons and dialog. It leaves widgets/shortcuts, since R and C are the only
+shortcuts, and a step or a climb needs its key's time stamp and has to ignore repeats. The briefing
+and the outcome aren't dialogs, because the trace and the choice of night have to stay usable beside
+them.

@@ -7,6 +7,7 @@ import ./heist { Heist }
 import ./instruments { Instruments }
 import ./rehearsal
 import ./sound
+import ./treasury { Treasury, haul_of }
 import ./words
 
 with game.Frames = game.ScreenFrames {}
@@ -24,6 +25,21 @@ claim never uses Heist.tick except [game.catch_up]
 // The thief never steps by herself in a player's night, and a night that's shown saves no stars.
 claim before game.step() { game.is_showing or game.catch_up returned _ }
 claim before game.save_stars(_, _) { not game.is_showing }
+
+// As with a step, only the player or Show me can choose to climb, and the clock is run on first.
+claim never uses Heist.climb except [game.climb, game.tick]
+
+claim before Heist.climb(_) {
+  game.catch_up returned _ or rehearsal.is_climb_due returned true
+}
+
+// Gold is added only for the player's own escape, and by the clock.
+claim never uses Treasury.add except [game.save_haul]
+claim never uses game.save_haul except [game.tick]
+claim before game.save_haul(haul) { not game.is_showing and haul_of(game.heist) == some(haul) }
+
+// A heist that's over gets no more ticks, so no later one can add its gold again.
+claim before game.tick() { not game.heist.stage.is_over() }
 
 // A key that's held down is still only one press.
 fn hear_step_key(event: KeyEvent, goes_on: Bool = false) {

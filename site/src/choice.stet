@@ -4,13 +4,25 @@ import ./sack
 
 pub type Choice = night(Night) | hoard
 
+const hoard_route: List<Foothold> = Night.all.flat_map(night => night.route())
+
+// The sack starts empty and loses nothing. It gains one treasure at each turn for home, and only
+// there.
+pub spec fn fills_sack(route: [Foothold]) -> Bool {
+  route.size > 0 and sack.treasures_at(route[0]) == 0 and every step in 1..route.size {
+    sack.treasures_at(route[step]) - sack.treasures_at(route[step - 1])
+      == if route[step - 1].way == :out and route[step].way == :back { 1 } else { 0 }
+  }
+}
+
 // Every foothold that she could tread on, in order.
 pub fn Choice.route(self) -> List<Foothold> {
   claim not result.is_empty()
+  claim if self == :hoard { fills_sack(result) }
 
   match self {
     :night(night) => night.route()
-    :hoard => Night.all.flat_map(night => night.route())
+    :hoard => hoard_route
   }
 }
 

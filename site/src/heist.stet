@@ -1,6 +1,6 @@
 // One attempt at one night, or at the Hoard. It changes in just three ways: the thief steps, she
 // chooses to climb, or time passes.
-import ./choice { Choice }
+import ./choice { Choice, fills_sack }
 import ./night { Foothold, Trip, Way }
 import ./sack { Treasures }
 import ./sleep { Stir, calm_limit, stir_after, waking_point }
@@ -21,7 +21,7 @@ pub const candle_time = 45_000
 // In the Hoard each treasure adds this much to the candle, as far as there's room.
 const refill_time = 20_000
 
-// After her last step the thief has to climb the rope, and until she's up he can still wake.
+// To get away the thief has to climb the rope, and until she's up he can still wake.
 pub const climb_time = 2000
 
 // She's `at_rope` between two trips of the Hoard, free to go back for more or to get out.
@@ -67,21 +67,25 @@ pub type Heist {
   // Nobody is still on foot once the candle is out, or on the rope once the climb is done.
   claim if @stage.takes_steps() { @time < @candle_end and @climb_start is none }
   claim if @stage == :climbing {
-    @climb_start is some(start)
-      and start <= @time < start + climb_time
-      and start < @candle_end + tick_time
+    @climb_start is some(start) and start <= @time < start + climb_time and start <= @candle_end
   }
   // On the five nights, the candle is never refilled and the climb starts with her last step.
   claim if @choice != :hoard { @candle_end == candle_time }
   claim if @choice != :hoard and @stage == :climbing { @climb_start == some(@last_step_time()) }
   // The candle never holds more than it began with.
   claim candle_time <= @candle_end <= @time + candle_time
-  // So no time is anywhere near where a tremor's arithmetic could overflow.
+  claim if @choice == :hoard {
+    fills_sack(@route) and @candle_end <= candle_time + refill_time * @treasures()
+  }
+  claim @time % tick_time == 0 and @candle_end % tick_time == 0
+  // So every time is within about 47 seconds, or 147 in the Hoard, far from where a tremor's
+  // arithmetic could overflow.
   claim 0 <= @time <= @candle_end + climb_time + tick_time
   claim every tremor in @tremors { 0 <= tremor.at <= @time and tremor.at < @candle_end }
 
 pub fn Heist.new(choice: Choice) -> Heist {
   claim result.choice == choice and result.route == choice.route() and result.stage == :waiting
+  claim if choice == :hoard { result.treasures() == 0 }
 
   Heist { choice, route: choice.route() }
 }
@@ -145,6 +149,11 @@ pub fn Heist.step(edit self) {
         })
   } else {
     identical(self, old self)
+  }
+
+  // The sack gains a treasure with the step that takes one, and changes with no other.
+  claim if @choice == :hoard and old @stage.takes_steps() {
+    @treasures() == old @treasures() + if turns(self, :out, :back) { 1 } else { 0 }
   }
 
   // This covers the step alone, and not the clock and the sound that a press also runs.
