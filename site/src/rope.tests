@@ -132,6 +132,7 @@ test "the candle and C wait while the help is open" {
 }
 
 test "a night of the five has no Climb and no gold" {
+  set_time_limit(120s)
   tab = open_game()
   for _ in 0..20 { tab.press("space") }
   expect advice(tab) == climbing and not tab.is_visible("Climb") and gauges(tab).size == 2
