@@ -11,6 +11,13 @@ It's written in Stet, whose pages are experimental. It has only been tried in Ch
     stet prove
     stet release        # writes the site to site/dist
 
+## An open question
+
+Should a night that's taken over from Show me save its stars or gold? The ticket has it end "like
+any other", but only the player's own escape is ever saved, and Show me saves nothing. Otherwise one
+press at the end would win three stars or a best haul, which can't be taken back. So for now it
+**saves nothing**, and its card says so.
+
 ## Playing
 
 Press **Space**, or tap the picture, to step. **R** starts over, and **Show me** plays the night for
@@ -29,6 +36,16 @@ loot, and at last no dial. Each has three stars: for getting away, for keeping h
 and for speed. The browser keeps your best. The game waits while the tab is hidden or the help is
 open. A narrow window opens on the thief, and follows her.
 
+### Taking over from Show me
+
+While Show me has her on foot or at the rope, Step reads **Take over**. Any press that would step
+takes over, and is also her next step, at that moment. Everything carries on from where it was, and
+Show me never steps or climbs for her again. The night ends with the usual card for its ending.
+
+It's practice: once Show me has taken a step, that night saves no stars and no gold. When Show me
+has begun the climb there's nothing to take over, so Step reads **My turn**, and a press starts
+afresh.
+
 ### The Hoard
 
 The sixth choice is open from the start. She makes up to five trips in one night, over the footholds
@@ -46,7 +63,8 @@ and his stirring carries over.
 - **Gold** is kept only by the player's own escape, which adds the sack's to a total in the browser.
   That also keeps the best haul: the most treasures, and among equals the shortest time from first
   step to last. An exact tie isn't a new best. The Hoard has no stars.
-- **Show me** plays two trips and climbs, and saves nothing.
+  If two tabs save at the same instant, one of the two hauls can be lost.
+- **Show me** plays two trips and climbs, and saves nothing, even if it's taken over.
 
 ## The rules that it keeps
 
@@ -158,7 +176,8 @@ These were tried by hand in Chromium, since the test browser can't do them.
   picture, and the meter doesn't depend on them.
 - Words in the picture are set at 10 pixels or more. As it shrinks, the labels lose their rates and
   the dial its "still", and a verdict may move to the dial's right. A picture that's under about 130
-  pixels high has no labels.
+  pixels high has no labels, and a label that a card would cut into is left out until the card goes.
+- The captions of the meter and the trace use fewer words where their panels are narrow.
 - His face counts as out of view when the picture's edge cuts any of it off, and not when a card
   lies over it. The portrait takes the top right corner, or another if something is in the way. If
   the outcome covers nearly all of a short picture, as at 320 by 620, no corner is clear, and the
@@ -175,9 +194,13 @@ These were tried by hand in Chromium, since the test browser can't do them.
 - At the rope she stays on her last foothold. The advice also gives the next figure's timing, and
   keeps to the gold even if he's stirring. The next trip stays in the picture once she climbs.
 - Climb works on a click, and not as the pointer goes down, since it can't be undone. A C that's
-  held from before the rope doesn't climb. During Show me there's no Climb, and C does nothing.
+  held from before the rope doesn't climb. Until Show me is taken over there's no Climb, and C does
+  nothing.
 - The sack's gold is a third gauge. The trace's spoken label counts the current trip's steps.
 - A hidden tab isn't leaving: the climb waits, like the rest of the game.
+- A press just as Show me's next step is due takes that step's place. One that comes before its
+  first step makes the whole night the player's own, so that night is saved as usual.
+- An escape that was taken over still shows which goals it met, and offers the next night.
 
 ## The code
 
