@@ -22,9 +22,10 @@ claim before Heist.step(_) {
 claim never uses Heist.step except [game.press, game.tick]
 claim never uses Heist.tick except [game.catch_up]
 
-// The thief never steps by herself in a player's night, and a night that's shown saves no stars.
+// The thief never steps by herself once the player has the controls. A night that's shown saves no
+// stars, even if it's taken over.
 claim before game.step() { game.is_showing or game.catch_up returned _ }
-claim before game.save_stars(_, _) { not game.is_showing }
+claim before game.save_stars(_, _) { game.control == :own }
 
 // As with a step, only the player or Show me can choose to climb, and the clock is run on first.
 claim never uses Heist.climb except [game.climb, game.tick]
@@ -36,7 +37,7 @@ claim before Heist.climb(_) {
 // Gold is added only for the player's own escape, and by the clock.
 claim never uses Treasury.add except [game.save_haul]
 claim never uses game.save_haul except [game.tick]
-claim before game.save_haul(haul) { not game.is_showing and haul_of(game.heist) == some(haul) }
+claim before game.save_haul(haul) { game.control == :own and haul_of(game.heist) == some(haul) }
 
 // A heist that's over gets no more ticks, so no later one can add its gold again.
 claim before game.tick() { not game.heist.stage.is_over() }
@@ -102,7 +103,7 @@ view Page() {
 // no pointer behind it comes from assistive technology. Once the outcome shows there's no step to
 // take, so a pointer mustn't bring the focus here.
 view StepButton() {
-  live label = if game.is_showing { "My turn" } else { "Step" }
+  live label = if game.can_take_over { "Take over" } else if game.is_showing { "My turn" } else { "Step" }
 
   <button
     id="step"

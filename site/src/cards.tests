@@ -20,12 +20,12 @@ test "Space that's still held from a step doesn't dismiss the outcome" {
   expect outcome(tab).first() == some("He's awake!")
 }
 
-test "a tap on the picture ends the show, even where Show me is about to appear" {
+test "a tap during the show's climb ends it, even where Show me is about to appear" {
   set_time_limit(120s)
   tab = open_game()
   (x, y) = in_picture(tab, tab.bounding_box("Show me"))
   tab.tap("Show me")
-  wait(1s)
+  wait(19s)
   tab.finger_down(css("#scene"), x, y)
   tab.finger_up()
   wait(1s)
@@ -63,7 +63,7 @@ fn come_to_card(tab: BrowserTab, card: Str) {
   tab.press("r")
   if card == ".briefing" {
     tab.click("Show me")
-    wait(1s)
+    wait(19s)
   } else {
     stamp(tab)
     wait(1800ms)

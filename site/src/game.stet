@@ -29,8 +29,15 @@ pub var receipt: Receipt? = none
 
 pub var heist = Heist(:night(@record.first_unwon() else :spoon))
 
-// Whether the page is playing the heist by itself, to show how it's done.
-pub var is_showing = false
+// Whose heist it is: all the player's own, one that the page is playing by itself to show how it's
+// done, or one that the page began and the player has taken over.
+pub type Control = own | shown | taken_over
+
+pub var control = Control.own
+
+pub live is_showing = @control == :shown
+
+pub live can_take_over = @is_showing and @heist.stage.takes_steps()
 
 pub var is_paused = false
 
@@ -45,7 +52,7 @@ var was_hidden = false
 
 pub live shows_outcome = @time_since_end >= outcome_delay
 
-// Only a player's own escape leads on to another night.
+// An escape that was only watched doesn't lead on to another night.
 pub live next_night = match @heist.choice {
   :night(night) if @heist.stage == :escaped and not @is_showing => night.next()
   else => none
@@ -60,7 +67,7 @@ pub live motion_at_head = @heist.meter(since_end: @time_since_end)
 
 pub fn begin(choice: Choice) {
   @heist = Heist(choice)
-  @is_showing = false
+  @control = :own
   @receipt = none
   @time_since_end = 0
   Window.focus("step")
@@ -80,7 +87,7 @@ pub fn return_focus() {
 
 pub fn show_how() {
   start_over()
-  @is_showing = true
+  @control = :shown
 }
 
 pub fn set_paused(paused: Bool) {
@@ -129,11 +136,12 @@ fn tick() {
   @heist.tick()
   sound.play_wobbles(@heist, @heist.time - tick_time)
   if @heist.stage.is_over() { sound.play_ending(@heist.stage) }
-  if @heist.stage == :escaped and not @is_showing and @heist.choice is :night(night) {
+  if @control != :own { return }
+  if @heist.stage == :escaped and @heist.choice is :night(night) {
     save_stars(night, stars.earned_by(@heist))
   }
 
-  if not @is_showing and haul_of(@heist) is some(haul) { save_haul(haul) }
+  if haul_of(@heist) is some(haul) { save_haul(haul) }
 }
 
 fn step() {
@@ -149,7 +157,13 @@ fn save_haul(haul: Haul) { @receipt = @saved_gold.change(it => it.add(haul)) }
 // A press is timed by when it happened, and not by the last frame, so a slow screen is no handicap.
 pub fn press(time_stamp: F64) {
   catch_up(time_stamp)
-  if @is_showing { start_over() } else { step() }
+  if @can_take_over { take_over() } else if @is_showing { start_over() } else { step() }
+}
+
+// If Show me hasn't taken a step yet, every step will be the player's own.
+fn take_over() {
+  @control = if @heist.stage == :waiting { :own } else { :taken_over }
+  step()
 }
 
 pub fn press_pointer(event: PointerEvent) {

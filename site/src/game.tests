@@ -73,14 +73,16 @@ test "Show me plays the night through, and earns no stars" {
   expect tab.attribute("Night 1", "title") == some("The Silver Spoon, 0 of 3 stars")
 }
 
-test "a press during the show starts the night afresh, with none of the show's steps" {
+test "a press during the show's climb starts the night afresh, with none of the show's steps" {
+  set_time_limit(120s)
   tab = open_game()
   tab.click("Show me")
-  wait(2500ms)
-  expect progress(tab) == "3 of 20"
-  tab.click("My turn")
+  wait(19s)
+  expect progress(tab) == "20 of 20" and tab.texts(css("#step strong")) == ["My turn"]
+  expect tab.has_text(css("#advice"), "Up the rope!")
+  if each(true, false) { tab.click("My turn") } else { tab.press("space") }
   wait(2s)
-  expect progress(tab) == "0 of 20"
+  expect progress(tab) == "0 of 20" and tab.count(css(".briefing")) == 1
   tab.press("space")
   wait(1s)
   expect progress(tab) == "1 of 20"

@@ -1,6 +1,6 @@
 import random
 import test_tabs { BrowserTab, TestColor, css, open_tab, wait }
-import ./playing { Twins, open_game, outcome, stamp }
+import ./playing { Twins, gauges, open_game, outcome, stamp }
 import ./rehearsal { pause_before }
 import ./thieves { played }
 
@@ -8,8 +8,6 @@ with test_tabs
 
 const red = TestColor { r: 255, g: 107, b: 107, a: 255 }
 const white = TestColor { r: 243, g: 239, b: 255, a: 255 }
-
-fn gauges(tab: BrowserTab) -> List<Text> { tab.texts(css(".gauge")) }
 
 // The meter's color where its needle would be for this reading, by default halfway along it.
 fn meter_color(tab: BrowserTab, reading: F64, along: F64 = 55.0) -> TestColor {

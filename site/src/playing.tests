@@ -21,6 +21,10 @@ pub fn open_game() -> BrowserTab {
 
 pub fn progress(tab: BrowserTab) -> Text { tab.texts(css("#progress")).join("") }
 
+pub fn advice(tab: BrowserTab) -> Text { tab.texts(css("#advice")).join("") }
+
+pub fn gauges(tab: BrowserTab) -> List<Text> { tab.texts(css(".gauge")) }
+
 pub fn outcome(tab: BrowserTab) -> List<Text> { tab.texts(css(".outcome > :is(h2, p)")) }
 
 // Crosses on the first night, with this long a rest between pairs, and waits for the outcome.
@@ -52,6 +56,19 @@ pub fn Twins.new(night: Night) -> Twins {
 pub fn Twins.hoard(take tab: BrowserTab) -> Twins {
   tab.click("The Hoard")
   Twins { tab, heist: Heist(:hoard) }
+}
+
+// Watches Show me for this long after its first step. The rules' side takes the same steps as a
+// player would. Show me has to be still on foot or at the rope by then.
+pub fn Twins.watch(edit self, milliseconds: Int) {
+  @tab.click("Show me")
+  wait(Duration.from_ms(milliseconds))
+  @heist.step()
+  while @heist.time < milliseconds {
+    pause = pause_before(@heist.route[@heist.steps_taken()])
+    if @heist.time == @heist.last_step_time() + pause { @heist.step() }
+    @heist.tick()
+  }
 }
 
 pub fn Twins.pass(edit self, milliseconds: Int) {

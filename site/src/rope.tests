@@ -1,14 +1,10 @@
 // The choice at the rope, on the page.
 import test_tabs { BrowserTab, css, wait }
-import ./playing { Twins, open_game, progress }
+import ./playing { Twins, advice, gauges, open_game, progress }
 
 with test_tabs
 
 const climbing = "Up the rope! Hold your breath…"
-
-fn advice(tab: BrowserTab) -> Text { tab.texts(css("#advice")).join("") }
-
-fn gauges(tab: BrowserTab) -> List<Text> { tab.texts(css(".gauge")) }
 
 test "C does nothing on the way, and at the rope starts a two-second climb that Space can't undo" {
   set_time_limit(120s)
