@@ -91,6 +91,10 @@ h1 {
   font: 700 1.75rem var(--font-heading);
 }
 
+#step.wordy strong {
+  font-size: 1.5rem;
+}
+
 #step small {
   color: inherit;
 }
@@ -375,6 +379,10 @@ kbd {
 
   #step strong {
     font-size: 1.35rem;
+  }
+
+  #step.wordy strong {
+    font-size: 1rem;
   }
 
   .instrument figcaption {

@@ -103,12 +103,19 @@ view Page() {
 // no pointer behind it comes from assistive technology. Once the outcome shows there's no step to
 // take, so a pointer mustn't bring the focus here.
 view StepButton() {
-  live label = if game.can_take_over { "Take over" } else if game.is_showing { "My turn" } else { "Step" }
+  live label = if game.can_take_over {
+    "Take over"
+  } else if game.is_showing {
+    "My turn"
+  } else {
+    "Step"
+  }
 
   <button
     id="step"
     class="primary"
     class.spent={not game.is_showing and not game.heist.stage.takes_steps()}
+    class.wordy={game.can_take_over}
     aria-label={@label}
     on.pointerdown={game.press_pointer(event)}
     on.mousedown={

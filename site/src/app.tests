@@ -212,6 +212,33 @@ test "the six choices and all of the Hoard are in view in any small window, from
   }
 }
 
+test "Take over fits its button in any window, and so does the card of the escape that follows" {
+  set_time_limit(300s)
+  var twins = Twins(:spoon)
+  tab = twins.tab
+  tab.set_frame_rate(1)
+  windows = small_windows[..] + [(390, 800), (1280, 800)]
+  twins.watch(18_480)
+  for (width, height) in windows {
+    tab.resize(width, height)
+    button = tab.bounding_box("Take over")
+    for words in tab.bounding_boxes(css("#step > *")) {
+      fits = words.width + 4.0 <= button.width
+        and button.y <= words.y
+        and words.y + words.height <= button.y + button.height
+      expect (width, height, fits) == (width, height, true)
+    }
+  }
+
+  twins.step()
+  twins.pass(3400)
+  expect outcome(tab).size == 3
+  for (width, height) in windows {
+    tab.resize(width, height)
+    expect (width, height, is_in_window(tab, ".outcome", width, height)) == (width, height, true)
+  }
+}
+
 test "a tap that's interrupted is still one step, and two fingers are two" {
   tab = open_game()
   tab.finger_down(css("#scene"), 200.0, 400.0)

@@ -37,6 +37,9 @@ pub view Outcome(heist: Heist) {
     if heist.stage == :escaped and heist.choice is :night(night) {
       <Goals heist={heist} night={night}/>
     }
+    if heist.stage == :escaped and game.control == :taken_over {
+      <p class="winnings">{words.not_kept(heist.choice)}</p>
+    }
     <div class="row">
       if game.next_night is not none {
         <GoOn label="Next night"/>

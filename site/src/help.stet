@@ -35,6 +35,10 @@ pub view Help(on.close) {
         <kbd>"C"</kbd>
         " takes her out. The gold is yours only if she gets away."
       </li>
+      <li>
+        <b>"Show me"</b>
+        " plays the night until you take over with a step of your own, and you then carry on from there for practice, with no stars or gold kept."
+      </li>
     </ul>
     <p><kbd>"Space"</kbd> " or a tap steps, and " <kbd>"R"</kbd> " starts over."</p>
     // The page doesn't hear a dialog's keys, so it can't stop a Space that's held from a step.

@@ -154,6 +154,7 @@ test "at the rope C doesn't take over, and a press does by beginning the next tr
   expect button(tab) == "Step: 2 of 24"
   stand_until_end(edit twins, 24_290)
   expect outcome(tab)[0] == "He's awake!" and outcome(tab)[1].starts_with("She dropped 10 gold.")
+  expect outcome(tab).size == 2
   tab.click("Try again")
   expect button(tab) == "Step: 0 of 20" and tab.count(css(".briefing")) == 1
 }
@@ -165,8 +166,12 @@ test "a night that's taken over for its last step saves no stars, but the next t
   twins.watch(18_480)
   twins.step()
   twins.pass(2000 + until_card)
-  expect outcome(tab)[..2]
-    == ["The Silver Spoon is yours", "There and back in 18.48 s, and his stirring peaked at 8%."]
+  expect outcome(tab) == [
+    "The Silver Spoon is yours",
+    "There and back in 18.48 s, and his stirring peaked at 8%.",
+    "Show me helped, so these stars aren't kept.",
+  ]
+  expect tab.texts(css(".goals .met span")) == ["Get away", "Keep him to 40%", "Within 19 s"]
   expect tab.texts(css(".outcome button")) == ["Next night", "Try again"]
   expect tab.stored(:local, "stars") is none
 
@@ -189,8 +194,11 @@ test "a Hoard that's taken over saves no gold, whether C, Climb or the candle st
   }
 
   twins.pass(2000 + until_card)
-  expect outcome(tab)[..2]
-    == ["Away with 1 treasure", "10 gold in 18.48 s, and his stirring peaked at 6%."]
+  expect outcome(tab) == [
+    "Away with 1 treasure",
+    "10 gold in 18.48 s, and his stirring peaked at 6%.",
+    "Show me helped, so this gold isn't kept.",
+  ]
   expect tab.stored(:local, "hoard") is none
 }
 
@@ -203,4 +211,18 @@ test "a press that comes before Show me's first step makes the whole night the p
   expect outcome(tab)
     == ["The Silver Spoon is yours", "There and back in 18.48 s, and his stirring peaked at 8%."]
   expect tab.attribute("Night 1", "title") == some("The Silver Spoon, 3 of 3 stars")
+}
+
+test "the help explains taking over, and Show me waits for it to close" {
+  set_time_limit(120s)
+  var twins = Twins(:spoon)
+  tab = twins.tab
+  twins.watch(4000)
+  tab.click("How to play")
+  expect tab.has_text(css(".help"), "until you take over with a step of your own")
+  wait(3s)
+  tab.press("escape")
+  expect button(tab) == "Take over: 4 of 20"
+  tab.press("space")
+  expect button(tab) == "Step: 5 of 20"
 }

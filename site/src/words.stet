@@ -1,4 +1,5 @@
 // What the page says to the player.
+import ./choice { Choice }
 import ./heist { Heist }
 import ./night { Foothold, Night }
 import ./rehearsal { pause_before }
@@ -71,6 +72,11 @@ pub fn winnings(so_far: Treasury) -> Text {
 
 pub fn receipt(given: Receipt) -> Text {
   "{if given.is_new_best { "A new best! " } else { "" }}Your total is now {given.total} gold."
+}
+
+pub table not_kept(choice: Choice) -> Str {
+  :night(_) => "Show me helped, so these stars aren't kept."
+  :hoard    => "Show me helped, so this gold isn't kept."
 }
 
 pub fn headline(heist: Heist) -> Text {
