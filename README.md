@@ -176,7 +176,7 @@ These were tried by hand in Chromium, since the test browser can't do them.
   picture, and the meter doesn't depend on them.
 - Words in the picture are set at 10 pixels or more. As it shrinks, the labels lose their rates and
   the dial its "still", and a verdict may move to the dial's right. A picture that's under about 130
-  pixels high has no labels, and a label that a card would cut into is left out until the card goes.
+  pixels high has no labels, and a label is left out while a card would hide part of its height.
 - The captions of the meter and the trace use fewer words where their panels are narrow.
 - His face counts as out of view when the picture's edge cuts any of it off, and not when a card
   lies over it. The portrait takes the top right corner, or another if something is in the way. If

@@ -1,6 +1,7 @@
 // The words in the picture, read back from its pixels.
 import test_tabs { BrowserTab, TestColor, css, wait }
 import ../heist { Heist }
+import ../night { Night }
 import ../playing { open_game, small_windows }
 import ../tremor { Region }
 import ./body { Spot, span }
@@ -124,4 +125,29 @@ test "in any window, each word in the picture is legible and clear of the rest, 
     expect verdict.right < picture.pixel_of(dial - Point { x: 60.0 }).0
       or verdict.left > picture.pixel_of(dial + Point { x: 60.0 }).0
   }
+}
+
+test "on an upright phone, a briefing leaves the belly's label whole or not there at all" {
+  set_time_limit(300s)
+  tab = open_game()
+  picture = Picture(tab, 390, 800)
+  top = tab.bounding_box(css("#scene")).y
+
+  // This starts below the line that runs over the label.
+  (left, first_row) = picture.pixel_of(Point { x: 280.0, y: 610.0 })
+  columns = List.filled_by(90, x => left + x)
+  rows = List.filled_by(picture.height - first_row, y => first_row + y)
+  for choice in Night.all.map(night => "Night {night.number()}") + ["The Hoard"] {
+    tab.click(choice)
+    wait(400ms)
+    card = tab.bounding_box(css(".briefing"))
+    inked = rows.filter(y => columns.any(x => is_like(picture.color(x, y), ink(:belly))))
+    expect (choice, inked.all(y => top + F64(y + 1) <= card.y)) == (choice, true)
+    expect (choice, inked.size >= least_height) == (choice, choice != "The Hoard")
+  }
+
+  // The label is back as soon as the briefing has gone.
+  tab.press("space")
+  wait(400ms)
+  expect picture.labels()[0].height >= least_height
 }

@@ -5,8 +5,8 @@ import ../words
 import ./body { bedside_top, mattress_top, scene_height, span }
 import ./colors
 import ./pen {
-  Pen, Point, box, disc, eased, fill_downward, glow, legible_size, line, placed, shape, text_width,
-  write,
+  Area, Pen, Point, box, disc, eased, fill_downward, glow, legible_size, line, placed, shape,
+  text_width, write,
 }
 
 // The room goes on past the scene, to fill a window of any shape.
@@ -62,13 +62,14 @@ fn paint_headboard(pen: Pen) {
   disc(pen, "#573a48", 1398.0, 196.0, 28.0)
 }
 
-pub fn paint_in_front(pen: Pen) {
+// `card` is the part of the scene that a card lies over.
+pub fn paint_in_front(pen: Pen, card: Area?) {
   fill_downward(pen, "#9397c6", mattress_top, "#63679a", 596.0)
   pen.fill_rect(far_left, mattress_top, 1390.0 - far_left, 32)
   fill_downward(pen, "#402a3a", bedside_top, "#241826", 640.0)
   pen.fill_rect(far_left, bedside_top, 1420.0 - far_left, 60)
   paint_quilt(pen)
-  paint_labels(pen)
+  paint_labels(pen, card)
 }
 
 pub fn darken(pen: Pen, progress: F64) {
@@ -96,8 +97,9 @@ fn paint_quilt(pen: Pen) {
 }
 
 // Each region is named on the side of the bed, with the time that one of its wobbles takes. A small
-// picture has no room for the times, and the smallest has none for the names.
-fn paint_labels(pen: Pen) {
+// picture has no room for the times, and the smallest has none for the names. A label that a card
+// would slice through is left out.
+fn paint_labels(pen: Pen, card: Area?) {
   size = legible_size(pen, 15.0)
   has_names = size <= scene_height - bedside_top
   y = if has_names { min(622.0, scene_height - size / 2.0) } else { 622.0 }
@@ -113,16 +115,24 @@ fn paint_labels(pen: Pen) {
     if not has_names { continue }
 
     label = if has_times { full_label(region) } else { "{region.title}" }
-    spread = max(text_width(pen, size, label) + size - (right - left), 0.0) / 2.0
-    write(
-      pen,
-      color,
-      size,
-      label,
-      (left + right) / 2.0 + if region == :belly { -spread } else { spread },
-      y,
-    )
+    width = text_width(pen, size, label)
+    spread = max(width + size - (right - left), 0.0) / 2.0
+    x = (left + right) / 2.0 + if region == :belly { -spread } else { spread }
+    letters = Area {
+      left: x - width / 2.0,
+      top: y - size / 2.0,
+      right: x + width / 2.0,
+      bottom: y + size / 2.0,
+    }
+
+    if card is some(area) and slices(area, letters) { continue }
+    write(pen, color, size, label, x, y)
   }
+}
+
+// Whether the card hides some of the letters' height, but not all of it.
+fn slices(card: Area, letters: Area) -> Bool {
+  card.overlaps(letters) and (card.top > letters.top or card.bottom < letters.bottom)
 }
 
 fn full_label(region: Region) -> Text { "{region.title} · {words.seconds(region.wobble)}" }

@@ -45,12 +45,13 @@ pub fn paint(sheet: Sheet, shot: Shot, focus: F64, card: Area?) {
   camera = Camera(sheet.width, sheet.height, focus)
   pen.translate(camera.offset.x, camera.offset.y)
   pen.scale(camera.scale, camera.scale)
+  covered = card.map(area => camera.sees(area))
 
   room.paint_behind(pen, shot.seconds)
   candle.paint(pen, F64(heist.candle_left()) / F64(candle_time), shot.seconds)
   surface = Surface(heist, shot.time)
   nightshirt.paint(pen, surface)
-  room.paint_in_front(pen)
+  room.paint_in_front(pen, covered)
   nightshirt.paint_arm(pen)
   head.paint(pen, shot.mood())
   paint_prize(pen, heist, surface)
@@ -65,9 +66,7 @@ pub fn paint(sheet: Sheet, shot: Shot, focus: F64, card: Area?) {
   if heist.stage == :benighted { room.darken(pen, F64(shot.time - heist.time) / 900.0) }
 
   view = camera.sees(Area { left: 0.0, top: 0.0, right: sheet.width, bottom: sheet.height })
-  if portrait_frame(view, pose, card.map(area => camera.sees(area))) is some(frame) {
-    portrait.paint(pen, frame, shot.mood())
-  }
+  if portrait_frame(view, pose, covered) is some(frame) { portrait.paint(pen, frame, shot.mood()) }
 }
 
 fn portrait_frame(view: Area, pose: Pose, card: Area?) -> Area? {
