@@ -137,6 +137,23 @@ h1 {
   white-space: nowrap;
 }
 
+.trace { container: trace / inline-size }
+.meter { container: meter / inline-size }
+
+figcaption .short {
+  display: none;
+}
+
+@container trace (width < 17.5rem) {
+  figcaption .full { display: none }
+  figcaption .short { display: inline }
+}
+
+@container meter (width < 7rem) {
+  figcaption .full { display: none }
+  figcaption .short { display: inline }
+}
+
 .gauges {
   grid-template-rows: auto auto;
   align-content: space-evenly;

@@ -8,23 +8,24 @@ import ./sleep { percent_awake }
 
 pub view Instruments() {
   <figure class="instrument trace">
-    <figcaption>
-      if not shows_whole_trip(game.heist) {
-        "The latest tremors"
-      } else if game.heist.choice == :hoard {
-        "Every tremor of the trip"
-      } else {
-        "Every tremor of the night"
-      }
-      ", and their sum in bold"
-    </figcaption>
+    if not shows_whole_trip(game.heist) {
+      <Caption full="The latest tremors, and their sum in bold" short="The latest tremors"/>
+    } else {
+      stretch = if game.heist.choice == :hoard { "trip" } else { "night" }
+      <Caption full="Every tremor of the {stretch}, and their sum in bold" short="Every tremor"/>
+    }
     <Trace/>
   </figure>
   <figure class="instrument meter">
-    <figcaption>"Motion at his head"</figcaption>
+    <Caption full="Motion at his head" short="Head motion"/>
     <Meter/>
   </figure>
   <Gauges/>
+}
+
+// The style sheet shows whichever wording the panel has room for.
+view Caption(full: Str, short: Str) {
+  <figcaption><span class="full">{full}</span><span class="short">{short}</span></figcaption>
 }
 
 view Gauges() {

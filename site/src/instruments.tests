@@ -251,3 +251,26 @@ test "the trace keeps both tremors of a canceled pair, around a sum that's nearl
   expect is_amber(trace_color(tab, 1425.0, 677.0)) and is_amber(trace_color(tab, 1425.0, -634.0))
   expect trace_color(tab, 1425.0, 1300.0).a == 0
 }
+
+test "the captions are whole in small windows, out and back, and shorter only where they must be" {
+  set_time_limit(300s)
+  (choice, stretch) = each(("Night 1", "night"), ("The Hoard", "trip"))
+  tab = open_game()
+  tab.click(choice)
+  for (presses, full, short) in [
+    (1, "The latest tremors, and their sum in bold", "The latest tremors"),
+    (10, "Every tremor of the {stretch}, and their sum in bold", "Every tremor"),
+  ] {
+    for _ in 0..presses { tab.press("space") }
+    for (width, height, trace, meter) in [
+      (320, 460, full, "Head motion"),
+      (640, 280, short, "Motion at his head"),
+      (568, 320, short, "Motion at his head"),
+      (390, 800, full, "Motion at his head"),
+    ] {
+      tab.resize(width, height)
+      expect (width, tab.overflows_horizontally(css("figcaption"))) == (width, false)
+      expect tab.texts(css("figcaption")) == [trace, meter]
+    }
+  }
+}
