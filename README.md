@@ -91,13 +91,14 @@ would overflow at times near Int's limits, but a heist's times are proved to sta
 | A heist has stars only if it's an escape from one of the five nights, which earns one. It earns another exactly when his stirring never read more than 40%, and another exactly when her last step came within the night's par of her first. | stars.stet, heist.stet |
 | Adding a result keeps the better of it and that night's best, and changes no other night's. | stars.stet |
 | Adding a haul adds exactly its gold to the total. It becomes the best exactly when there's none yet, or it has more treasures, or as many in less time. So the best never gets worse. | treasury.stet |
-| The function that saves a haul is called only by the clock, never during Show me, and only with the treasures and time of the escape from the Hoard that has just been made. A heist that's over gets no more ticks. | app.stet, treasury.stet |
-| Nothing takes a step but a press and the clock, and a press runs the clock on before it steps. The clock steps only during Show me, and the function that saves stars isn't called then. | app.stet |
+| The function that saves a haul is called only by the clock, never in a night that's marked as shown or taken over, and only with the treasures and time of the escape from the Hoard that has just been made. A heist that's over gets no more ticks. | app.stet, treasury.stet |
+| Nothing takes a step but a press and the clock, and a press runs the clock on before it steps. The clock steps or chooses to climb only while Show me has the controls. The function that saves stars isn't called in a night that's marked as shown or taken over. | app.stet |
+| Show me is taken over only while it has her on foot or at the rope. Taking over takes the controls from it, and then calls for one step. It marks the night as the player's own exactly when Show me had taken no step. | app.stet, game.stet |
 | The trace calls its painter once for every tremor of the heist that it's given. | picture/trace.stet |
 
 The proofs stop short of the screen and the keys. None says what a canvas shows, which heist it's
 handed, how many steps an event takes, which time a press runs the clock to, how long it has been
-since the end, or what's saved. Nor is it proved that a tick can't panic. The last three rows also
+since the end, or what's saved. Nor is it proved that a tick can't panic. The last four rows also
 rest on Stet's experimental model of a page.
 
 ### Only tested
@@ -107,7 +108,10 @@ rest on Stet's experimental model of a page.
 - That a fresh Space or Enter works the first button of the card at the end of a night, wherever
   the player has clicked or tapped, and that a button reached by Tab keeps its own keys.
 - That an escape's gold is saved, and just once, and that a loss, starting over, leaving or Show me
-  saves none. That two tabs add to one total.
+  saves none. That two tabs add to one total, unless they save at the same instant.
+- That each kind of press takes over, and that the night then stays marked as taken over to its end,
+  so that Show me keeps out of it and nothing is saved. That he stirs as if the player had made
+  every step, which is compared with the rules at 20 moments of taking over on the five nights.
 - That C and Climb are never a step, and that a press that began before Climb showed doesn't work it.
 - Which footholds each trip of the Hoard has. A hundred nights of it, which end in every way, are
   compared with a plain model at every tick.
@@ -147,7 +151,9 @@ rest on Stet's experimental model of a page.
   - in the Hoard, the sack, the candle's refill, the next trip from the rope, the trace of trip 2,
     and whether there's a dial after each step
   - the thief and the dial as an upright phone opens
-- That the picture's words are as tall as 10-pixel type, and don't overlap, in fourteen windows.
+- That the picture's words are as tall as 10-pixel type, and don't overlap, in fourteen windows. That
+  no briefing slices the belly's label at 390 by 800, and that the captions are whole at 320 by 460,
+  390 by 800, 568 by 320 and 640 by 280.
 - That a narrow window has his face or his portrait in view, clear of the thief, the dial and the
   cards. That the portrait stirs with him, and that a tap on it is a step.
 - The advice and verdicts, the figures on the page, saving, and the fit in windows down to 320 by

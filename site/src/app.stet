@@ -34,6 +34,13 @@ claim before Heist.climb(_) {
   game.catch_up returned _ or rehearsal.is_climb_due returned true
 }
 
+// Nor does Show me climb for her once the player has the controls.
+claim never uses Heist.climb except [game.start_climb]
+claim before game.start_climb() { game.is_showing or game.catch_up returned _ }
+
+// There's only something to take over while Show me has her on foot or at the rope.
+claim before game.take_over() { game.is_showing and game.heist.stage.takes_steps() }
+
 // Gold is added only for the player's own escape, and by the clock.
 claim never uses Treasury.add except [game.save_haul]
 claim never uses game.save_haul except [game.tick]

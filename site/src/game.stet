@@ -131,17 +131,16 @@ fn catch_up(now: F64) {
 }
 
 fn tick() {
-  if @is_showing and rehearsal.is_climb_due(@heist) { @heist.climb() }
+  if @is_showing and rehearsal.is_climb_due(@heist) { start_climb() }
   if @is_showing and rehearsal.is_step_due(@heist) { step() }
   @heist.tick()
   sound.play_wobbles(@heist, @heist.time - tick_time)
   if @heist.stage.is_over() { sound.play_ending(@heist.stage) }
-  if @control != :own { return }
-  if @heist.stage == :escaped and @heist.choice is :night(night) {
+  if @heist.stage == :escaped and @control == :own and @heist.choice is :night(night) {
     save_stars(night, stars.earned_by(@heist))
   }
 
-  if haul_of(@heist) is some(haul) { save_haul(haul) }
+  if @control == :own and haul_of(@heist) is some(haul) { save_haul(haul) }
 }
 
 fn step() {
@@ -149,6 +148,8 @@ fn step() {
   @heist.step()
   sound.play_step(@heist)
 }
+
+fn start_climb() { @heist.climb() }
 
 fn save_stars(night: Night, earned: stars.Stars) { @saved.change(it => it.add(night, earned)) }
 
@@ -162,6 +163,13 @@ pub fn press(time_stamp: F64) {
 
 // If Show me hasn't taken a step yet, every step will be the player's own.
 fn take_over() {
+  // It's just one step, and Show me has let go by then.
+  claim step.calls.size == 1
+  claim before step() { @control != :shown }
+
+  // None of Show me's steps can pass for the player's own, and so be saved.
+  claim before step() { (@control == :own) == (@heist.steps_taken() == 0) }
+
   @control = if @heist.stage == :waiting { :own } else { :taken_over }
   step()
 }
@@ -173,5 +181,5 @@ pub fn press_pointer(event: PointerEvent) {
 // Show me makes its own choice at the rope.
 pub fn climb(time_stamp: F64) {
   catch_up(time_stamp)
-  if not @is_showing { @heist.climb() }
+  if not @is_showing { start_climb() }
 }

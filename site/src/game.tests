@@ -129,6 +129,20 @@ test "a press between two frames is timed by its own time stamp" with Frames = N
   expect progress(tab) == "6 of 20" and tab.texts(css(".gauge"))[1] == reading
 }
 
+test "a press takes over where Show me has got to by then, though no frame has come"
+    with Frames = NoFrames {} {
+  set_time_limit(120s)
+
+  // Show me's second step is due 750 ms after its first.
+  (gap, steps) = each((750ms, "2 of 20"), (760ms, "3 of 20"))
+  tab = open_game()
+  tab.click("Show me")
+  wait(gap)
+  expect progress(tab) == "0 of 20"
+  tab.press("space")
+  expect progress(tab) == steps and tab.texts(css("#step strong")) == ["Step"]
+}
+
 test "a screen that stalls between two steps doesn't spoil their timing" {
   set_time_limit(120s)
   tab = open_game()

@@ -1,5 +1,8 @@
 // Taking over from Show me.
+import random
 import test_tabs { BrowserTab, css, wait }
+import ./heist { Heist }
+import ./night { Night }
 import ./playing { Twins, advice, gauges, open_game, outcome, progress, steal_spoon }
 import ./sleep { percent_awake }
 
@@ -121,6 +124,33 @@ test "a press just as Show me's step is due takes its place, and one just after 
   expect button(twins.tab) == "Step: {steps} of 20"
 }
 
+test "on any night, at any moment, he stirs as if the player had made every step" {
+  set_time_limit(300s)
+  night = each(Night.all)
+  var rng = random.new(night.number()), twins = Twins(night)
+  tab = twins.tab
+  tab.set_frame_rate(1)
+  for _ in 0..4 {
+    twins.watch(10 + 10 * rng.below(1800))
+    for _ in 0..4 {
+      twins.step()
+      twins.pass(10 * rng.below(200))
+      heist = twins.heist
+      expect button(tab) == "Step: {heist.steps_taken()} of {heist.route.size}"
+      expect gauges(tab) == [
+        "Stirring {percent_awake(heist.stir)}%",
+        "Candle {heist.candle_left().ceil_div(1000)} s",
+      ]
+
+      // Once he's awake, Space is for the card.
+      if heist.stage.is_over() { break }
+    }
+
+    tab.click("Start over")
+    twins.heist = Heist(:night(night))
+  }
+}
+
 test "taken over in the Hoard, she waits at the rope where Show me would have climbed" {
   set_time_limit(300s)
   var twins = Twins.hoard(open_game())
@@ -157,6 +187,23 @@ test "at the rope C doesn't take over, and a press does by beginning the next tr
   expect outcome(tab).size == 2
   tab.click("Try again")
   expect button(tab) == "Step: 0 of 20" and tab.count(css(".briefing")) == 1
+}
+
+test "the Hoard can be taken over until the very tick in which Show me climbs" {
+  set_time_limit(300s)
+  (time, before, after) = each(
+    (39_230ms, "Take over: 24 of 24", "Step: 1 of 28"),
+    (39_240ms, "My turn: 24 of 24", "Step: 0 of 20"),
+  )
+  tab = open_game()
+  tab.set_frame_rate(1)
+  tab.click("The Hoard")
+  tab.click("Show me")
+  wait(time)
+  expect button(tab) == before
+  tab.press("space")
+  wait(1s)
+  expect button(tab) == after
 }
 
 test "a night that's taken over for its last step saves no stars, but the next try does" {
