@@ -70,36 +70,70 @@ and his stirring carries over.
 
 ### Proved
 
-The rules use whole numbers only. The proofs are about calls that return. A tremor's arithmetic
-would overflow at times near Int's limits, but a heist's times are proved to stay within 47.01 s, or
-147.01 s in the Hoard.
+These rules are proved of the game's own reckoning, which uses whole numbers only. No proof covers
+the keys, the screen or the browser's storage. So it's **only tested** that one press is one step at
+the right moment, that the pictures, the needle and the gauges show what the rules say, and that the
+right stars and gold are saved. Nor is it proved that the game can't stop with an error as time
+passes.
 
-| Rule | Where |
-|-|-|
-| While the thief is on foot, a step moves her exactly one foothold, and starts one tremor at that moment, with that foothold's rate and force. The step itself can't panic. Time passing never moves her. | heist.stet |
-| The meter's reading is the sum of every step's tremor, from every trip, as it reaches his head, during a night or at any time after it. No step, climb or tick takes a tremor away. | heist.stet, tremor.stet |
-| Every tremor gets to his head, at between about two thirds of its force and all of it. A heavier step never shakes him less. | tremor.stet |
-| Two equal steps on one region, half a wobble apart, leave at most a sixteenth of one step's force (plus rounding) once the second has arrived. A whole wobble apart, they at least double the first. | tremor.stet |
-| The belly, ribs and collarbone all ring at different rates. Half and a third of each wobble are whole ticks of the 10 ms clock, so a step can land exactly on its beat. | tremor.stet, heist.stet |
-| On the five nights, a step on the way back is heavier than a like one on the way out. In the Hoard, each treasure in the sack adds 10% of an empty-handed step, and a button doubles the whole. | choice.stet |
-| The sack starts empty, and gains one treasure with each step that ends a way out, and with no other. One to five of them come to 10, 30, 60, 100 and 150 gold. | heist.stet, sack.stet |
-| Such a step in the Hoard adds 20 s to the candle, up to 45 s. Nothing else adds to it, and nothing does on the five nights. | heist.stet |
-| She waits at the rope just when she has ended a trip of the Hoard that has another after it. Choosing to climb starts the climb then, does nothing at any other time, and is no step. A candle that goes out while she waits starts it too, unless he wakes in that tick. Nothing undoes a climb, and she's away 2 s into it if he's still asleep. | heist.stet |
-| His stirring changes only with the meter's reading. It falls while that's calm, until it's 0. It always rises while it isn't, and rises no less for more motion. Three seconds at twice the calm limit would fill it. He wakes exactly when it's full. | heist.stet, sleep.stet |
-| Once a night is over, no step, climb or time changes it, so its outcome, stirring and stars stay as they were. | heist.stet |
-| Nobody escapes one of the five nights without treading on every foothold, or the Hoard from the middle of a trip. The candle can't end a heist early, at the rope or during the climb, and nobody is still on foot once it's out. | heist.stet |
-| A heist has stars only if it's an escape from one of the five nights, which earns one. It earns another exactly when his stirring never read more than 40%, and another exactly when her last step came within the night's par of her first. | stars.stet, heist.stet |
-| Adding a result keeps the better of it and that night's best, and changes no other night's. | stars.stet |
-| Adding a haul adds exactly its gold to the total. It becomes the best exactly when there's none yet, or it has more treasures, or as many in less time. So the best never gets worse. | treasury.stet |
-| The function that saves a haul is called only by the clock, never in a night that's marked as shown or taken over, and only with the treasures and time of the escape from the Hoard that has just been made. A heist that's over gets no more ticks. | app.stet, treasury.stet |
-| Nothing takes a step but a press and the clock, and a press runs the clock on before it steps. The clock steps or chooses to climb only while Show me has the controls. The function that saves stars isn't called in a night that's marked as shown or taken over. | app.stet |
-| Show me is taken over only while it has her on foot or at the rope. Taking over takes the controls from it, and then calls for one step. It marks the night as the player's own exactly when Show me had taken no step. | app.stet, game.stet |
-| The trace calls its painter once for every tremor of the heist that it's given. | picture/trace.stet |
+**Steps and tremors** (heist.stet, tremor.stet, choice.stet)
 
-The proofs stop short of the screen and the keys. None says what a canvas shows, which heist it's
-handed, how many steps an event takes, which time a press runs the clock to, how long it has been
-since the end, or what's saved. Nor is it proved that a tick can't panic. The last four rows also
-rest on Stet's experimental model of a page.
+- A step moves her exactly one foothold, and can't fail. It starts one tremor at that moment, with
+  that foothold's rate and force. Time alone never moves her.
+- The meter reads the sum of every step's tremor as it reaches his head, from every trip, and after
+  the night's end too. Nothing takes a tremor away.
+- Every tremor reaches his head, with between about two thirds of its force and all of it. A heavier
+  step never shakes him less.
+- Two equal steps on one region cancel if they're half a wobble apart. Once both have reached his
+  head, at most about a sixteenth of one is left. A whole wobble apart, they at least double it.
+- The belly, ribs and collarbone ring at different rates. The clock is fine enough for a step to
+  land exactly half a wobble, or a third of one, after the last.
+- On the five nights, a step back is heavier than a like step out.
+
+**His sleep** (heist.stet, sleep.stet)
+
+- Only the meter's reading changes his stirring. It falls while the reading is calm, and otherwise
+  rises, never more slowly for more motion.
+- He wakes exactly when his stirring reaches 100%. Three seconds at twice the calm limit are enough.
+
+**How a night ends** (heist.stet)
+
+- To escape one of the five nights, she has to tread on every foothold. She can't leave the Hoard in
+  the middle of a trip.
+- She's away 2 s into the climb, if he's still asleep. Nothing undoes a climb.
+- Nobody is still on foot once the candle is out. It never ends a night early, at the rope or during
+  the climb.
+- Once a night is over, its outcome, stirring and stars never change.
+
+**The Hoard** (heist.stet, choice.stet, sack.stet)
+
+- The sack starts empty, and gains a treasure only with the last step of each way out. One to five
+  treasures come to 10, 30, 60, 100 and 150 gold.
+- Each treasure adds 10% of an empty-handed step to every later step. A button doubles the whole.
+- Each treasure adds 20 s to the candle, up to 45 s. Nothing else ever adds to it.
+- She waits at the rope after each trip but the last. Climb works only then, and is no step. If the
+  candle goes out while she waits, she climbs, unless he wakes at that same moment.
+
+**Stars and gold** (stars.stet, treasury.stet)
+
+- Only an escape from one of the five nights earns stars. It earns one, another if his stirring
+  never read more than 40%, and another if her steps, first to last, took no longer than the card
+  allows.
+- A night's best is the most stars that it has been given. A result changes no other night's.
+- A haul adds exactly its gold to the total. It becomes the best only if it's the first, has more
+  treasures, or has as many in less time, and then it always does.
+
+**Show me, and saving** (app.stet, game.stet, picture/trace.stet)
+
+These rest on Stet's experimental model of a page, and each is proved only in part.
+
+| Rule | Proved | Only tested |
+|-|-|-|
+| Taking over is one step. | It happens only while Show me has her on foot or at the rope, and asks for one step. | That a press takes over, and adds no step of its own. |
+| After that, Show me never steps or climbs for her. | Only a press or the game's clock can take a step. The clock chooses to climb only while the page counts Show me as playing. | That Show me stops playing, and takes no more steps. |
+| A night that Show me helped with saves nothing. | Taking over marks the night as helped if Show me had taken a step. Stars and gold are sent to be saved only in a night that's marked as the player's own. | That the mark is right from the night's start to its end, and that nothing is saved in another way. |
+| An escape from the Hoard adds its gold once. | The haul that's sent to be saved is that escape's, with its treasures and its time. | That it's saved, and just once. |
+| The trace has every tremor. | Each tremor is handed to the trace's painter once. | That it then shows. |
 
 ### Only tested
 
