@@ -53,3 +53,62 @@ them from it. The claims say less. In a scratch copy, `stet prove` passed with e
 - `is_showing` stays true after a takeover, and every escape saves three stars.
 
 The committed program does neither. README.md now says that these parts are only tested.
+
+## 2027-01-09, a second look at the same code (0ad3768)
+
+Two bugs, one in the keys and one in how stars are shown. None was found in the rules or in what's
+saved. The bug in the review above is still open.
+
+### What was tried
+
+This went where the review above didn't. It was on the built page in Chromium, but for the last item.
+
+- The focus: Tab to Show me and to Climb, a pointer that slides off a button, the other mouse
+  buttons, a held Enter, a Russian keyboard, and each way out of the help.
+- The real clock, with the processor slowed up to twentyfold, and with presses during stalls of 1.7
+  and 3.2 s. Night 1's time always came out within 0.01 s.
+- The sound, by recording its notes. The belly's come on their beats, after a key or a tap, and stop
+  for muting and for the help. Nobody has listened to it yet.
+- 17 windows with a touch screen's larger buttons, two thumbs, large type and high contrast.
+- Damaged saves, and Back to a night in progress after another tab had saved gold.
+- The verdict on every step of every Show me, and of all five trips played by the advice. None was
+  a bad one. A frame took 10 ms at the Hoard's end, and 12,000 frames added 0.5 MB of memory.
+- Every steady beat up to 2.5 s, in steps of 1 ms, in a separately written model. On the five nights,
+  none earns the star for softness.
+
+### Bugs
+
+1. **After a click on the top bar is called off, the next Space throws the night away.**
+   - Input: at 1200 by 760, play two trips of the Hoard by Space, to the rope with 30 gold. Press the
+     mouse on Start over, slide off it, and let go, which rightly does nothing. Then press Space.
+   - Right: she begins trip 3, at 1 of 28. README.md has Space step, and keeps a button's own keys for
+     one that's reached by Tab. Space does step after the same slide off Climb.
+   - Seen: she's at 0 of 20, with the briefing showing and the 30 gold gone. No focus ring had warned
+     of it. On night 1, Enter does the same, and a slide off Night 3, or a right or middle click on it,
+     has Space switch to that night. After a slide off Sound or How to play, Space works that button
+     and takes no step.
+   - The cards have it too. Win night 1, slide off Try again, and press Space. That replays night 1,
+     though README.md says that it works the first button, Next night, unless Tab was used.
+2. **In high contrast, stars that were missed look just like stars that were earned.**
+   - Input: turn on forced colors, as Windows' contrast themes do (here they were emulated). With
+     nothing saved, play night 1 with a press every 1.83 s.
+   - Right: one star of three, since it takes 34.77 s and stirs him to 87%. Nights 2 to 5 have none.
+   - Seen: the card has three solid stars, all alike, and so does the button of each of nights 2 to 5.
+     The right star is saved, and the card's spoken labels are right. The gauges also lose their
+     bars, and in a light theme the Sound button is all but invisible.
+
+### For the owner to decide
+
+- **A steady beat does better in the Hoard than README.md says.** It says that a press every 310 ms
+  or less wakes him, and that a steady win stirs him more than halfway, but its table has only the
+  five nights. In the Hoard, 20 presses 310 ms apart and then C get away with 10 gold, at 93%. At
+  2.49 s apart they do so at 32%.
+- **C and R do nothing on a Russian keyboard,** where those keys type "с" and "к". The first looks
+  just like the C that Climb shows. The buttons still work.
+- **Climb ignores a tap while the other thumb is still down on Step,** though two fingers can step. A
+  second tap, by itself, climbs.
+- **A damaged save counts as none, with no warning.** With the Hoard's text cut short after a total
+  of 500, the next escape said "A new best! Your total is now 10 gold." Stars go the same way. The old
+  text is kept in the browser, where a player can't see it. The damage was done by hand.
+- **With a touch screen, 320 by 460 is 18 pixels too tall,** and not 6, so the bottom 9 pixels of Step
+  are off the screen.
