@@ -1,5 +1,5 @@
 import test_tabs { BoundingBox, BrowserTab, css, wait }
-import ./playing { open_game, outcome, progress, stamp, steal_spoon }
+import ./playing { briefing, open_game, outcome, progress, stamp, steal_spoon }
 
 with test_tabs
 
@@ -88,8 +88,6 @@ test "no press that began before a card appeared can work any of its buttons" {
     expect tab.count(css(card)) == 1
   }
 }
-
-fn briefing(tab: BrowserTab) -> Text { tab.texts(css(".briefing h2")).join("") }
 
 test "Space goes on to the next night after a click on the picture, on Sound or through the help" {
   set_time_limit(300s)

@@ -21,6 +21,10 @@ pub fn open_game() -> BrowserTab {
 
 pub fn progress(tab: BrowserTab) -> Text { tab.texts(css("#progress")).join("") }
 
+pub fn button(tab: BrowserTab) -> Text { "{tab.texts(css("#step strong")).join("")}: {progress(tab)}" }
+
+pub fn briefing(tab: BrowserTab) -> Text { tab.texts(css(".briefing h2")).join("") }
+
 pub fn advice(tab: BrowserTab) -> Text { tab.texts(css("#advice")).join("") }
 
 pub fn gauges(tab: BrowserTab) -> List<Text> { tab.texts(css(".gauge")) }

@@ -3,15 +3,13 @@ import random
 import test_tabs { BrowserTab, css, wait }
 import ./heist { Heist }
 import ./night { Night }
-import ./playing { Twins, advice, gauges, open_game, outcome, progress, steal_spoon }
+import ./playing { Twins, advice, button, gauges, open_game, outcome, progress, steal_spoon }
 import ./sleep { percent_awake }
 
 with test_tabs
 
 // The wait for the card, once a night is over.
 const until_card = 1400
-
-fn button(tab: BrowserTab) -> Text { "{tab.texts(css("#step strong")).join("")}: {progress(tab)}" }
 
 // Stands for ten seconds, and gives the most that he has stirred. The page tells that only after an
 // escape, so this reads the gauge at the moment when the rules have him at his worst.
