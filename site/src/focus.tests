@@ -1,6 +1,8 @@
 // What Space and Enter do after a click that works nothing.
-import test_tabs { BrowserTab, css, wait }
-import ./playing { Twins, advice, briefing, button, gauges, open_game, progress, steal_spoon }
+import test_tabs { BoundingBox, BrowserTab, css, wait }
+import ./playing {
+  Twins, advice, briefing, button, gauges, open_game, progress, stamp, steal_spoon,
+}
 
 with test_tabs
 
@@ -47,4 +49,94 @@ test "a slide off a card's button doesn't give it Space, but Tab does" {
   for _ in 0..8 { tab.press("shift+tab") }
   tab.press("space")
   expect briefing(tab) == "Night 3 The Fat Purse" and progress(tab) == "0 of 28"
+}
+
+type Screen = briefing | on_foot | rope | outcome | help
+
+// Stamping takes no time, so each of these is quick to reach.
+fn Screen.reach(self, tab: BrowserTab) {
+  tab.click("The Hoard")
+  match self {
+    :briefing => {}
+    :on_foot => tab.press("space")
+    :rope => for _ in 0..20 { tab.press("space") }
+    :outcome => {
+      stamp(tab)
+      wait(3s)
+    }
+    :help => tab.click("How to play")
+  }
+}
+
+fn point_at_middle(tab: BrowserTab, box: BoundingBox) {
+  tab.point_at(css("main"), box.x + box.width / 2.0, box.y + box.height / 2.0)
+}
+
+// Every click that works nothing, on whatever the screen has. `check` is called after each.
+fn click_idly(tab: BrowserTab, screen: Screen, check: fn(Str)) {
+  (buttons, words, pictures) = match screen {
+    :help => (".help button", ".help :is(h2, svg)", ".help ul")
+    :outcome => ("button", "h1, .outcome h2, #step, canvas", "#scene")
+    else => ("button:not(#step)", "h1, #advice, #trace", "#scene, #step, .briefing h2")
+  }
+
+  resting_place = tab.bounding_box(css(if screen == :help { ".help h2" } else { "h1" }))
+  for box in tab.bounding_boxes(css(buttons)) {
+    point_at_middle(tab, box)
+    tab.pointer_down()
+    point_at_middle(tab, resting_place)
+    tab.pointer_up()
+    check("a slide off {box.x}, {box.y}")
+  }
+
+  for box in tab.bounding_boxes(css("{buttons}, {pictures}")) {
+    point_at_middle(tab, box)
+    tab.right_click(css("main"))
+    check("a right click at {box.x}, {box.y}")
+  }
+
+  for box in tab.bounding_boxes(css(words)) {
+    point_at_middle(tab, box)
+    tab.double_click(css("main"))
+    check("a double click at {box.x}, {box.y}")
+  }
+}
+
+fn focused_button(tab: BrowserTab) -> List<Text> { tab.texts(css("button:focus")) }
+
+test "on any screen, after any click that works nothing, a key does what it would have done" {
+  set_time_limit(300s)
+  (screen, (key, uses_tab)) = (each(Screen.all), each(("space", false), ("enter", true)))
+  tab = open_game()
+  tab.set_frame_rate(1)
+  var results: List<Text> = []
+  for is_fidgety in [false, true] {
+    screen.reach(tab)
+    if uses_tab and screen != :help { tab.focus("Night 3") }
+    (shown, focused) = (tab.screen(), focused_button(tab))
+    if is_fidgety {
+      click_idly(tab, screen, click => {
+        // A later click could hide an earlier one's harm, so no other button may ever get the keys.
+        expect (click, focused_button(tab).filter(it => not focused.has(it))) == (click, [])
+      })
+    }
+
+    expect tab.screen() == shown
+    tab.press(key)
+    expect tab.screen() != shown
+    results.push(tab.screen())
+  }
+
+  expect results[1] == results[0]
+}
+
+test "a press that steps takes the keys back from a button that Tab had reached" {
+  set_time_limit(120s)
+  tab = open_game()
+  for index, part in [".briefing h2", "#scene", "#step"] {
+    tab.focus("Start over")
+    tab.click(css(part))
+    tab.press("space")
+    expect (part, progress(tab)) == (part, "{2 * index + 2} of 20")
+  }
 }
