@@ -7,7 +7,7 @@ a wobble later cancels that, and one a whole wobble later doubles it.
 It's written in Stet, whose pages are experimental. It has only been tried in Chromium.
 
     stet run --watch    # serves it at http://127.0.0.1:8080, and needs Node 22.15 or later
-    stet test           # the page tests need Chromium
+    stet test --scripts # the page tests need Chromium, and the scripts in test/ Python too
     stet prove
     stet release        # writes the site to site/dist
 
@@ -22,7 +22,8 @@ press at the end would win three stars or a best haul, which can't be taken back
 
 Press **Space**, or tap the picture, to step. **R** starts over, and **Show me** plays the night for
 you. While the card at the end of a night shows, Space or Enter works its first button, unless
-you've gone to another with Tab.
+you've gone to another with Tab. A click that works nothing, such as a right click or one that
+slides off its button, doesn't change what Space and Enter do.
 
 - **The dial** over the thief goes round once a wobble. Step as its bead crosses the green. After a
   fumble, the green moves to where the next steps can make up for it.
@@ -141,6 +142,9 @@ These rest on Stet's experimental model of a page, and each is proved only in pa
   stamp when no frame has come since the last. That it can't go on to press a card's button.
 - That a fresh Space or Enter works the first button of the card at the end of a night, wherever
   the player has clicked or tapped, and that a button reached by Tab keeps its own keys.
+- That Space and Enter do the same after a click that works nothing as they would have without it.
+  A slide and a right click are tried on every button of five screens, and a middle click on four
+  of the top bar's.
 - That an escape's gold is saved, and just once, and that a loss, starting over, leaving or Show me
   saves none. That two tabs add to one total, unless they save at the same instant.
 - That each kind of press takes over, and that the night then stays marked as taken over to its end,
@@ -247,7 +251,8 @@ These were tried by hand in Chromium, since the test browser can't do them.
 Everything is in site/src. The rules are tremor, night, sack, choice, sleep, heist, stars and
 treasury. ringing, coach, rehearsal and words work out the advice. game has the state and the clock,
 whose frames come through a port so that a test can hold them back. picture/ paints the canvases,
-and the rest are the views and the sound.
+focus keeps a pointer from changing what the keys do, and the rest are the views and the sound. The
+scripts in test/ drive the built site in Chromium, for what Stet's test browser can't do.
 
 The page uses Stet's look, icons and dialog. It leaves widgets/shortcuts, since R and C are the only
 shortcuts, and a step or a climb needs its key's time stamp and has to ignore repeats. The briefing

@@ -1,6 +1,7 @@
 // The page's layout, and its keys.
 import ./canvases { Scene }
 import ./cards { Briefing, EndOfShow, Outcome }
+import ./focus
 import ./game
 import ./header { Header }
 import ./heist { Heist }
@@ -80,6 +81,7 @@ view Page() {
     tabindex="-1"
     autofocus
     on.keydown={hear_key(event)}
+    on.mousedown={focus.hold(event)}
     on.pointerup={sound.wake()}
   >
     <Header/>
@@ -107,8 +109,7 @@ view Page() {
 }
 
 // This steps as the pointer goes down, since a click comes too late to keep time by. A click with
-// no pointer behind it comes from assistive technology. Once the outcome shows there's no step to
-// take, so a pointer mustn't bring the focus here.
+// no pointer behind it comes from assistive technology.
 view StepButton() {
   live label = if game.can_take_over {
     "Take over"
@@ -125,11 +126,6 @@ view StepButton() {
     class.wordy={game.can_take_over}
     aria-label={@label}
     on.pointerdown={game.press_pointer(event)}
-    on.mousedown={
-      if not game.shows_outcome { return }
-      event.prevent_default()
-      game.return_focus()
-    }
     on.click={if event.click_count == 0 { game.press(event.time_stamp) }}
     on.keydown={hear_step_key(event)}
     on.keyup.space.prevent={}
@@ -139,15 +135,12 @@ view StepButton() {
   </button>
 }
 
-// A pointer mustn't bring the focus here, or if it slid off, the Space for the next step would
-// climb.
 view ClimbButton() {
   <button
     id="climb"
     class="primary"
     aria-label="Climb"
     aria-keyshortcuts="C"
-    on.mousedown.prevent={}
     on.click={game.climb(event.time_stamp)}
   >
     "Climb"

@@ -68,8 +68,9 @@ fn Screen.reach(self, tab: BrowserTab) {
   }
 }
 
-fn point_at_middle(tab: BrowserTab, box: BoundingBox) {
-  tab.point_at(css("main"), box.x + box.width / 2.0, box.y + box.height / 2.0)
+fn point_at_middle(tab: BrowserTab, layer: Str, box: BoundingBox) {
+  corner = tab.bounding_box(layer)
+  tab.point_at(layer, box.x + box.width / 2.0 - corner.x, box.y + box.height / 2.0 - corner.y)
 }
 
 // Every click that works nothing, on whatever the screen has. `check` is called after each.
@@ -80,24 +81,25 @@ fn click_idly(tab: BrowserTab, screen: Screen, check: fn(Str)) {
     else => ("button:not(#step)", "h1, #advice, #trace", "#scene, #step, .briefing h2")
   }
 
+  layer = css(if screen == :help { ".help" } else { "main" })
   resting_place = tab.bounding_box(css(if screen == :help { ".help h2" } else { "h1" }))
   for box in tab.bounding_boxes(css(buttons)) {
-    point_at_middle(tab, box)
+    point_at_middle(tab, layer, box)
     tab.pointer_down()
-    point_at_middle(tab, resting_place)
+    point_at_middle(tab, layer, resting_place)
     tab.pointer_up()
     check("a slide off {box.x}, {box.y}")
   }
 
   for box in tab.bounding_boxes(css("{buttons}, {pictures}")) {
-    point_at_middle(tab, box)
-    tab.right_click(css("main"))
+    point_at_middle(tab, layer, box)
+    tab.right_click(layer)
     check("a right click at {box.x}, {box.y}")
   }
 
   for box in tab.bounding_boxes(css(words)) {
-    point_at_middle(tab, box)
-    tab.double_click(css("main"))
+    point_at_middle(tab, layer, box)
+    tab.double_click(layer)
     check("a double click at {box.x}, {box.y}")
   }
 }
@@ -108,6 +110,7 @@ test "on any screen, after any click that works nothing, a key does what it woul
   set_time_limit(300s)
   (screen, (key, uses_tab)) = (each(Screen.all), each(("space", false), ("enter", true)))
   tab = open_game()
+  tab.resize(800, 600)
   tab.set_frame_rate(1)
   var results: List<Text> = []
   for is_fidgety in [false, true] {

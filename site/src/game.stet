@@ -2,6 +2,7 @@
 import browser
 import storage
 import ./choice { Choice }
+import ./focus
 import ./heist { Heist, tick_time }
 import ./night { Night }
 import ./rehearsal
@@ -52,6 +53,9 @@ var was_hidden = false
 
 pub live shows_outcome = @time_since_end >= outcome_delay
 
+// The id of the button that Space should work.
+pub live main_button = if @shows_outcome { "go-on" } else { "step" }
+
 // An escape that was only watched doesn't lead on to another night.
 pub live next_night = match @heist.choice {
   :night(night) if @heist.stage == :escaped and not @is_showing => night.next()
@@ -80,10 +84,7 @@ pub fn go_on() {
   if @next_night is some(night) { begin(:night(night)) } else { start_over() }
 }
 
-// Gives the focus to the button that Space should work.
-pub fn return_focus() {
-  Window.focus(if @shows_outcome { "go-on" } else { "step" })
-}
+pub fn return_focus() { Window.focus(@main_button) }
 
 pub fn show_how() {
   start_over()
@@ -175,7 +176,9 @@ fn take_over() {
 }
 
 pub fn press_pointer(event: PointerEvent) {
-  if event.button == 0 { press(event.time_stamp) }
+  if event.button != 0 { return }
+  if @heist.stage.takes_steps() { focus.take_back() }
+  press(event.time_stamp)
 }
 
 // Show me makes its own choice at the rope.

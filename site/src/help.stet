@@ -3,7 +3,14 @@ import widgets/dialog
 import ./tremor { Region, Tremor }
 
 pub view Help(on.close) {
-  <dialog.Dialog class="help" aria-label="How to play" on.close={on.close()}>
+  // A click on the words gives the dialog itself the focus, where the keys stand for its button.
+  fn hear_key(event: KeyEvent) {
+    if not event.target_is_self or event.key is not " " | "Enter" { return }
+    event.prevent_default()
+    if not event.repeat { on.close() }
+  }
+
+  <dialog.Dialog class="help" aria-label="How to play" on.close={on.close()} on.keydown={hear_key(event)}>
     <h2>"How to play"</h2>
     <p>
       "Each press takes the thief one foothold further, and sets the giant wobbling. All the wobbles add together."
