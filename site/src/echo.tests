@@ -1,6 +1,6 @@
 // The second half of a double click on a button of a card or of the help.
 import test_tabs { BrowserTab, css, open_blank_tab, wait }
-import ./playing { briefing, button, gauges, open_game, outcome, progress, steal_spoon }
+import ./playing { briefing, button, gauges, open_game, outcome, progress, stamp, steal_spoon }
 
 with test_tabs
 
@@ -86,4 +86,119 @@ test "a double tap on Next night leaves the briefing, and one on the picture is 
   wait(150ms)
   Pointer.finger.click(tab, spot)
   expect progress(tab) == "2 of 24"
+}
+
+type Card = briefing | loss | win | end_of_show | help
+
+fn Card.reach(self, tab: BrowserTab) {
+  wait(1s)
+  tab.press_in("Night 1", "enter")
+  match self {
+    :briefing => {}
+    :loss => {
+      stamp(tab)
+      wait(3s)
+    }
+    :win => {
+      for _ in 0..20 {
+        tab.press("space")
+        wait(500ms)
+      }
+
+      wait(3s)
+      expect tab.is_visible("Next night")
+    }
+    :end_of_show => {
+      tab.press_in("Show me", "enter")
+      wait(23s)
+    }
+    :help => tab.press_in("How to play", "enter")
+  }
+}
+
+test "on any card and in the help, a double click on any button does what one click does" {
+  set_time_limit(300s)
+  card = each(Card.all)
+  (pointer, width, height) = each((Pointer.mouse, 900, 600), (Pointer.finger, 480, 320))
+  tab = open_game()
+  tab.resize(width, height)
+  tab.set_frame_rate(1)
+  card.reach(tab)
+  buttons = if card == :help { ".help button" } else { ".sheet button" }
+  labels = tab.texts(css(buttons))
+  expect not labels.is_empty()
+  tab.press("escape")
+  for label in labels {
+    var results: List<Text> = []
+    for clicks in [1, 2] {
+      card.reach(tab)
+      spot = middle(tab, label)
+      for click in 0..2 {
+        if click < clicks { pointer.click(tab, spot) }
+        wait(200ms)
+      }
+
+      // This shows that the keys are where they should be too.
+      tab.press("space")
+      results.push(tab.screen())
+    }
+
+    expect (label, results[1]) == (label, results[0])
+  }
+}
+
+test "a click is held back only within 0.5 s and 30 pixels of the one that worked the button" {
+  set_time_limit(180s)
+  pointer = each(Pointer.all)
+  tab = open_game()
+  tab.resize(900, 600)
+  for (delay, across, down, counts) in [
+    (500ms, 0.0, 0.0, false),
+    (510ms, 0.0, 0.0, true),
+    (100ms, -30.0, 0.0, false),
+    (100ms, -31.0, 0.0, true),
+    (100ms, 18.0, 24.0, false),
+    (100ms, 22.0, 22.0, true),
+    (100ms, 0.0, -31.0, true),
+  ] {
+    Card.briefing.reach(tab)
+    spot = middle(tab, "Show me")
+
+    // The time runs from when the button worked, which is as the pointer lifts.
+    pointer.click(tab, spot, held_for: 200ms)
+    wait(delay)
+    pointer.click(tab, Spot { x: spot.x + across, y: spot.y + down })
+    expect (delay, across, down, button(tab) == "Step: 2 of 20") == (delay, across, down, counts)
+  }
+}
+
+test "a click that's held back doesn't hold back the next, and a key holds back none" {
+  set_time_limit(120s)
+  tab = open_game()
+  spot = show_me(tab)
+  for _ in 0..2 {
+    wait(300ms)
+    Pointer.mouse.click(tab, spot)
+  }
+
+  expect button(tab) == "Step: 2 of 20"
+  tab.press("r")
+  tab.press_in("Show me", "enter")
+  wait(100ms)
+  Pointer.mouse.click(tab, spot)
+  expect button(tab) == "Step: 2 of 20"
+}
+
+test "a second click works no button that has come under it, however long it's held" {
+  set_time_limit(120s)
+  pointer = each(Pointer.all)
+  tab = open_game()
+  spot = middle(tab, "Show me")
+  pointer.click(tab, spot)
+  tab.press("r")
+  wait(400ms)
+  pointer.click(tab, spot, held_for: 200ms)
+  expect briefing(tab) == "Night 1 The Silver Spoon" and button(tab) == "Step: 0 of 20"
+  tab.press_in("Show me", "enter")
+  expect button(tab) == "Take over: 0 of 20"
 }
