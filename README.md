@@ -25,6 +25,10 @@ you. While the card at the end of a night shows, Space or Enter works its first 
 you've gone to another with Tab. A click that works nothing, such as a right click or one that
 slides off its button, doesn't change what Space and Enter do.
 
+A click or tap does nothing if it comes within 0.5 s and 30 pixels of the one that worked a button
+on a card or in the help, so a double click there counts once. Keys are never held back, and quick
+presses on the picture or on Step all count.
+
 - **The dial** over the thief goes round once a wobble. Step as its bead crosses the green. After a
   fumble, the green moves to where the next steps can make up for it.
 - **The meter** shows the motion at his head. He stirs while its needle is in the red, settles
@@ -145,6 +149,8 @@ These rest on Stet's experimental model of a page, and each is proved only in pa
 - That Space and Enter do the same after a click that works nothing as they would have without it.
   A slide and a right click are tried on every button of five screens, and a middle click on four
   of the top bar's.
+- That a double click on any button of a card or the help does what one click does, by mouse and by
+  finger, and that a click just outside the 0.5 s or the 30 pixels counts.
 - That an escape's gold is saved, and just once, and that a loss, starting over, leaving or Show me
   saves none. That two tabs add to one total, unless they save at the same instant.
 - That each kind of press takes over, and that the night then stays marked as taken over to its end,
@@ -242,6 +248,8 @@ These were tried by hand in Chromium, since the test browser can't do them.
   nothing.
 - The sack's gold is a third gauge. The trace's spoken label counts the current trip's steps.
 - A hidden tab isn't leaving: the climb waits, like the rest of the game.
+- The 0.5 s of a double click run from when the first click lifts to when the second goes down. One
+  that's held back doesn't start them again, and a button that's worked by a key starts none.
 - A press just as Show me's next step is due takes that step's place. One that comes before its
   first step makes the whole night the player's own, so that night is saved as usual.
 - An escape that was taken over still shows which goals it met, and offers the next night.
@@ -251,8 +259,9 @@ These were tried by hand in Chromium, since the test browser can't do them.
 Everything is in site/src. The rules are tremor, night, sack, choice, sleep, heist, stars and
 treasury. ringing, coach, rehearsal and words work out the advice. game has the state and the clock,
 whose frames come through a port so that a test can hold them back. picture/ paints the canvases,
-focus keeps a pointer from changing what the keys do, and the rest are the views and the sound. The
-scripts in test/ drive the built site in Chromium, for what Stet's test browser can't do.
+focus keeps a pointer from changing what the keys do, echo drops the second half of a double click,
+and the rest are the views and the sound. The scripts in test/ drive the built site in Chromium, for
+what Stet's test browser can't do.
 
 The page uses Stet's look, icons and dialog. It leaves widgets/shortcuts, since R and C are the only
 shortcuts, and a step or a climb needs its key's time stamp and has to ignore repeats. The briefing

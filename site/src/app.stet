@@ -1,6 +1,8 @@
 // The page's layout, and its keys.
+import browser
 import ./canvases { Scene }
 import ./cards { Briefing, EndOfShow, Outcome }
+import ./echo
 import ./focus
 import ./game
 import ./header { Header }
@@ -80,7 +82,9 @@ view Page() {
     class="game dark"
     tabindex="-1"
     autofocus
+    on.mount={echo.muffle(element)}
     on.keydown={hear_key(event)}
+    on.pointerdown={echo.hear_press(event)}
     on.mousedown={focus.hold(event)}
     on.pointerup={sound.wake()}
   >

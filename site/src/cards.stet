@@ -1,14 +1,21 @@
 // The cards that lie over the picture before and after a heist.
+import browser
 import ./choice { Choice }
+import ./echo { CardButton }
 import ./game
 import ./heist { Heist }
 import ./night { Night }
 import ./stars { Goal }
 import ./words
 
-// The briefing says to tap, so a tap on it takes the first step.
+// The briefing says to tap, so a tap on it takes the first step, unless it's on the button.
+fn press_briefing(event: PointerEvent) {
+  button = browser.event_of(event.handle)?.target_element?.closest("button")
+  if button is none { game.press_pointer(event) }
+}
+
 pub view Briefing(choice: Choice) {
-  <section class="sheet briefing" on.pointerdown={game.press_pointer(event)}>
+  <section class="sheet briefing" on.pointerdown={press_briefing(event)}>
     match choice {
       :night(night) => {
         <h2><small>"Night {night.number()} "</small>{night.title}</h2>
@@ -22,9 +29,7 @@ pub view Briefing(choice: Choice) {
     }
     <div class="row">
       <p class="prompt">"Tap or press " <kbd>"Space"</kbd> " to step"</p>
-      <button class="small" on.pointerdown={event.stop_propagation()} on.click={game.show_how()}>
-        "Show me"
-      </button>
+      <CardButton class="small" on.work={game.show_how()}>"Show me"</CardButton>
     </div>
   </section>
 }
@@ -43,11 +48,13 @@ pub view Outcome(heist: Heist) {
     <div class="row">
       if game.next_night is not none {
         <GoOn label="Next night"/>
-        <button on.click={game.start_over()}>"Try again"</button>
+        <CardButton on.work={game.start_over()}>"Try again"</CardButton>
       } else {
         <GoOn label="Try again"/>
       }
-      if heist.stage != :escaped { <button on.click={game.show_how()}>"Show me"</button> }
+      if heist.stage != :escaped {
+        <CardButton on.work={game.show_how()}>"Show me"</CardButton>
+      }
     </div>
   </section>
 }
@@ -63,7 +70,7 @@ pub view EndOfShow() {
 }
 
 view GoOn(label: Str) {
-  <button id="go-on" class="primary" autofocus on.click={game.go_on()}>{label}</button>
+  <CardButton id="go-on" class="primary" autofocus on.work={game.go_on()}>{label}</CardButton>
 }
 
 view Goals(heist: Heist, night: Night) {

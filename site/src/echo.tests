@@ -202,3 +202,14 @@ test "a second click works no button that has come under it, however long it's h
   tab.press_in("Show me", "enter")
   expect button(tab) == "Take over: 0 of 20"
 }
+
+test "a click that was held back has no bearing on a later one in the help" {
+  set_time_limit(120s)
+  tab = open_game()
+  spot = show_me(tab)
+  Pointer.mouse.click(tab, spot)
+  tab.press_in("How to play", "enter")
+  wait(1s)
+  tab.click("Got it")
+  expect tab.count(css(".help")) == 0
+}

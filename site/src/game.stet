@@ -2,6 +2,7 @@
 import browser
 import storage
 import ./choice { Choice }
+import ./echo
 import ./focus
 import ./heist { Heist, tick_time }
 import ./night { Night }
@@ -176,7 +177,7 @@ fn take_over() {
 }
 
 pub fn press_pointer(event: PointerEvent) {
-  if event.button != 0 { return }
+  if event.button != 0 or echo.is_echo(event) { return }
   if @heist.stage.takes_steps() { focus.take_back() }
   press(event.time_stamp)
 }

@@ -1,5 +1,6 @@
 // The rules, in a dialog.
 import widgets/dialog
+import ./echo { CardButton }
 import ./tremor { Region, Tremor }
 
 pub view Help(on.close) {
@@ -10,7 +11,8 @@ pub view Help(on.close) {
     if not event.repeat { on.close() }
   }
 
-  <dialog.Dialog class="help" aria-label="How to play" on.close={on.close()} on.keydown={hear_key(event)}>
+  <dialog.Dialog class="help" aria-label="How to play" on.close={on.close()} on.keydown={hear_key(event)}
+    on.pointerdown={echo.hear_press(event)}>
     <h2>"How to play"</h2>
     <p>
       "Each press takes the thief one foothold further, and sets the giant wobbling. All the wobbles add together."
@@ -49,13 +51,13 @@ pub view Help(on.close) {
     </ul>
     <p><kbd>"Space"</kbd> " or a tap steps, and " <kbd>"R"</kbd> " starts over."</p>
     // The page doesn't hear a dialog's keys, so it can't stop a Space that's held from a step.
-    <button
+    <CardButton
       class="primary"
-      on.click={on.close()}
+      on.work={on.close()}
       on.keydown.space={if event.repeat { event.prevent_default() }}
     >
       "Got it"
-    </button>
+    </CardButton>
   </dialog.Dialog>
 }
 
