@@ -39,6 +39,10 @@ def expect(found, wanted, case=""):
     assert found == wanted, f"{case}: found {found!r}, but wanted {wanted!r}"
 
 
+def luminance(red, green, blue):
+    return 0.2126 * (red / 255) ** 2.2 + 0.7152 * (green / 255) ** 2.2 + 0.0722 * (blue / 255) ** 2.2
+
+
 class Tab:
     def __init__(self, commands, replies):
         self.commands, self.replies, self.unread, self.session = commands, replies, b"", None
@@ -96,6 +100,20 @@ class Tab:
     def middle(self, selector):
         [box] = self.boxes(selector)
         return {"x": box["x"] + box["width"] / 2, "y": box["y"] + box["height"] / 2}
+
+    def lightness(self, box, scale=1):
+        """What's on the screen in a box, with no color: rows of luminances from 0 to 1."""
+        clip = {side: box[side] for side in ["x", "y", "width", "height"]}
+        png = self.send("Page.captureScreenshot", clip={**clip, "scale": scale})["data"]
+        width, data = self.run(f"""(async () => {{
+          const bytes = Uint8Array.from(atob("{png}"), letter => letter.charCodeAt(0))
+          const picture = await createImageBitmap(new Blob([bytes]))
+          const pen = new OffscreenCanvas(picture.width, picture.height).getContext("2d")
+          pen.drawImage(picture, 0, 0)
+          return [picture.width, [...pen.getImageData(0, 0, picture.width, picture.height).data]]
+        }})()""")
+        pixels = [luminance(*data[at:at + 3]) for at in range(0, len(data), 4)]
+        return [pixels[at:at + width] for at in range(0, len(pixels), width)]
 
     def click(self, selector, button="left"):
         point = self.middle(selector)

@@ -220,3 +220,18 @@ test "a key that's still held from a step doesn't close the help" {
   tab.key_up(key)
   expect tab.is_visible("Got it")
 }
+
+test "a one-star escape shows one solid star and two outlines, and an unplayed night three outlines" {
+  set_time_limit(120s)
+  tab = open_game()
+  tab.set_frame_rate(1)
+  for _ in 0..20 {
+    tab.press("space")
+    wait(1830ms)
+  }
+
+  wait(2s)
+  expect outcome(tab)[1] == "There and back in 34.77 s, and his stirring peaked at 87%."
+  expect tab.texts(css(".goals b")) == ["★", "☆", "☆"]
+  expect tab.texts(css(".night:not(.hoard) small")) == ["★☆☆", "☆☆☆", "☆☆☆", "☆☆☆", "☆☆☆"]
+}
