@@ -84,9 +84,9 @@ class Tab:
     def wait(self, milliseconds):
         self.run(f"passTime({milliseconds})")
 
-    def resize(self, width, height):
+    def resize(self, width, height, pixel_ratio=1):
         self.send("Emulation.setDeviceMetricsOverride", width=width, height=height,
-                  deviceScaleFactor=1, mobile=False)
+                  deviceScaleFactor=pixel_ratio, mobile=False)
 
     def each(self, selector, question):
         return self.run(f"[...document.querySelectorAll({json.dumps(selector)})].map(it => {question})")
@@ -101,17 +101,23 @@ class Tab:
         [box] = self.boxes(selector)
         return {"x": box["x"] + box["width"] / 2, "y": box["y"] + box["height"] / 2}
 
-    def lightness(self, box, scale=1):
-        """What's on the screen in a box, with no color: rows of luminances from 0 to 1."""
-        clip = {side: box[side] for side in ["x", "y", "width", "height"]}
-        png = self.send("Page.captureScreenshot", clip={**clip, "scale": scale})["data"]
-        width, data = self.run(f"""(async () => {{
+    def photograph(self):
+        """Takes a picture of the whole window, since Chromium sometimes leaves things out of a part."""
+        png = self.send("Page.captureScreenshot")["data"]
+        self.run(f"""(async () => {{
           const bytes = Uint8Array.from(atob("{png}"), letter => letter.charCodeAt(0))
-          const picture = await createImageBitmap(new Blob([bytes]))
-          const pen = new OffscreenCanvas(picture.width, picture.height).getContext("2d")
-          pen.drawImage(picture, 0, 0)
-          return [picture.width, [...pen.getImageData(0, 0, picture.width, picture.height).data]]
+          window.photograph = await createImageBitmap(new Blob([bytes]))
         }})()""")
+
+    def lightness(self, box, scale=1):
+        """A box of the last photograph, with no color: rows of luminances from 0 to 1."""
+        width, height = round(box["width"] * scale), round(box["height"] * scale)
+        part = [box[side] for side in ["x", "y", "width", "height"]]
+        data = self.run(f"""{{
+          const pen = new OffscreenCanvas({width}, {height}).getContext("2d")
+          pen.drawImage(photograph, ...{part}.map(it => it * devicePixelRatio), 0, 0, {width}, {height})
+          Array.from(pen.getImageData(0, 0, {width}, {height}).data)
+        }}""")
         pixels = [luminance(*data[at:at + 3]) for at in range(0, len(data), 4)]
         return [pixels[at:at + width] for at in range(0, len(pixels), width)]
 

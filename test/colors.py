@@ -25,11 +25,12 @@ def contrast(one, other):
     return (max(one, other) + 0.05) / (min(one, other) + 0.05)
 
 
-def set_theme(tab, forced_colors, scheme):
+def look_in(tab, forced_colors, scheme):
     tab.send("Emulation.setEmulatedMedia", features=[
         {"name": "forced-colors", "value": forced_colors},
         {"name": "prefers-color-scheme", "value": scheme}])
     tab.run("document.getAnimations().forEach(animation => animation.finish())")
+    tab.photograph()
 
 
 def check_buttons(tab, case):
@@ -74,7 +75,7 @@ def check_canvases(tab, case):
 
 def check_page(tab, stars, percents):
     for theme in THEMES:
-        set_theme(tab, *theme)
+        look_in(tab, *theme)
         nights = [[star < count for star in range(3)] for count in stars]
         check_stars(tab, ".night:not(.hoard) small", nights, theme)
         check_bars(tab, percents, theme)
@@ -87,10 +88,12 @@ with open_game() as tab:
         tab.press()
         tab.wait(1830)
     tab.wait(2000)
+    tab.resize(1200, 760, pixel_ratio=2)
+    tab.wait(0)
     expect(tab.texts(".gauge strong"), ["78%", "9 s"])
     check_page(tab, [1, 0, 0, 0, 0], [78, 20])
     for theme in THEMES:
-        set_theme(tab, *theme)
+        look_in(tab, *theme)
         check_stars(tab, ".goals b", [[True], [False], [False]], theme)
 
     # Every number of stars, with the sound off, and the Hoard's thinner bars.
