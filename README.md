@@ -38,8 +38,9 @@ presses on the picture or on Step all count.
 
 There are five nights. They bring footholds in threes, buttons that ring twice as hard, heavier
 loot, and at last no dial. Each has three stars: for getting away, for keeping his stirring to 40%,
-and for speed. The browser keeps your best. The game waits while the tab is hidden or the help is
-open. A narrow window opens on the thief, and follows her.
+and for speed. An earned star is solid, and a missed one is an outline. The browser keeps your best.
+The game waits while the tab is hidden or the help is open. A narrow window opens on the thief, and
+follows her.
 
 ### Taking over from Show me
 
@@ -195,6 +196,8 @@ These rest on Stet's experimental model of a page, and each is proved only in pa
   - in the Hoard, the sack, the candle's refill, the next trip from the rope, the trace of trip 2,
     and whether there's a dial after each step
   - the thief and the dial as an upright phone opens
+- That the stars, the gauges' bars and the buttons can be read by lightness alone, in the page's own
+  colors and in forced colors, dark and light. Those are Chromium's emulation of them.
 - That the picture's words are as tall as 10-pixel type, and don't overlap, in fourteen windows. That
   no briefing slices the belly's label at 390 by 800, and that the captions are whole at 320 by 460,
   390 by 800, 568 by 320 and 640 by 280.

@@ -291,7 +291,7 @@ kbd {
 }
 
 .unearned, .goals b {
-  color: #4a4f85;
+  color: var(--dim);
 }
 
 .goals {
@@ -510,5 +510,26 @@ kbd {
   .instrument {
     gap: 0;
     padding-block: 0.15rem;
+  }
+}
+
+/* Forced colors wipe out backgrounds, except that a pressed button keeps the page's own colors. */
+@media (forced-colors: active) {
+  .tools > button {
+    forced-color-adjust: auto;
+  }
+
+  .track {
+    position: relative;
+    outline: 1px solid;
+  }
+
+  .gauge .track div {
+    background: CanvasText;
+  }
+
+  .instrument canvas {
+    forced-color-adjust: none;
+    background: var(--panel);
   }
 }

@@ -79,7 +79,7 @@ view Goals(heist: Heist, night: Night) {
       is_met = goal.is_met(heist)
       <li class.met={is_met}>
         <b role="img" aria-label={if is_met { "Earned" } else { "Missed" }}>
-          "★"
+          if is_met { "★" } else { "☆" }
         </b>
         <span>{words.goal(goal, night)}</span>
       </li>

@@ -19,7 +19,7 @@ test "a slow escape earns two stars, which are still there after a reload" {
   expect tab.texts(css(".goals .met span")) == ["Get away", "Keep him to 40%"]
   tab.reload()
   expect tab.attribute("Night 1", "title") == some("The Silver Spoon, 2 of 3 stars")
-  expect tab.texts(css(".night .unearned")) == ["★", "★★★", "★★★", "★★★", "★★★"]
+  expect tab.texts(css(".night .unearned")) == ["☆", "☆☆☆", "☆☆☆", "☆☆☆", "☆☆☆"]
   expect tab.texts(css(".briefing h2")) == ["Night 2 The Golden Egg"]
 }
 
@@ -35,7 +35,7 @@ test "a later night's stars are saved under that night, and a loud escape misses
     == ["The Golden Egg is yours", "There and back in 8.99 s, and his stirring peaked at 41%."]
   expect tab.texts(css(".goals .met span")) == ["Get away", "Within 20 s"]
   tab.reload()
-  expect tab.texts(css(".night .unearned")) == ["★★★", "★", "★★★", "★★★", "★★★"]
+  expect tab.texts(css(".night .unearned")) == ["☆☆☆", "☆", "☆☆☆", "☆☆☆", "☆☆☆"]
   expect tab.texts(css(".briefing h2")) == ["Night 1 The Silver Spoon"]
 }
 

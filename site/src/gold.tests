@@ -62,7 +62,7 @@ test "each escape adds its gold, and only more treasures or less time make a new
 
   expect winnings(tab) == "Best: 2 treasures in 31.62 s. Total: 100 gold."
   expect tab.texts(css(".hoard small")) == ["2 of 5"]
-  expect tab.texts(css(".night .unearned")) == ["★★★", "★★★", "★★★", "★★★", "★★★"]
+  expect tab.texts(css(".night .unearned")) == ["☆☆☆", "☆☆☆", "☆☆☆", "☆☆☆", "☆☆☆"]
 }
 
 test "all five trips end in a climb that nobody asked for, and 150 gold" {

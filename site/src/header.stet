@@ -75,7 +75,7 @@ view NightButton(night: Night) {
     on.click={game.begin(:night(night))}
   >
     "{night.number()}"
-    <small>{"★".repeat(@stars)}<span class="unearned">{"★".repeat(3 - @stars)}</span></small>
+    <small>{"★".repeat(@stars)}<span class="unearned">{"☆".repeat(3 - @stars)}</span></small>
   </button>
 }
 
