@@ -274,3 +274,19 @@ test "the captions are whole in small windows, out and back, and shorter only wh
     }
   }
 }
+
+test "on a small phone that's lying down, the words are whole and the trace is the wider panel" {
+  set_time_limit(120s)
+  tab = open_game()
+  tab.set_frame_rate(1)
+  tab.click(each("Night 1", "The Hoard"))
+  tab.click("Show me")
+  for time in [4s, 8s] {
+    wait(time)
+    for (width, height) in [(480, 320), (500, 400)] {
+      tab.resize(width, height)
+      expect (width, tab.overflows_horizontally(css("figcaption, .gauge p"))) == (width, false)
+      expect tab.bounding_box(css(".trace")).width >= tab.bounding_box(css(".meter")).width
+    }
+  }
+}
