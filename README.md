@@ -199,8 +199,11 @@ These rest on Stet's experimental model of a page, and each is proved only in pa
 - That the stars, the gauges' bars and the buttons can be read by lightness alone, in the page's own
   colors and in forced colors, dark and light. Those are Chromium's emulation of them.
 - That the picture's words are as tall as 10-pixel type, and don't overlap, in fourteen windows. That
-  no briefing slices the belly's label at 390 by 800, and that the captions are whole at 320 by 460,
-  390 by 800, 568 by 320 and 640 by 280.
+  no briefing slices the belly's label at 390 by 800.
+- That the words of every button, both captions and the gauges are whole, and that the trace's panel
+  is never narrower than the meter's. That's meant for any window from 480 by 320 up. It's tried in
+  145 of those, and at 320 by 460, 320 by 620, 390 by 800, 568 by 320 and 640 by 280, with and
+  without a touch screen, but only in the test machine's fonts.
 - That a narrow window has his face or his portrait in view, clear of the thief, the dial and the
   cards. That the portrait stirs with him, and that a tap on it is a step.
 - The advice and verdicts, the figures on the page, saving, and the fit in windows down to 320 by

@@ -442,6 +442,12 @@ kbd {
   }
 }
 
+/* The narrowest phones need this to fit "Stirring 100%". */
+@media (max-width: 22rem) {
+  .gauges { padding-inline: 0.35rem }
+  .gauge strong { font-size: 0.8rem }
+}
+
 @media (max-width: 36rem), (max-height: 32rem) {
   .sheet {
     top: 0.4rem;
@@ -507,9 +513,28 @@ kbd {
     font-size: 0.9rem;
   }
 
+  #step.wordy strong {
+    font-size: 1rem;
+  }
+
   .instrument {
     gap: 0;
     padding-block: 0.15rem;
+  }
+}
+
+/* On a small one, the meter gives up its fixed width, or the trace would get only what's left. */
+@media (max-width: 36rem) and (max-height: 32rem) and (orientation: landscape) {
+  .game > footer {
+    grid-template-columns: 5.5rem minmax(0, 1.4fr) minmax(0, 1fr) 7rem;
+  }
+
+  .instrument {
+    padding-inline: 0.5rem;
+  }
+
+  .briefing {
+    --briefing-inset: auto 0.6rem 0.4rem 6.5rem;
   }
 }
 

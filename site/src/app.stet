@@ -127,7 +127,7 @@ view StepButton() {
     id="step"
     class="primary"
     class.spent={not game.is_showing and not game.heist.stage.takes_steps()}
-    class.wordy={game.can_take_over}
+    class.wordy={game.is_showing}
     aria-label={@label}
     on.pointerdown={game.press_pointer(event)}
     on.click={if event.click_count == 0 { game.press(event.time_stamp) }}
