@@ -25,6 +25,9 @@ you. While the card at the end of a night shows, Space or Enter works its first 
 you've gone to another with Tab. A click that works nothing, such as a right click or one that
 slides off its button, doesn't change what Space and Enter do.
 
+A key that types a letter that isn't Latin counts as the key in its place on a US keyboard, so R and
+C work on a Russian one. A Latin letter goes by what it types, wherever its key is.
+
 A click or tap does nothing if it comes within 0.5 s and 30 pixels of the one that worked a button
 on a card or in the help, so a double click there counts once. Keys are never held back, and quick
 presses on the picture or on Step all count.
@@ -158,6 +161,7 @@ These rest on Stet's experimental model of a page, and each is proved only in pa
   so that Show me keeps out of it and nothing is saved. That he stirs as if the player had made
   every step, which is compared with the rules at 20 moments of taking over on the five nights.
 - That C and Climb are never a step, and that a press that began before Climb showed doesn't work it.
+- That C and R go by their place in ten alphabets that aren't Latin, and never for a Latin letter.
 - Which footholds each trip of the Hoard has. A hundred nights of it, which end in every way, are
   compared with a plain model at every tick.
 - That the page keeps the focus, without which a key would be timed by when it was handled.

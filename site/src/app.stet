@@ -67,10 +67,17 @@ fn hear_key(event: KeyEvent) {
 
   // Space that's still held from a step mustn't press a button that has since taken the focus.
   if event.key == " " and event.repeat { event.prevent_default() }
-  if event.key is "r" | "R" and not has_modifier(event) { game.start_over() }
-  if event.key is "c" | "C" and not has_modifier(event) and not event.repeat {
-    game.climb(event.time_stamp)
-  }
+  if has_modifier(event) { return }
+  letter = letter_of(event)
+  if letter == "r" { game.start_over() }
+  if letter == "c" and not event.repeat { game.climb(event.time_stamp) }
+}
+
+// A letter that isn't Latin counts as the key in its place on a US keyboard. Some alphabets write
+// their vowels as marks, so those are letters too.
+fn letter_of(event: KeyEvent) -> Text {
+  goes_by_place = RegExp(`^(?!\p{Script=Latin})[\p{Letter}\p{Mark}]`, "u").test(event.key)
+  (if goes_by_place { event.code.strip_prefix("Key") else "" } else { event.key }).lower_ascii()
 }
 
 fn has_modifier(event: KeyEvent) -> Bool { event.ctrl or event.meta or event.alt }
