@@ -11,8 +11,13 @@ pub view Help(on.close) {
     if not event.repeat { on.close() }
   }
 
-  <dialog.Dialog class="help" aria-label="How to play" on.close={on.close()} on.keydown={hear_key(event)}
-    on.pointerdown={echo.hear_press(event)}>
+  <dialog.Dialog
+    class="help"
+    aria-label="How to play"
+    on.close={on.close()}
+    on.keydown={hear_key(event)}
+    on.pointerdown={echo.hear_press(event)}
+  >
     <h2>"How to play"</h2>
     <p>
       "Each press takes the thief one foothold further, and sets the giant wobbling. All the wobbles add together."

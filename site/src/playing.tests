@@ -21,7 +21,9 @@ pub fn open_game() -> BrowserTab {
 
 pub fn progress(tab: BrowserTab) -> Text { tab.texts(css("#progress")).join("") }
 
-pub fn button(tab: BrowserTab) -> Text { "{tab.texts(css("#step strong")).join("")}: {progress(tab)}" }
+pub fn button(tab: BrowserTab) -> Text {
+  "{tab.texts(css("#step strong")).join("")}: {progress(tab)}"
+}
 
 pub fn briefing(tab: BrowserTab) -> Text { tab.texts(css(".briefing h2")).join("") }
 
