@@ -11,13 +11,6 @@ It's written in Stet, whose pages are experimental. It has only been tried in Ch
     stet prove
     stet release        # writes the site to site/dist
 
-## An open question
-
-Should a night that's taken over from Show me save its stars or gold? The ticket has it end "like
-any other", but only the player's own escape is ever saved, and Show me saves nothing. Otherwise one
-press at the end would win three stars or a best haul, which can't be taken back. So for now it
-**saves nothing**, and its card says so.
-
 ## Playing
 
 Press **Space**, or tap the picture, to step. **R** starts over, and **Show me** plays the night for
@@ -51,9 +44,9 @@ While Show me has her on foot or at the rope, Step reads **Take over**. Any pres
 takes over, and is also her next step, at that moment. Everything carries on from where it was, and
 Show me never steps or climbs for her again. The night ends with the usual card for its ending.
 
-It's practice: once Show me has taken a step, that night saves no stars and no gold. When Show me
-has begun the climb there's nothing to take over, so Step reads **My turn**, and a press starts
-afresh.
+It's practice: once Show me has taken a step, that night saves no stars and no gold. One that's taken
+over before Show me's first step is the player's own. When Show me has begun the climb there's
+nothing to take over, so Step reads **My turn**, and a press starts afresh.
 
 ### The Hoard
 
@@ -260,8 +253,7 @@ These were tried by hand in Chromium, since the test browser can't do them.
 - A hidden tab isn't leaving: the climb waits, like the rest of the game.
 - The 0.5 s of a double click run from when the first click lifts to when the second goes down. One
   that's held back doesn't start them again, and a button that's worked by a key starts none.
-- A press just as Show me's next step is due takes that step's place. One that comes before its
-  first step makes the whole night the player's own, so that night is saved as usual.
+- A press just as Show me's next step is due takes that step's place.
 - An escape that was taken over still shows which goals it met, and offers the next night.
 
 ## The code
