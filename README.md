@@ -68,6 +68,14 @@ and his stirring carries over.
   If two tabs save at the same instant, one of the two hauls can be lost.
 - **Show me** plays two trips and climbs, and saves nothing, even if it's taken over.
 
+## Known limits
+
+- At 320 by 460 the page doesn't quite fit. It scrolls by 6 pixels, or by 18 with a touch screen.
+- Climb ignores a tap while another finger is down on Step.
+- A damaged save counts as none, with no warning.
+- A steady beat does better in the Hoard than on the five nights. Twenty presses and then C get away
+  with 10 gold, with his stirring at 93% if they're 310 ms apart, and at 32% if they're 2.49 s apart.
+
 ## The rules that it keeps
 
 ### Proved
@@ -165,9 +173,9 @@ These rest on Stet's experimental model of a page, and each is proved only in pa
 - That each route runs out and back over all three regions, with the loot taken at the turn.
 - That every night can be won with three stars, and by following the dial. Steps a whole wobble
   apart lose, and so do 20 sample runs of random steps on each night.
-- That a steady press every 310 ms or less wakes him. A slower steady beat **can win**, though it
-  stirs him more than halfway, and so never earns the star for softness. Every beat was tried, in
-  steps of 10 ms, and these are the ones that win:
+- That on the five nights, a steady press every 310 ms or less wakes him. A slower steady beat
+  **can win**, though it stirs him more than halfway, and so never earns the star for softness. Every
+  beat was tried, in steps of 10 ms, and these are the ones that win:
 
   | Night | Milliseconds between presses |
   |-|-|
@@ -203,8 +211,8 @@ These rest on Stet's experimental model of a page, and each is proved only in pa
   without a touch screen, but only in the test machine's fonts.
 - That a narrow window has his face or his portrait in view, clear of the thief, the dial and the
   cards. That the portrait stirs with him, and that a tap on it is a step.
-- The advice and verdicts, the figures on the page, saving, and the fit in windows down to 320 by
-  460 and 640 by 280. That Climb covers neither the thief, the dial nor Step.
+- The advice and verdicts, the figures on the page, saving, and that everything is in view in
+  windows down to 320 by 460 and 640 by 280. That Climb covers neither the thief, the dial nor Step.
 
 ### Not checked by any test
 
@@ -235,7 +243,6 @@ These were tried by hand in Chromium, since the test browser can't do them.
   lies over it. The portrait takes the top right corner, or another if something is in the way. If
   the outcome covers nearly all of a short picture, as at 320 by 620, no corner is clear, and the
   portrait is left out until the card goes.
-- A steady beat may win, but never the star for softness.
 - The climb takes two seconds, however he's ringing. So on the first night the last pair can be
   stamped together.
 - After any ending, the needle goes on following the motion at his head until that dies away. The
