@@ -1,6 +1,8 @@
 import random
 import test_tabs { BrowserTab, css, open_blank_tab, wait }
-import ./playing { Twins, open_game, outcome, progress, steal_spoon }
+import ./playing {
+  Twins, advice, briefing, night_stars, open_game, outcome, progress, stamp, steal_spoon,
+}
 
 with test_tabs
 
@@ -210,4 +212,91 @@ test "a gap of over two seconds with no frame counts as no time" with Frames = N
   wait(gap)
   tab.press("space")
   expect progress(tab) == "2 of 20" and tab.texts(css(".gauge"))[1] == reading
+}
+
+test "the last night's card has no next night, so Space plays it again" {
+  set_time_limit(180s)
+  var twins = Twins(:moon)
+  tab = twins.tab
+  tab.resize(1200, 760)
+  tab.set_frame_rate(1)
+  twins.play_to(30)
+  twins.pass(3400)
+  expect outcome(tab)
+    == ["The Bottled Moon is yours", "There and back in 26.66 s, and his stirring peaked at 18%."]
+  expect tab.texts(css(".goals b")) == ["★", "★", "★"]
+  expect tab.texts(css(".outcome button")) == ["Try again"]
+  tab.press("space")
+  expect briefing(tab) == "Night 5 The Bottled Moon" and progress(tab) == "0 of 30"
+}
+
+test "a worse escape shows its own stars, and leaves the night's best as it was" {
+  set_time_limit(180s)
+  tab = open_game()
+  tab.resize(1200, 760)
+  tab.set_frame_rate(1)
+  steal_spoon(tab, 1400ms)
+  tab.click("Try again")
+  for _ in 0..20 {
+    tab.press("space")
+    wait(1830ms)
+  }
+
+  wait(2s)
+  expect tab.texts(css(".goals b")) == ["★", "☆", "☆"] and night_stars(tab)[0] == "★★★"
+  tab.reload()
+  expect night_stars(tab)[0] == "★★★" and briefing(tab) == "Night 2 The Golden Egg"
+}
+
+test "the climb waits for the help, and its stars come only once she's away" {
+  set_time_limit(180s)
+  var twins = Twins(:spoon)
+  tab = twins.tab
+  tab.resize(1200, 760)
+  tab.set_frame_rate(1)
+  twins.play_to(20)
+  tab.click("How to play")
+  wait(5s)
+  expect advice(tab) == "Up the rope! Hold your breath…" and night_stars(tab)[0] == "☆☆☆"
+  tab.press("escape")
+  twins.pass(3400)
+  expect outcome(tab)[1].starts_with("There and back in 18.48 s")
+  expect tab.texts(css(".goals b")) == ["★", "★", "★"]
+  tab.press("space")
+  expect briefing(tab) == "Night 2 The Golden Egg"
+}
+
+test "Show me on the card of a loss plays that night, and earns no stars" {
+  set_time_limit(180s)
+  tab = open_game()
+  tab.resize(1200, 760)
+  tab.set_frame_rate(1)
+  tab.click("Night 3")
+  stamp(tab)
+  wait(3s)
+  expect outcome(tab)[0] == "He's awake!" and outcome(tab)[1].starts_with("You took 8 of 28 steps.")
+  tab.click("Show me")
+  wait(29s)
+  expect progress(tab) == "28 of 28" and outcome(tab)[0] == "That's how it's done"
+  tab.press("enter")
+  expect briefing(tab) == "Night 3 The Fat Purse" and progress(tab) == "0 of 28"
+  expect night_stars(tab) == ["☆☆☆", "☆☆☆", "☆☆☆", "☆☆☆", "☆☆☆"]
+}
+
+test "choosing another night stops Show me, and that night is the player's own" {
+  set_time_limit(180s)
+  tab = open_game()
+  tab.resize(1200, 760)
+  tab.set_frame_rate(1)
+  tab.click("Show me")
+  wait(4s)
+  tab.click("Night 2")
+  wait(3s)
+  expect briefing(tab) == "Night 2 The Golden Egg" and progress(tab) == "0 of 24"
+  var twins = Twins { tab, heist: Heist(:night(:egg)) }
+  twins.play_to(24)
+  twins.pass(3400)
+  expect outcome(tab)[1] == "There and back in 19.34 s, and his stirring peaked at 12%."
+  tab.reload()
+  expect night_stars(tab)[..2] == ["☆☆☆", "★★★"] and briefing(tab) == "Night 1 The Silver Spoon"
 }

@@ -1,6 +1,6 @@
 // What the Hoard's endings say, and what they leave in the browser.
 import test_tabs { BrowserTab, css, open_blank_tab, open_tab, wait }
-import ./playing { Twins, open_game, outcome, progress }
+import ./playing { Twins, briefing, night_stars, open_game, outcome, progress }
 
 with test_tabs
 
@@ -185,4 +185,41 @@ test "stars from before the Hoard still open, and its Show me makes two trips an
   tab.click("Let me try")
   expect tab.texts(css(".briefing :is(h2, .winnings)")) == ["The Hoard", nothing_won]
   expect tab.stored(:local, "hoard") is none and tab.stored(:local, "stars") == some(stars)
+}
+
+test "three trips save 60 gold and no stars, and the page still opens on the first night" {
+  set_time_limit(300s)
+  tab = slow_tab()
+  tab.resize(1200, 760)
+  _ = play(tab, 72)
+  tab.press("c")
+  wait(until_card)
+  expect outcome(tab) == [
+    "Away with 3 treasures",
+    "60 gold in 65.20 s, and his stirring peaked at 18%.",
+    "A new best! Your total is now 60 gold.",
+  ]
+  tab.reload()
+  expect tab.texts(css(".hoard small")) == ["3 of 5"]
+  expect night_stars(tab) == ["☆☆☆", "☆☆☆", "☆☆☆", "☆☆☆", "☆☆☆"]
+  expect briefing(tab) == "Night 1 The Silver Spoon"
+}
+
+test "a steady beat that loses the first night can get away with the Hoard's first treasure" {
+  set_time_limit(300s)
+  (beat, summary) = each(
+    (310ms, "10 gold in 5.89 s, and his stirring peaked at 93%."),
+    (2490ms, "10 gold in 47.31 s, and his stirring peaked at 32%."),
+  )
+  tab = slow_tab()
+  tab.resize(1200, 760)
+  tab.click("The Hoard")
+  for press in 0..20 {
+    if press > 0 { wait(beat) }
+    tab.press("space")
+  }
+
+  tab.press("c")
+  wait(until_card)
+  expect outcome(tab)[1] == summary
 }

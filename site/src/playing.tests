@@ -33,6 +33,8 @@ pub fn gauges(tab: BrowserTab) -> List<Text> { tab.texts(css(".gauge")) }
 
 pub fn outcome(tab: BrowserTab) -> List<Text> { tab.texts(css(".outcome > :is(h2, p)")) }
 
+pub fn night_stars(tab: BrowserTab) -> List<Text> { tab.texts(css(".night:not(.hoard) small")) }
+
 // Crosses on the first night, with this long a rest between pairs, and waits for the outcome.
 pub fn steal_spoon(tab: BrowserTab, rest: Duration) {
   for index, gap in [750ms, 750ms, 540ms, 540ms, 360ms, 360ms, 540ms, 540ms, 750ms, 750ms] {
