@@ -50,7 +50,8 @@ h1 {
   height: 100%;
 }
 
-#scene, #step, .briefing {
+/* A press on one of these is a step. */
+.step-surface {
   cursor: pointer;
   touch-action: none;
   user-select: none;

@@ -1,12 +1,11 @@
-// The page's layout, and its keys.
+// The page's layout.
 import browser
 import ./canvases { Scene }
 import ./cards { Briefing, EndOfShow, Outcome }
-import ./echo
-import ./focus
 import ./game
 import ./header { Header }
 import ./heist { Heist }
+import ./input { MainButton }
 import ./instruments { Instruments }
 import ./rehearsal
 import ./sound
@@ -52,36 +51,6 @@ claim before game.save_haul(haul) { game.control == :own and haul_of(game.heist)
 // A heist that's over gets no more ticks, so no later one can add its gold again.
 claim before game.tick() { not game.heist.stage.is_over() }
 
-// A key that's held down is still only one press.
-fn hear_step_key(event: KeyEvent, goes_on: Bool = false) {
-  if event.key is not " " | "Enter" or has_modifier(event) { return }
-  event.prevent_default()
-  if event.repeat { return }
-  if goes_on { game.go_on() } else { game.press(event.time_stamp) }
-}
-
-// The step keys work with no button focused too, where they stand for the first button of a card
-// that closes the night. Any other button keeps them for itself.
-fn hear_key(event: KeyEvent) {
-  if event.target_is_self { hear_step_key(event, goes_on: game.shows_outcome) }
-
-  // Space that's still held from a step mustn't press a button that has since taken the focus.
-  if event.key == " " and event.repeat { event.prevent_default() }
-  if has_modifier(event) { return }
-  letter = letter_of(event)
-  if letter == "r" { game.start_over() }
-  if letter == "c" and not event.repeat { game.climb(event.time_stamp) }
-}
-
-// A letter that isn't Latin counts as the key in its place on a US keyboard. Some alphabets write
-// their vowels as marks, so those are letters too.
-fn letter_of(event: KeyEvent) -> Text {
-  goes_by_place = RegExp(`^(?!\p{Script=Latin})[\p{Letter}\p{Mark}]`, "u").test(event.key)
-  (if goes_by_place { event.code.strip_prefix("Key") else "" } else { event.key }).lower_ascii()
-}
-
-fn has_modifier(event: KeyEvent) -> Bool { event.ctrl or event.meta or event.alt }
-
 // <main> holds the focus whenever no button does. With nothing focused it would get only a copy of
 // each key, stamped with the time at which that was handled.
 view Page() {
@@ -89,10 +58,10 @@ view Page() {
     class="game dark"
     tabindex="-1"
     autofocus
-    on.mount={echo.muffle(element)}
-    on.keydown={hear_key(event)}
-    on.pointerdown={echo.hear_press(event)}
-    on.mousedown={focus.hold(event)}
+    on.mount={input.drop_echo_clicks(element)}
+    on.keydown={input.hear_page_key(event)}
+    on.pointerdown={input.hear_pointer(event)}
+    on.mousedown={input.hold_focus(event)}
     on.pointerup={sound.wake()}
   >
     <Header/>
@@ -119,8 +88,6 @@ view Page() {
   </main>
 }
 
-// This steps as the pointer goes down, since a click comes too late to keep time by. A click with
-// no pointer behind it comes from assistive technology.
 view StepButton() {
   live label = if game.can_take_over {
     "Take over"
@@ -131,14 +98,13 @@ view StepButton() {
   }
 
   <button
-    id="step"
-    class="primary"
+    id={MainButton.step.id}
+    class="primary step-surface"
     class.spent={not game.is_showing and not game.heist.stage.takes_steps()}
     class.wordy={game.is_showing}
     aria-label={@label}
-    on.pointerdown={game.press_pointer(event)}
-    on.click={if event.click_count == 0 { game.press(event.time_stamp) }}
-    on.keydown={hear_step_key(event)}
+    on.click={input.hear_step_click(event)}
+    on.keydown={input.hear_step_key(event)}
     on.keyup.space.prevent={}
   >
     <strong>{@label}</strong>
@@ -152,7 +118,7 @@ view ClimbButton() {
     class="primary"
     aria-label="Climb"
     aria-keyshortcuts="C"
-    on.click={game.climb(event.time_stamp)}
+    on.click={input.hear_climb_click(event)}
   >
     "Climb"
     <kbd>"C"</kbd>

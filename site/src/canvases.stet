@@ -48,9 +48,9 @@ fn film_scene(canvas: HTMLCanvasElement) {
 pub view Scene() {
   <canvas
     id="scene"
+    class="step-surface"
     role="img"
     aria-label="A thief crossing a giant in a striped nightshirt"
-    on.pointerdown={game.press_pointer(event)}
     on.touchend.prevent={}
     on.mount={await film_scene(element)}
   ></canvas>

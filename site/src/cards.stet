@@ -1,21 +1,14 @@
 // The cards that lie over the picture before and after a heist.
-import browser
 import ./choice { Choice }
-import ./echo { CardButton }
 import ./game
 import ./heist { Heist }
+import ./input { MainButton }
 import ./night { Night }
 import ./stars { Goal }
 import ./words
 
-// The briefing says to tap, so a tap on it takes the first step, unless it's on the button.
-fn press_briefing(event: PointerEvent) {
-  button = browser.event_of(event.handle)?.target_element?.closest("button")
-  if button is none { game.press_pointer(event) }
-}
-
 pub view Briefing(choice: Choice) {
-  <section class="sheet briefing" on.pointerdown={press_briefing(event)}>
+  <section class="sheet briefing step-surface">
     match choice {
       :night(night) => {
         <h2><small>"Night {night.number()} "</small>{night.title}</h2>
@@ -29,7 +22,7 @@ pub view Briefing(choice: Choice) {
     }
     <div class="row">
       <p class="prompt">"Tap or press " <kbd>"Space"</kbd> " to step"</p>
-      <CardButton class="small" on.work={game.show_how()}>"Show me"</CardButton>
+      <CardButton class="small" on.work={input.run(:show_me)}>"Show me"</CardButton>
     </div>
   </section>
 }
@@ -48,12 +41,12 @@ pub view Outcome(heist: Heist) {
     <div class="row">
       if game.next_night is not none {
         <GoOn label="Next night"/>
-        <CardButton on.work={game.start_over()}>"Try again"</CardButton>
+        <CardButton on.work={input.run(:start_over)}>"Try again"</CardButton>
       } else {
         <GoOn label="Try again"/>
       }
       if heist.stage != :escaped {
-        <CardButton on.work={game.show_how()}>"Show me"</CardButton>
+        <CardButton on.work={input.run(:show_me)}>"Show me"</CardButton>
       }
     </div>
   </section>
@@ -70,7 +63,20 @@ pub view EndOfShow() {
 }
 
 view GoOn(label: Str) {
-  <CardButton id="go-on" class="primary" autofocus on.work={game.go_on()}>{label}</CardButton>
+  <CardButton id={MainButton.go_on.id} class="primary" autofocus on.work={input.run(:go_on)}>
+    {label}
+  </CardButton>
+}
+
+// A button that goes away with its card, or with the help, so that a double click has to count
+// once.
+pub view CardButton(on.work, children: view(), ...button) {
+  fn hear_click(event: PointerEvent) {
+    input.note_card_click(event)
+    on.work()
+  }
+
+  <button ... on.click={hear_click(event)}>children()</button>
 }
 
 view Goals(heist: Heist, night: Night) {

@@ -2,8 +2,6 @@
 import browser
 import storage
 import ./choice { Choice }
-import ./echo
-import ./focus
 import ./heist { Heist, tick_time }
 import ./night { Night }
 import ./rehearsal
@@ -41,7 +39,7 @@ pub live is_showing = @control == :shown
 
 pub live can_take_over = @is_showing and @heist.stage.takes_steps()
 
-pub var is_paused = false
+var is_paused = false
 
 // How many milliseconds ago the heist ended.
 var time_since_end = 0
@@ -53,9 +51,6 @@ var clock = 0.0
 var was_hidden = false
 
 pub live shows_outcome = @time_since_end >= outcome_delay
-
-// The id of the button that Space should work.
-pub live main_button = if @shows_outcome { "go-on" } else { "step" }
 
 // An escape that was only watched doesn't lead on to another night.
 pub live next_night = match @heist.choice {
@@ -75,7 +70,6 @@ pub fn begin(choice: Choice) {
   @control = :own
   @receipt = none
   @time_since_end = 0
-  Window.focus("step")
 }
 
 pub fn start_over() { begin(@heist.choice) }
@@ -84,8 +78,6 @@ pub fn start_over() { begin(@heist.choice) }
 pub fn go_on() {
   if @next_night is some(night) { begin(:night(night)) } else { start_over() }
 }
-
-pub fn return_focus() { Window.focus(@main_button) }
 
 pub fn show_how() {
   start_over()
@@ -160,7 +152,7 @@ fn save_haul(haul: Haul) { @receipt = @saved_gold.change(it => it.add(haul)) }
 // A press is timed by when it happened, and not by the last frame, so a slow screen is no handicap.
 pub fn press(time_stamp: F64) {
   catch_up(time_stamp)
-  if @can_take_over { take_over() } else if @is_showing { start_over() } else { step() }
+  if @can_take_over { take_over() } else if not @is_showing { step() }
 }
 
 // If Show me hasn't taken a step yet, every step will be the player's own.
@@ -174,12 +166,6 @@ fn take_over() {
 
   @control = if @heist.stage == :waiting { :own } else { :taken_over }
   step()
-}
-
-pub fn press_pointer(event: PointerEvent) {
-  if event.button != 0 or echo.is_echo(event) { return }
-  if @heist.stage.takes_steps() { focus.take_back() }
-  press(event.time_stamp)
 }
 
 // Show me makes its own choice at the rope.

@@ -2,14 +2,9 @@
 import icons { Icon }
 import ./game
 import ./help { Help }
+import ./input
 import ./night { Night }
 import ./sound
-
-// The focus mustn't stay here, or the next Space would toggle the sound again.
-fn toggle_sound() {
-  sound.toggle()
-  game.return_focus()
-}
 
 pub view Header() {
   <header>
@@ -23,7 +18,7 @@ pub view Header() {
         class="ghost icon"
         aria-label="Start over"
         title="Start over (R)"
-        on.click={game.start_over()}
+        on.click={input.run(:start_over)}
       >
         <Icon name={icons.rotate_ccw}/>
       </button>
@@ -32,7 +27,7 @@ pub view Header() {
         aria-label="Sound"
         title="Sound"
         aria-pressed={not sound.is_muted}
-        on.click={toggle_sound()}
+        on.click={input.run(:toggle_sound)}
       >
         <Icon name={if sound.is_muted { icons.volume_x } else { icons.volume_2 }}/>
       </button>
@@ -41,27 +36,16 @@ pub view Header() {
   </header>
 }
 
-// The game waits while the help is open.
 view HelpButton() {
-  action close() {
-    skip if running
-
-    game.set_paused(false)
-
-    // The dialog hands the focus back to this button as it goes, but Space shouldn't reopen it.
-    await next_draw()
-    game.return_focus()
-  }
-
   <button
     class="ghost icon"
     aria-label="How to play"
     title="How to play"
-    on.click={game.set_paused(true)}
+    on.click={input.open_help()}
   >
     <Icon name={icons.circle_question_mark}/>
   </button>
-  if game.is_paused { <Help on.close={close()}/> }
+  if input.is_help_open { <Help/> }
 }
 
 view NightButton(night: Night) {
@@ -72,7 +56,7 @@ view NightButton(night: Night) {
     aria-label="Night {night.number()}"
     title="{night.title}, {@stars} of 3 stars"
     aria-pressed={game.heist.choice == :night(night)}
-    on.click={game.begin(:night(night))}
+    on.click={input.run(:choose(:night(night)))}
   >
     "{night.number()}"
     <small>{"★".repeat(@stars)}<span class="unearned">{"☆".repeat(3 - @stars)}</span></small>
@@ -87,7 +71,7 @@ view HoardButton() {
     aria-label="The Hoard"
     title="The Hoard, {@treasures} of 5 treasures"
     aria-pressed={game.heist.choice == :hoard}
-    on.click={game.begin(:hoard)}
+    on.click={input.run(:choose(:hoard))}
   >
     "Hoard"
     <small>"{@treasures} of 5"</small>

@@ -1,22 +1,16 @@
 // The rules, in a dialog.
 import widgets/dialog
-import ./echo { CardButton }
+import ./cards { CardButton }
+import ./input
 import ./tremor { Region, Tremor }
 
-pub view Help(on.close) {
-  // A click on the words gives the dialog itself the focus, where the keys stand for its button.
-  fn hear_key(event: KeyEvent) {
-    if not event.target_is_self or event.key is not " " | "Enter" { return }
-    event.prevent_default()
-    if not event.repeat { on.close() }
-  }
-
+pub view Help() {
   <dialog.Dialog
     class="help"
     aria-label="How to play"
-    on.close={on.close()}
-    on.keydown={hear_key(event)}
-    on.pointerdown={echo.hear_press(event)}
+    on.close={input.close_help()}
+    on.keydown={input.hear_help_key(event)}
+    on.pointerdown={input.hear_pointer(event)}
   >
     <h2>"How to play"</h2>
     <p>
@@ -55,11 +49,10 @@ pub view Help(on.close) {
       </li>
     </ul>
     <p><kbd>"Space"</kbd> " or a tap steps, and " <kbd>"R"</kbd> " starts over."</p>
-    // The page doesn't hear a dialog's keys, so it can't stop a Space that's held from a step.
     <CardButton
       class="primary"
-      on.work={on.close()}
-      on.keydown.space={if event.repeat { event.prevent_default() }}
+      on.work={input.close_help()}
+      on.keydown.space={input.stop_held_space(event)}
     >
       "Got it"
     </CardButton>
