@@ -2,54 +2,57 @@
 import browser
 import ./canvases { Scene }
 import ./cards { Briefing, EndOfShow, Outcome }
+import ./clock
 import ./game
 import ./header { Header }
 import ./heist { Heist }
 import ./input { MainButton }
 import ./instruments { Instruments }
 import ./rehearsal
+import ./saves
+import ./show_me
 import ./sound
 import ./treasury { Treasury, haul_of }
 import ./words
 
-with game.Frames = game.ScreenFrames {}
+with clock.Frames = clock.ScreenFrames {}
 
-// No handler can take a step without first running the clock on. Show me's own steps are taken from
-// inside the clock.
+// Time passes only by the clock, which also plays Show me's moves.
+claim never uses Heist.tick except [clock.catch_up]
+claim never uses show_me.play except [clock.catch_up]
+
+// Only the player and Show me can step or climb, and they do it through the game.
+claim never uses Heist.step except [game.step]
+claim never uses Heist.climb except [game.climb]
+claim never uses game.step except [input.press, show_me.play]
+claim never uses game.climb except [input.climb, show_me.play]
+
+// The player runs the clock on before each move, and Show me moves only when one is due.
 claim before Heist.step(_) {
-  game.catch_up returned _ or rehearsal.is_step_due returned true
+  clock.catch_up returned _ or rehearsal.is_step_due returned true
 }
-
-// Only a press or Show me moves the thief, and only the clock passes time.
-claim never uses Heist.step except [game.press, game.tick]
-claim never uses Heist.tick except [game.catch_up]
-
-// The thief never steps by herself once the player has the controls. A night that's shown saves no
-// stars, even if it's taken over.
-claim before game.step() { game.is_showing or game.catch_up returned _ }
-claim before game.save_stars(_, _) { game.control == :own }
-
-// As with a step, only the player or Show me can choose to climb, and the clock is run on first.
-claim never uses Heist.climb except [game.climb, game.tick]
 
 claim before Heist.climb(_) {
-  game.catch_up returned _ or rehearsal.is_climb_due returned true
+  clock.catch_up returned _ or rehearsal.is_climb_due returned true
 }
 
-// Nor does Show me climb for her once the player has the controls.
-claim never uses Heist.climb except [game.start_climb]
-claim before game.start_climb() { game.is_showing or game.catch_up returned _ }
+// Show me neither steps nor climbs for her once the player has the controls.
+claim before game.step() { game.is_showing or clock.catch_up returned _ }
+claim before game.climb() { game.is_showing or clock.catch_up returned _ }
 
 // There's only something to take over while Show me has her on foot or at the rope.
-claim before game.take_over() { game.is_showing and game.heist.stage.takes_steps() }
+claim before show_me.take_over() { game.is_showing and game.heist.stage.takes_steps() }
+
+// A night that's shown saves no stars, even if it's taken over.
+claim before saves.add_stars(_, _) { game.control == :own }
 
 // Gold is added only for the player's own escape, and by the clock.
-claim never uses Treasury.add except [game.save_haul]
-claim never uses game.save_haul except [game.tick]
-claim before game.save_haul(haul) { game.control == :own and haul_of(game.heist) == some(haul) }
+claim never uses Treasury.add except [saves.add_haul]
+claim never uses saves.add_haul except [game.tick_heist]
+claim before saves.add_haul(haul) { game.control == :own and haul_of(game.heist) == some(haul) }
 
 // A heist that's over gets no more ticks, so no later one can add its gold again.
-claim before game.tick() { not game.heist.stage.is_over() }
+claim before game.tick_heist() { not game.heist.stage.is_over() }
 
 // <main> holds the focus whenever no button does. With nothing focused it would get only a copy of
 // each key, stamped with the time at which that was handled.
@@ -89,7 +92,7 @@ view Page() {
 }
 
 view StepButton() {
-  live label = if game.can_take_over {
+  live label = if show_me.can_take_over {
     "Take over"
   } else if game.is_showing {
     "My turn"

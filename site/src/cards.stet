@@ -4,6 +4,7 @@ import ./game
 import ./heist { Heist }
 import ./input { MainButton }
 import ./night { Night }
+import ./saves
 import ./stars { Goal }
 import ./words
 
@@ -17,7 +18,7 @@ pub view Briefing(choice: Choice) {
       :hoard => {
         <h2>"The Hoard"</h2>
         <p>{words.hoard_briefing}</p>
-        <p class="winnings">{words.winnings(game.winnings)}</p>
+        <p class="winnings">{words.winnings(saves.winnings)}</p>
       }
     }
     <div class="row">

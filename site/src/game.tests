@@ -1,5 +1,6 @@
 import random
 import test_tabs { BrowserTab, css, open_blank_tab, wait }
+import ./clock { Frames }
 import ./playing {
   Twins, advice, briefing, night_stars, open_game, outcome, progress, stamp, steal_spoon,
 }

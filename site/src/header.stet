@@ -4,6 +4,7 @@ import ./game
 import ./help { Help }
 import ./input
 import ./night { Night }
+import ./saves
 import ./sound
 
 pub view Header() {
@@ -49,7 +50,7 @@ view HelpButton() {
 }
 
 view NightButton(night: Night) {
-  live stars = game.record.stars(night)
+  live stars = saves.record.stars(night)
 
   <button
     class="plain night"
@@ -64,7 +65,7 @@ view NightButton(night: Night) {
 }
 
 view HoardButton() {
-  live treasures = game.winnings.best?.treasures else 0
+  live treasures = saves.winnings.best?.treasures else 0
 
   <button
     class="plain night hoard"

@@ -2,7 +2,9 @@
 // events on to this file.
 import browser
 import ./choice { Choice }
+import ./clock
 import ./game
+import ./show_me
 import ./sound
 
 // ---- What the player can ask for ----
@@ -15,7 +17,7 @@ pub fn run(command: Command) {
     :choose(choice) => game.begin(choice)
     :start_over => game.start_over()
     :go_on => game.go_on()
-    :show_me => game.show_how()
+    :show_me => show_me.start()
     :toggle_sound => sound.toggle()
   }
 
@@ -23,24 +25,35 @@ pub fn run(command: Command) {
   return_focus()
 }
 
+// A press is timed by when it happened, and not by the last frame, so a slow screen is no handicap.
 fn press(time_stamp: F64) {
-  game.press(time_stamp)
+  clock.catch_up(time_stamp)
+  if show_me.can_take_over {
+    show_me.take_over()
+  } else if game.is_showing {
+    run(:start_over)
+  } else {
+    game.step()
+  }
+}
 
-  // Show me was past taking over, so the press asks for a turn of the player's own.
-  if game.is_showing { run(:start_over) }
+// Show me makes its own choice at the rope.
+fn climb(time_stamp: F64) {
+  clock.catch_up(time_stamp)
+  if not game.is_showing { game.climb() }
 }
 
 pub var is_help_open = false
 
 pub fn open_help() {
-  game.set_paused(true)
+  clock.set_paused(true)
   @is_help_open = true
 }
 
 pub action close_help() {
   skip if running
 
-  game.set_paused(false)
+  clock.set_paused(false)
   @is_help_open = false
 
   // The dialog hands the focus back to its own button as it goes, but Space shouldn't reopen it.
@@ -64,7 +77,7 @@ pub fn hear_page_key(event: KeyEvent) {
 
   letter = letter_of(event)
   if letter == "r" { run(:start_over) }
-  if letter == "c" and not event.repeat { game.climb(event.time_stamp) }
+  if letter == "c" and not event.repeat { climb(event.time_stamp) }
 }
 
 // Step is worked as a key goes down, since the click that follows comes too late to keep time by.
@@ -124,7 +137,7 @@ pub fn hear_step_click(event: PointerEvent) {
 }
 
 // Climb waits for a whole click, since it can't be undone.
-pub fn hear_climb_click(event: PointerEvent) { game.climb(event.time_stamp) }
+pub fn hear_climb_click(event: PointerEvent) { climb(event.time_stamp) }
 
 fn is_by_pointer(click: PointerEvent) -> Bool { click.click_count > 0 }
 
