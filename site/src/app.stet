@@ -1,19 +1,19 @@
-// The page's layout.
+// The whole page, and the claims about all that it can do. A claim covers every handler and task
+// only if it's in this file, so those about the game are here, and not beside its code.
 import browser
 import ./canvases { Scene }
-import ./cards { Briefing, EndOfShow, Outcome }
+import ./cards { Overlay }
 import ./clock
+import ./footer { Footer }
 import ./game
 import ./header { Header }
 import ./heist { Heist }
-import ./input { MainButton }
-import ./instruments { Instruments }
+import ./input
 import ./rehearsal
 import ./saves
 import ./show_me
 import ./sound
 import ./treasury { Treasury, haul_of }
-import ./words
 
 with clock.Frames = clock.ScreenFrames {}
 
@@ -70,60 +70,8 @@ view Page() {
     <Header/>
     <div class="stage">
       <Scene/>
-      if game.is_showing {
-        if game.shows_outcome { <EndOfShow/> }
-      } else if game.shows_outcome {
-        <Outcome heist={game.heist}/>
-      } else if game.heist.stage == :waiting {
-        <Briefing choice={game.heist.choice}/>
-      } else if game.heist.stage == :at_rope {
-        <ClimbButton/>
-      }
+      <Overlay/>
     </div>
-    <footer>
-      <p id="advice" role="status">
-        if game.is_showing { <em>"Watch. "</em> }
-        {words.advice(game.heist)}
-      </p>
-      <StepButton/>
-      <Instruments/>
-    </footer>
+    <Footer/>
   </main>
-}
-
-view StepButton() {
-  live label = if show_me.can_take_over {
-    "Take over"
-  } else if game.is_showing {
-    "My turn"
-  } else {
-    "Step"
-  }
-
-  <button
-    id={MainButton.step.id}
-    class="primary step-surface"
-    class.spent={not game.is_showing and not game.heist.stage.takes_steps()}
-    class.wordy={game.is_showing}
-    aria-label={@label}
-    on.click={input.hear_step_click(event)}
-    on.keydown={input.hear_step_key(event)}
-    on.keyup.space.prevent={}
-  >
-    <strong>{@label}</strong>
-    <small id="progress">"{game.heist.steps_this_trip()} of {game.heist.trip().size}"</small>
-  </button>
-}
-
-view ClimbButton() {
-  <button
-    id="climb"
-    class="primary"
-    aria-label="Climb"
-    aria-keyshortcuts="C"
-    on.click={input.hear_climb_click(event)}
-  >
-    "Climb"
-    <kbd>"C"</kbd>
-  </button>
 }

@@ -1,4 +1,4 @@
-// The cards that lie over the picture before and after a heist.
+// What lies over the picture: a card before and after a heist, and Climb at the rope.
 import ./choice { Choice }
 import ./game
 import ./heist { Heist }
@@ -8,7 +8,32 @@ import ./saves
 import ./stars { Goal }
 import ./words
 
-pub view Briefing(choice: Choice) {
+pub view Overlay() {
+  if game.is_showing {
+    if game.shows_outcome { <EndOfShow/> }
+  } else if game.shows_outcome {
+    <Outcome heist={game.heist}/>
+  } else if game.heist.stage == :waiting {
+    <Briefing choice={game.heist.choice}/>
+  } else if game.heist.stage == :at_rope {
+    <ClimbButton/>
+  }
+}
+
+view ClimbButton() {
+  <button
+    id="climb"
+    class="primary"
+    aria-label="Climb"
+    aria-keyshortcuts="C"
+    on.click={input.hear_climb_click(event)}
+  >
+    "Climb"
+    <kbd>"C"</kbd>
+  </button>
+}
+
+view Briefing(choice: Choice) {
   <section class="sheet briefing step-surface">
     match choice {
       :night(night) => {
@@ -28,7 +53,7 @@ pub view Briefing(choice: Choice) {
   </section>
 }
 
-pub view Outcome(heist: Heist) {
+view Outcome(heist: Heist) {
   <section class="sheet outcome" aria-label="Outcome">
     <h2>{words.headline(heist)}</h2>
     <p>{words.summary(heist)}</p>
@@ -53,7 +78,7 @@ pub view Outcome(heist: Heist) {
   </section>
 }
 
-pub view EndOfShow() {
+view EndOfShow() {
   <section class="sheet outcome" aria-label="Outcome">
     <h2>"That's how it's done"</h2>
     <p>"In the trace below, each step starts a swing, and the steps after it flatten it."</p>
