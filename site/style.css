@@ -230,7 +230,7 @@ header nav, .tools {
   color: var(--gold);
 }
 
-.sheet {
+.overlay-card {
   position: absolute;
   top: 1rem;
   left: 50%;
@@ -246,15 +246,15 @@ header nav, .tools {
   text-align: center;
 }
 
-.sheet h2, .sheet p {
+.overlay-card h2, .overlay-card p {
   margin: 0;
 }
 
-.sheet h2, .help h2 {
+.overlay-card h2, .help h2 {
   font: 700 1.8rem / 1.1 var(--font-heading);
 }
 
-.sheet h2 small {
+.overlay-card h2 small {
   display: block;
   color: var(--gold);
   font: 600 0.75rem / 1.6 var(--font-sans);
@@ -262,11 +262,11 @@ header nav, .tools {
   text-transform: uppercase;
 }
 
-.sheet .row {
+.overlay-card .row {
   justify-content: center;
 }
 
-.sheet button:not(.primary) {
+.overlay-card button:not(.primary) {
   background: var(--edge);
 }
 
@@ -450,14 +450,14 @@ kbd {
 }
 
 @media (max-width: 36rem), (max-height: 32rem) {
-  .sheet {
+  .overlay-card {
     top: 0.4rem;
     gap: 0.35rem;
     padding: 0.6rem 0.75rem;
     font-size: 0.82rem;
   }
 
-  .sheet h2 {
+  .overlay-card h2 {
     font-size: 1.25rem;
   }
 

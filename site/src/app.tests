@@ -67,7 +67,7 @@ test "steps half a wobble apart get the spoon, and Space goes on to the next nig
   tab.press("space")
   expect tab.texts(css(".briefing h2")) == ["Night 2 The Golden Egg"] and progress(tab) == "0 of 24"
   tab.press("space")
-  expect progress(tab) == "1 of 24" and tab.count(css(".sheet")) == 0
+  expect progress(tab) == "1 of 24" and tab.count(css(".overlay-card")) == 0
 }
 
 test "stamping wakes him, and presses that come just after that do nothing" {

@@ -2,7 +2,7 @@
 import browser
 import ./game
 import ./picture/meter
-import ./picture/pen { Area, Sheet, fresh_sheet }
+import ./picture/pen { Area, Canvas, fresh_canvas }
 import ./picture/scene { Shot }
 import ./picture/trace
 import ./sleep { calm_limit }
@@ -12,9 +12,9 @@ fn current_shot(now: F64) -> Shot {
 }
 
 // Where the briefing or the outcome is, measured from the canvas's corner.
-fn card_over(canvas: HTMLCanvasElement) -> Area? {
-  card = (try document.query_selector(".sheet")).get_bounding_client_rect()
-  corner = canvas.get_bounding_client_rect()
+fn card_over(element: HTMLCanvasElement) -> Area? {
+  card = (try document.query_selector(".overlay-card")).get_bounding_client_rect()
+  corner = element.get_bounding_client_rect()
   Area {
     left: card.left - corner.left,
     top: card.top - corner.top,
@@ -23,9 +23,9 @@ fn card_over(canvas: HTMLCanvasElement) -> Area? {
   }
 }
 
-fn film_scene(canvas: HTMLCanvasElement) {
+fn film_scene(element: HTMLCanvasElement) {
   var last_frame = await Window.next_frame()
-  var focus = current_shot(last_frame).focus()
+  var camera_x = current_shot(last_frame).subject_x()
   loop {
     now = await Window.next_frame()
     shot = current_shot(now)
@@ -38,9 +38,11 @@ fn film_scene(canvas: HTMLCanvasElement) {
       1.0 - ((last_frame - now) / 350.0).exp()
     }
 
-    focus += (shot.focus() - focus) * catching_up
+    camera_x += (shot.subject_x() - camera_x) * catching_up
     last_frame = now
-    if fresh_sheet(canvas) is some(sheet) { scene.paint(sheet, shot, focus, card_over(canvas)) }
+    if fresh_canvas(element) is some(canvas) {
+      scene.paint(canvas, shot, camera_x, card_over(element))
+    }
   }
 }
 
@@ -56,10 +58,10 @@ pub view Scene() {
   ></canvas>
 }
 
-fn film(canvas: HTMLCanvasElement, paint: fn(Sheet)) {
+fn film(element: HTMLCanvasElement, paint: fn(Canvas)) {
   loop {
     _ = await Window.next_frame()
-    if fresh_sheet(canvas) is some(sheet) { paint(sheet) }
+    if fresh_canvas(element) is some(canvas) { paint(canvas) }
   }
 }
 
@@ -68,7 +70,7 @@ pub view Meter() {
     id="meter"
     role="img"
     aria-label="The needle is in the {if game.motion_at_head.abs() > calm_limit { "red" } else { "green" }}"
-    on.mount={await film(element, sheet => meter.paint(sheet, game.motion_at_head))}
+    on.mount={await film(element, canvas => meter.paint(canvas, game.motion_at_head))}
   ></canvas>
 }
 
@@ -77,6 +79,6 @@ pub view Trace() {
     id="trace"
     role="img"
     aria-label="A trace of {game.heist.steps_this_trip().with_noun("tremor", "tremors")}"
-    on.mount={await film(element, sheet => trace.paint(sheet, game.heist))}
+    on.mount={await film(element, canvas => trace.paint(canvas, game.heist))}
   ></canvas>
 }

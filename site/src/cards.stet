@@ -34,7 +34,7 @@ view ClimbButton() {
 }
 
 view Briefing(choice: Choice) {
-  <section class="sheet briefing step-surface">
+  <section class="overlay-card briefing step-surface">
     match choice {
       :night(night) => {
         <h2><small>"Night {night.number()} "</small>{night.title}</h2>
@@ -54,7 +54,7 @@ view Briefing(choice: Choice) {
 }
 
 view Outcome(heist: Heist) {
-  <section class="sheet outcome" aria-label="Outcome">
+  <section class="overlay-card outcome" aria-label="Outcome">
     <h2>{words.headline(heist)}</h2>
     <p>{words.summary(heist)}</p>
     if game.receipt is some(receipt) { <p class="winnings">{words.receipt(receipt)}</p> }
@@ -79,7 +79,7 @@ view Outcome(heist: Heist) {
 }
 
 view EndOfShow() {
-  <section class="sheet outcome" aria-label="Outcome">
+  <section class="overlay-card outcome" aria-label="Outcome">
     <h2>"That's how it's done"</h2>
     <p>"In the trace below, each step starts a swing, and the steps after it flatten it."</p>
     <div class="row">

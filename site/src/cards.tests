@@ -69,7 +69,7 @@ fn come_to_card(tab: BrowserTab, card: Str) {
     wait(1800ms)
   }
 
-  expect tab.count(css(".sheet")) == 0
+  expect tab.count(css(".overlay-card")) == 0
 }
 
 test "no press that began before a card appeared can work any of its buttons" {

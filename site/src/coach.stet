@@ -7,10 +7,10 @@ import ./ringing { Ringing }
 // Ringing that's smaller than this many plain steps isn't worth timing a step by.
 pub const stillness = 0.3
 
-// A step is on the beat if it's within this much of a turn of where it should be.
+// A step is on the beat if it's within this much of a wobble of where it should be.
 pub const leeway = 0.07
 
-// The ringing that a step will land on, and the turn at which it should land. There's no `aim` if
+// The ringing that a step will land on, and the phase at which it should land. There's no `aim` if
 // the region is still, since any moment will do.
 pub data Cue { foothold: Foothold, ringing: Ringing, aim: F64? }
 
@@ -22,7 +22,7 @@ fn cue_for(heist: Heist, step: Int, time: Int) -> Cue {
   // A figure's last step should leave nothing, and the others just enough for that one to cancel.
   last = step - foothold.place + foothold.figure.size - 1
   wanted = if step == last { 0.0 } else { weight(heist, last) }
-  Cue { foothold, ringing, aim: turn_that_leaves(wanted, ringing.size, weight(heist, step)) }
+  Cue { foothold, ringing, aim: phase_that_leaves(wanted, ringing.size, weight(heist, step)) }
 }
 
 fn weight(heist: Heist, step: Int) -> F64 {
@@ -30,7 +30,7 @@ fn weight(heist: Heist, step: Int) -> F64 {
 }
 
 // Two wobbles add as arrows do, so this is the law of cosines.
-fn turn_that_leaves(wanted: F64, ringing: F64, step: F64) -> F64 {
+fn phase_that_leaves(wanted: F64, ringing: F64, step: F64) -> F64 {
   cosine = (wanted * wanted - ringing * ringing - step * step) / (2.0 * ringing * step)
   cosine.clamp(-1.0, 1.0).acos() / tau
 }
@@ -53,13 +53,13 @@ pub table Verdict | words: Str | is_good: Bool {
 pub fn last_verdict(heist: Heist) -> Verdict? {
   tremor = try heist.tremors.last()
   cue = cue_for(heist, heist.steps_taken() - 1, tremor.at)
-  miss = cue.ringing.turn - try cue.aim
+  miss = cue.ringing.phase - try cue.aim
   growth = Ringing(heist.tremors, tremor.region, tremor.at).size / cue.ringing.size
   if miss.abs() <= leeway {
     return if growth < 0.55 { :hushed } else { :on_the_beat }
   }
 
-  if (cue.ringing.turn - 0.5).abs() > 0.38 {
+  if (cue.ringing.phase - 0.5).abs() > 0.38 {
     return if growth > 1.8 { :doubled } else { :louder }
   }
 

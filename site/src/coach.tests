@@ -34,7 +34,7 @@ test "the middle of a trio or a button is on the beat, and its last step hushes"
 fn follow_dial(edit heist: Heist, steps: Int) {
   while heist.steps_taken() < steps and next_cue(heist) is some(cue) {
     is_rested = cue.foothold.place > 0 or heist.time >= heist.last_step_time() + 1400
-    is_time = if cue.aim is some(aim) { (cue.ringing.turn - aim).abs() < 0.01 } else { true }
+    is_time = if cue.aim is some(aim) { (cue.ringing.phase - aim).abs() < 0.01 } else { true }
     if heist.stage == :waiting or (is_rested and is_time) { heist.step() }
     heist.tick()
   }

@@ -124,7 +124,7 @@ test "on any card and in the help, a double click on any button does what one cl
   tab.resize(width, height)
   tab.set_frame_rate(1)
   card.reach(tab)
-  buttons = if card == :help { ".help button" } else { ".sheet button" }
+  buttons = if card == :help { ".help button" } else { ".overlay-card button" }
   labels = tab.texts(css(buttons))
   expect not labels.is_empty()
   tab.press("escape")

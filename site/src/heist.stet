@@ -100,7 +100,7 @@ pub fn Heist.trip(self) -> Trip { Trip(@route, max(@steps_taken() - 1, 0)) }
 pub fn Heist.steps_this_trip(self) -> Int { @steps_taken() - @trip().start }
 
 // Whether she has this trip's treasure.
-pub fn Heist.has_loot(self) -> Bool { @steps_taken() >= @trip().turn() }
+pub fn Heist.has_loot(self) -> Bool { @steps_taken() >= @trip().treasure_step() }
 
 // How many treasures are in her sack, if this is the Hoard.
 pub fn Heist.treasures(self) -> Treasures {

@@ -13,9 +13,9 @@ const white = TestColor { r: 243, g: 239, b: 255, a: 255 }
 fn meter_color(tab: BrowserTab, reading: F64, along: F64 = 55.0) -> TestColor {
   box = tab.bounding_box(css("#meter"))
   scale = min(box.width / 200.0, box.height / 120.0)
-  turn = reading / 2000.0
-  x = box.width / 2.0 + along * scale * turn.sin()
-  tab.color_at(css("#meter"), x, box.height - (10.0 + along * turn.cos()) * scale)
+  angle = reading / 2000.0
+  x = box.width / 2.0 + along * scale * angle.sin()
+  tab.color_at(css("#meter"), x, box.height - (10.0 + along * angle.cos()) * scale)
 }
 
 test "the needle swings both ways with a step's tremor, once that reaches his head" {

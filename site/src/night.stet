@@ -86,7 +86,7 @@ pub fn Trip.new(route: [Foothold], step: Int) -> Trip {
 }
 
 // How many steps she has taken when she gets its treasure, which is at the end of the way out.
-pub fn Trip.turn(self) -> Int { @start + @size / 2 }
+pub fn Trip.treasure_step(self) -> Int { @start + @size / 2 }
 
 pub fn Trip.end(self) -> Int { @start + @size }
 

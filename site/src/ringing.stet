@@ -4,9 +4,9 @@ import math { tau }
 import ./night { plain_force }
 import ./tremor { Region, Tremor }
 
-// `size` is measured in plain steps. `turn` is how far through its wobble the region is, from 0 up
+// `size` is measured in plain steps. `phase` is how far through its wobble the region is, from 0 up
 // to 1. A step adds to it at 0, and takes away from it at a half.
-pub data Ringing { size: F64 = 0.0, turn: F64 = 0.0 }
+pub data Ringing { size: F64 = 0.0, phase: F64 = 0.0 }
 
 pub fn Ringing.new(tremors: [Tremor], region: Region, time: Int) -> Ringing {
   var swing = 0.0, speed = 0.0
@@ -19,8 +19,8 @@ pub fn Ringing.new(tremors: [Tremor], region: Region, time: Int) -> Ringing {
     speed += size * angle.cos()
   }
 
-  Ringing { size: swing.hypot(speed), turn: (swing.atan2(speed) / tau).floor_mod(1.0) }
+  Ringing { size: swing.hypot(speed), phase: (swing.atan2(speed) / tau).floor_mod(1.0) }
 }
 
 // How far the region is pushed down.
-pub fn Ringing.swing(self) -> F64 { @size * (tau * @turn).sin() }
+pub fn Ringing.swing(self) -> F64 { @size * (tau * @phase).sin() }

@@ -1,6 +1,6 @@
-test "a quarter of a wobble after one step, the ringing has made a quarter turn" {
+test "a quarter of a wobble after one step, the ringing's phase is a quarter" {
   ringing = Ringing([Tremor { region: :ribs, at: 100, force: 1000 }], :ribs, 370)
-  expect ringing.turn.is_near(0.25, 0.001) and ringing.size.is_near(0.968, 0.001)
+  expect ringing.phase.is_near(0.25, 0.001) and ringing.size.is_near(0.968, 0.001)
 }
 
 test "the ringing swings as the rules' own tremors do" (steps: List<(Region, u8)>, time: u16) {

@@ -27,7 +27,7 @@ fn advice_on_foot(heist: Heist, next: Foothold) -> Text {
     return "He's stirring! If the needle stays in the green, he'll settle while you wait."
   }
 
-  is_turning_back = heist.steps_taken() - next.place == heist.trip().turn()
+  is_turning_back = heist.steps_taken() - next.place == heist.trip().treasure_step()
   loot = if is_turning_back {
     "Got it! Steps are now {heist.choice.load_on(next) - 100}% heavier. "
   } else {

@@ -7,11 +7,12 @@ const narrowest_view = 560.0
 // A point of the scene appears at `offset + point * scale`.
 pub data Camera { offset: Point, scale: F64 }
 
-pub fn Camera.new(width: F64, height: F64, focus: F64) -> Camera {
+// `subject_x` is how far across the scene it should look, as near as the scene's edges allow.
+pub fn Camera.new(width: F64, height: F64, subject_x: F64) -> Camera {
   view_width = if width > height * 1.4 { scene_width } else { narrowest_view }
   scale = min(width / view_width, height / (scene_height - 50.0))
   half = min(width / scale, scene_width) / 2.0
-  middle = focus.clamp(half, scene_width - half)
+  middle = subject_x.clamp(half, scene_width - half)
   Camera {
     offset: Point { x: width / 2.0 - middle * scale, y: height - scene_height * scale },
     scale,

@@ -37,7 +37,7 @@ pub fn paint(pen: Pen, cue: Cue) {
 
   // The hub grows with the ringing.
   disc(pen, color, 0.0, 0.0, min(cue.ringing.size * 12.0, 30.0))
-  placed(pen, Point {}, turn: cue.ringing.turn * tau, () => {
+  placed(pen, Point {}, radians: cue.ringing.phase * tau, () => {
     line(pen, color, 4.0, "M0 0 V{-radius}")
     disc(pen, colors.ink, 0.0, -radius, 11.0)
     disc(pen, "#ffffff", 0.0, -radius, 8.5)
@@ -56,7 +56,7 @@ fn paint_still(pen: Pen, foothold: Foothold) {
   write(pen, colors.of_region(foothold.region), 20.0, "still", 0.0, 0.0)
 }
 
-// `middle` and `spread` are in turns, clockwise from the top.
+// `middle` and `spread` are phases, so 1 is all the way round, clockwise from the top.
 fn paint_arc(pen: Pen, color: Str, middle: F64, spread: F64, thickness: F64) {
   pen.save()
   pen.line_cap = :butt

@@ -12,31 +12,31 @@ const white = TestColor { r: 255, g: 255, b: 255, a: 255 }
 const green = TestColor { r: 127, g: 240, b: 192, a: 255 }
 
 // The color this far round the dial and this far from its middle, once she's on her foothold.
-fn dial_color(twins: Twins, turn: F64, distance: F64 = 46.0) -> TestColor {
+fn dial_color(twins: Twins, phase: F64, distance: F64 = 46.0) -> TestColor {
   x = footholds.spot_of(twins.heist.route, twins.heist.steps_taken() - 1).x
   middle = Spot { x: max(x, 232.0), depth: 0.0 }.at_rest() - Point { y: 145.0 }
-  point = middle + Point { x: (turn * tau).sin(), y: -(turn * tau).cos() } * distance
+  point = middle + Point { x: (phase * tau).sin(), y: -(phase * tau).cos() } * distance
   box = twins.tab.bounding_box(css("#scene"))
   camera = Camera(box.width, box.height, 0.0)
   at = camera.offset + point * camera.scale
   twins.tab.color_at(css("#scene"), at.x, at.y)
 }
 
-// Checks all round the rim that the green, bright or faint, is at this turn and nowhere else.
+// Checks all round the rim that the green, bright or faint, is at this phase and nowhere else.
 fn check_green(twins: Twins, aim: F64) {
-  bead = coach.next_cue(twins.heist)?.ringing.turn else panic("no cue")
+  bead = coach.next_cue(twins.heist)?.ringing.phase else panic("no cue")
   for place in 0..25 {
-    turn = F64(place) / 25.0
-    color = dial_color(twins, turn, distance: 51.5)
+    phase = F64(place) / 25.0
+    color = dial_color(twins, phase, distance: 51.5)
     is_green = color.g > color.r + 40 and color.g > color.b
-    if turns_between(turn, aim) > 0.085 { expect (place, is_green) == (place, false) }
-    if turns_between(turn, aim) < 0.055 and turns_between(turn, bead) > 0.05 {
+    if phase_gap(phase, aim) > 0.085 { expect (place, is_green) == (place, false) }
+    if phase_gap(phase, aim) < 0.055 and phase_gap(phase, bead) > 0.05 {
       expect (place, is_green) == (place, true)
     }
   }
 }
 
-fn turns_between(a: F64, b: F64) -> F64 { 0.5 - ((a - b).floor_mod(1.0) - 0.5).abs() }
+fn phase_gap(a: F64, b: F64) -> F64 { 0.5 - ((a - b).floor_mod(1.0) - 0.5).abs() }
 
 test "in a three, the green is a third of the way round, and the bead is in it on the beat" {
   set_time_limit(120s)
@@ -71,8 +71,8 @@ fn shows_any_dial(twins: Twins) -> Bool {
     TestColor { r: 169, g: 174, b: 214, a: 255 },
   ]
   marks.has(dial_color(twins, 0.0))
-    or [0.0, 0.25, 0.5].all(turn => dial_color(twins, turn, distance: 58.0).b < 50)
-    or [1.0 / 3.0, 0.5].any(turn => dial_color(twins, turn) == green)
+    or [0.0, 0.25, 0.5].all(phase => dial_color(twins, phase, distance: 58.0).b < 50)
+    or [1.0 / 3.0, 0.5].any(phase => dial_color(twins, phase) == green)
 }
 
 test "the Hoard has a dial after every step until the 102nd, and none from then on" {

@@ -63,7 +63,7 @@ pub fn paint(pen: Pen, heist: Heist, points: [Point]) {
 
 // The footholds that she has used are faint, and so is the way back until she needs it.
 fn opacity(heist: Heist, trip: Trip, index: Int) -> F64 {
-  is_later = heist.route[index].way == :back and heist.steps_taken() < trip.turn()
+  is_later = heist.route[index].way == :back and heist.steps_taken() < trip.treasure_step()
   if is_later or index + 1 < heist.steps_taken() { 0.3 } else { 1.0 }
 }
 

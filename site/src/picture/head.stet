@@ -21,8 +21,8 @@ fn Mood.breath(self) -> F64 { (@seconds * 1.4).sin() }
 
 pub fn paint(pen: Pen, mood: Mood) {
   center = head_center + Point { y: mood.shake * 4.0 }
-  turn = if mood.is_awake() { 0.45 } else { 0.9 - mood.stirred * 0.12 + mood.shake * 0.02 }
-  placed(pen, center, turn: turn, () => {
+  tilt = if mood.is_awake() { 0.45 } else { 0.9 - mood.stirred * 0.12 + mood.shake * 0.02 }
+  placed(pen, center, radians: tilt, () => {
     for side in [-1.0, 1.0] { mirrored(pen, side, () => paint_ear(pen)) }
     oval(pen, skin, 0.0, 0.0, 108.0, 122.0)
     glow(pen, "235 70 60", mood.stirred * 0.6, 0.0, -10.0, 108.0)

@@ -3,29 +3,29 @@ import browser
 import math { pi }
 import ../sleep { calm_limit }
 import ./colors
-import ./pen { Pen, Point, Sheet, disc, line, placed }
+import ./pen { Pen, Point, Canvas, disc, line, placed }
 
-// The needle hits its stop at this much motion, having turned this far from upright.
+// The needle hits its stop at this much motion, which is this many radians from upright.
 const full_scale = 2000
-const full_turn = 1.0
+const full_angle = 1.0
 
 // The meter is drawn this big, and then scaled to fit.
 const width = 200.0
 const height = 120.0
 const radius = 100.0
 
-fn needle_turn(motion: Int) -> F64 {
-  F64(motion.clamp(-full_scale, full_scale)) / F64(full_scale) * full_turn
+fn needle_angle(motion: Int) -> F64 {
+  F64(motion.clamp(-full_scale, full_scale)) / F64(full_scale) * full_angle
 }
 
-pub fn paint(sheet: Sheet, motion: Int) {
-  pen = sheet.pen
-  scale = min(sheet.width / width, sheet.height / height)
-  pivot = Point { x: sheet.width / 2.0, y: sheet.height - 10.0 * scale }
+pub fn paint(canvas: Canvas, motion: Int) {
+  pen = canvas.pen
+  scale = min(canvas.width / width, canvas.height / height)
+  pivot = Point { x: canvas.width / 2.0, y: canvas.height - 10.0 * scale }
   placed(pen, pivot, scale: scale, () => {
     paint_face(pen)
     color = if motion.abs() > calm_limit { colors.alarm } else { colors.moonlight }
-    pen.rotate(needle_turn(motion))
+    pen.rotate(needle_angle(motion))
     line(pen, colors.ink, 8.0, "M0 0 V{-radius - 4.0}")
     line(pen, color, 4.0, "M0 0 V{-radius - 4.0}")
     disc(pen, color, 0.0, 0.0, 7.0)
@@ -38,8 +38,13 @@ fn paint_face(pen: Pen) {
   paint_band(pen, colors.alarm, full_scale, radius - 4.0, 12.0)
   paint_band(pen, colors.calm, calm_limit, radius - 4.0, 13.0)
   for mark in -8..=8 {
-    turn = needle_turn(mark * full_scale / 8)
-    placed(pen, Point {}, () => line(pen, colors.muted, 1.2, "M0 {16.0 - radius} v6"), turn: turn)
+    angle = needle_angle(mark * full_scale / 8)
+    placed(
+      pen,
+      Point {},
+      () => line(pen, colors.muted, 1.2, "M0 {16.0 - radius} v6"),
+      radians: angle,
+    )
   }
 }
 
@@ -50,7 +55,7 @@ fn paint_band(pen: Pen, color: Str, limit: Int, distance: F64, thickness: F64) {
   pen.stroke_style = color
   pen.line_width = thickness
   pen.begin_path()
-  pen.arc(0, 0, distance, needle_turn(-limit) - pi / 2.0, needle_turn(limit) - pi / 2.0)
+  pen.arc(0, 0, distance, needle_angle(-limit) - pi / 2.0, needle_angle(limit) - pi / 2.0)
   pen.stroke()
   pen.restore()
 }

@@ -14,7 +14,7 @@ pub fn Area.overlaps(self, other: Area) -> Bool {
 }
 
 // A canvas that's ready to paint, with its size in CSS pixels.
-pub data Sheet { pen: Pen, width: F64, height: F64 }
+pub data Canvas { pen: Pen, width: F64, height: F64 }
 
 // No word is set smaller than this many CSS pixels, however far its picture has shrunk.
 const smallest_words = 10.0
@@ -23,21 +23,21 @@ const smallest_words = 10.0
 fn pixel_density() -> F64 { min(window.device_pixel_ratio, 2.0) }
 
 // Matches the canvas to the screen's pixels, and wipes it.
-pub fn fresh_sheet(canvas: HTMLCanvasElement) -> Sheet? {
-  pen = try canvas.get_context("2d")
-  (width, height) = (F64(canvas.client_width), F64(canvas.client_height))
+pub fn fresh_canvas(element: HTMLCanvasElement) -> Canvas? {
+  pen = try element.get_context("2d")
+  (width, height) = (F64(element.client_width), F64(element.client_height))
   if width == 0.0 or height == 0.0 { return none }
 
   density = pixel_density()
   columns = (width * density).round().to_int_clamped()
   rows = (height * density).round().to_int_clamped()
-  if canvas.width != columns { canvas.width = columns }
-  if canvas.height != rows { canvas.height = rows }
+  if element.width != columns { element.width = columns }
+  if element.height != rows { element.height = rows }
   pen.set_transform(density, 0, 0, density, 0, 0)
   pen.clear_rect(0, 0, width, height)
   pen.line_cap = :round
   pen.line_join = :round
-  Sheet { pen, width, height }
+  Canvas { pen, width, height }
 }
 
 // `path` is in SVG's notation.
@@ -123,10 +123,10 @@ pub fn write(pen: Pen, color: Str, size: F64, text: Str, x: F64, y: F64) {
 }
 
 // Paints with the origin moved to `at`, and then puts the pen back as it was.
-pub fn placed(pen: Pen, at: Point, paint: fn(), turn: F64 = 0.0, scale: F64 = 1.0) {
+pub fn placed(pen: Pen, at: Point, paint: fn(), radians: F64 = 0.0, scale: F64 = 1.0) {
   pen.save()
   pen.translate(at.x, at.y)
-  pen.rotate(turn)
+  pen.rotate(radians)
   pen.scale(scale, scale)
   paint()
   pen.restore()

@@ -81,7 +81,8 @@ fn check_corners(tab: BrowserTab) {
     picture = tab.bounding_box(css("#scene"))
     (x, y) = beard_in_corner(tab) else panic("his face is nowhere in view at {width} by {height}")
     found = BoundingBox { x: picture.x + x, y: picture.y + y, width: 1.0, height: 1.0 }
-    expect tab.count(css(".sheet")) == 0 or not tab.bounding_box(css(".sheet")).overlaps(found)
+    expect tab.count(css(".overlay-card")) == 0
+      or not tab.bounding_box(css(".overlay-card")).overlaps(found)
   }
 }
 

@@ -52,7 +52,7 @@ fn height(heist: Heist, region: Region, time: Int, distance: F64) -> F64 {
   ringing = Ringing(heist.tremors, region, time - (distance * 0.4).to_int_clamped())
   wavelength = F64(region.wobble) * 0.19
   rounded_distance = distance.hypot(25.0) - 25.0
-  further_out = Ringing { ..ringing, turn: ringing.turn - rounded_distance / wavelength }
+  further_out = Ringing { ..ringing, phase: ringing.phase - rounded_distance / wavelength }
   further_out.swing() / (1.0 + distance / 230.0)
 }
 

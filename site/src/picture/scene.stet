@@ -13,7 +13,7 @@ import ./footholds
 import ./head { Mood }
 import ./loot
 import ./nightshirt
-import ./pen { Area, Pen, Point, Sheet, placed }
+import ./pen { Area, Pen, Point, Canvas, placed }
 import ./portrait
 import ./ripples { Surface }
 import ./room
@@ -26,7 +26,7 @@ const leftmost_dial = 232.0
 pub data Shot { heist: Heist, time: Int, seconds: F64 }
 
 // How far across the scene a narrow window should be looking.
-pub fn Shot.focus(self) -> F64 {
+pub fn Shot.subject_x(self) -> F64 {
   if @heist.stage == :woken { return head_center.x }
   footholds.spot_of(@heist.route, max(@heist.steps_taken() - 1, 0)).x
 }
@@ -40,9 +40,9 @@ fn Shot.mood(self) -> Mood {
 }
 
 // `card` is the part of the canvas that a card lies over.
-pub fn paint(sheet: Sheet, shot: Shot, focus: F64, card: Area?) {
-  (pen, heist) = (sheet.pen, shot.heist)
-  camera = Camera(sheet.width, sheet.height, focus)
+pub fn paint(canvas: Canvas, shot: Shot, camera_x: F64, card: Area?) {
+  (pen, heist) = (canvas.pen, shot.heist)
+  camera = Camera(canvas.width, canvas.height, camera_x)
   pen.translate(camera.offset.x, camera.offset.y)
   pen.scale(camera.scale, camera.scale)
   covered = card.map(area => camera.sees(area))
@@ -65,7 +65,7 @@ pub fn paint(sheet: Sheet, shot: Shot, focus: F64, card: Area?) {
   paint_guidance(pen, shot, pose)
   if heist.stage == :benighted { room.darken(pen, F64(shot.time - heist.time) / 900.0) }
 
-  view = camera.sees(Area { left: 0.0, top: 0.0, right: sheet.width, bottom: sheet.height })
+  view = camera.sees(Area { left: 0.0, top: 0.0, right: canvas.width, bottom: canvas.height })
   if portrait_frame(view, pose, covered) is some(frame) { portrait.paint(pen, frame, shot.mood()) }
 }
 
@@ -94,8 +94,8 @@ fn paint_guidance(pen: Pen, shot: Shot, pose: Pose) {
 
 fn paint_prize(pen: Pen, heist: Heist, surface: Surface) {
   trip = footholds.trip_shown(heist)
-  if heist.steps_taken() >= trip.turn() { return }
+  if heist.steps_taken() >= trip.treasure_step() { return }
 
   at = surface.point(Spot { x: 985.0, depth: 0.0 }) - Point { y: 16.0 }
-  placed(pen, at, () => loot.paint(pen, trip.night), turn: 0.2)
+  placed(pen, at, () => loot.paint(pen, trip.night), radians: 0.2)
 }

@@ -16,10 +16,10 @@ fn color_of(tab: BrowserTab, point: Point) -> TestColor {
 }
 
 // The color on the dial's rim, this far round, while the thief is on the first foothold.
-fn rim_color(tab: BrowserTab, turn: F64) -> TestColor {
+fn rim_color(tab: BrowserTab, phase: F64) -> TestColor {
   spot = footholds.spot_of(Heist(:night(:spoon)).route, 0)
   middle = Spot { ..spot, depth: 0.0 }.at_rest() - Point { y: 145.0 }
-  color_of(tab, middle + Point { x: (turn * tau).sin(), y: -(turn * tau).cos() } * 46.0)
+  color_of(tab, middle + Point { x: (phase * tau).sin(), y: -(phase * tau).cos() } * 46.0)
 }
 
 test "the dial's bead is in the green half a wobble after a step, and at the top after a whole one" {
@@ -191,8 +191,8 @@ test "the spoon lies at his throat until the last step of the trip out" {
   expect color_of(tab, bowl) != silver
 }
 
-fn view_of(width: F64, height: F64, focus: F64) -> Area {
-  Camera(width, height, focus).sees(Area { left: 0.0, top: 0.0, right: width, bottom: height })
+fn view_of(width: F64, height: F64, camera_x: F64) -> Area {
+  Camera(width, height, camera_x).sees(Area { left: 0.0, top: 0.0, right: width, bottom: height })
 }
 
 fn around(point: Point, reach: F64) -> Area {
@@ -210,8 +210,8 @@ test "wherever the camera lags to, either his face is in view or the portrait is
   height: u8,
 ) {
   route = night.route()
-  for focus in 200..=1200 by 25 {
-    view = view_of(320.0 + F64(width) * 4.0, 96.0 + F64(height) * 4.0, F64(focus))
+  for camera_x in 200..=1200 by 25 {
+    view = view_of(320.0 + F64(width) * 4.0, 96.0 + F64(height) * 4.0, F64(camera_x))
     for step in 0..route.size {
       feet = footholds.spot_of(route, step).at_rest()
       frame = portrait_frame(view, Pose { feet }, none) else {
@@ -256,8 +256,8 @@ fn check_opens_on_thief(tab: BrowserTab) {
   wait(100ms)
   expect rim_color(tab, 0.5) == green
   expect rim_color(tab, 0.95) == TestColor { r: 255, g: 107, b: 107, a: 255 }
-  for turn in [0.25, 0.75] {
-    expect rim_color(tab, turn) == TestColor { r: 58, g: 63, b: 115, a: 255 }
+  for phase in [0.25, 0.75] {
+    expect rim_color(tab, phase) == TestColor { r: 58, g: 63, b: 115, a: 255 }
   }
 }
 

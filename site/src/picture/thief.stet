@@ -66,7 +66,7 @@ pub fn paint(pen: Pen, heist: Heist, pose: Pose, seconds: F64) {
     if pose.is_on_rope { pen.translate(-9, 0) }
     match heist.choice {
       :night(night) => if heist.has_loot() {
-        placed(pen, Point { x: -22.0, y: -52.0 }, () => loot.paint(pen, night), turn: -0.4)
+        placed(pen, Point { x: -22.0, y: -52.0 }, () => loot.paint(pen, night), radians: -0.4)
       }
       :hoard => swag.paint(pen, heist.treasures())
     }

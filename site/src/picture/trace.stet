@@ -5,7 +5,7 @@ import ../heist { Heist }
 import ../sleep { calm_limit }
 import ../tremor { Tremor, motion_at_ear, wobbles_to_fade }
 import ./colors
-import ./pen { Pen, Point, Sheet, box, disc, eased, line, line_through }
+import ./pen { Pen, Point, Canvas, box, disc, eased, line, line_through }
 
 const full_scale = 1800
 
@@ -52,21 +52,21 @@ fn times_shown(heist: Heist) -> (Int, Int) {
   if heist.stage.is_over() { return (start, to) }
   if not heist.has_loot() { return (to - short_length, to) }
 
-  since_loot = heist.time - heist.tremors[trip.turn() - 1].at
+  since_loot = heist.time - heist.tremors[trip.treasure_step() - 1].at
   rolled_up = F64(to - short_length - start) * (1.0 - eased(F64(since_loot) / 600.0))
   (start + rolled_up.to_int_clamped(), to)
 }
 
-pub fn paint(sheet: Sheet, heist: Heist) {
+pub fn paint(canvas: Canvas, heist: Heist) {
   // Every tremor is painted, once, up to the present moment.
   claim paint_tremor.calls.size == heist.tremors.size
   claim before paint_tremor(_, _, tremor, now) {
     tremor == heist.tremors[paint_tremor.calls.size] and now == heist.time
   }
 
-  pen = sheet.pen
+  pen = canvas.pen
   (from, to) = times_shown(heist)
-  paper = Paper { from, to, width: sheet.width, height: sheet.height - strip_height }
+  paper = Paper { from, to, width: canvas.width, height: canvas.height - strip_height }
   (top, bottom) = (paper.y(-calm_limit), paper.y(calm_limit))
   box(pen, "#1f3c49", 0.0, top, paper.width, bottom - top)
   for tremor in heist.tremors { paint_tremor(pen, paper, tremor, heist.time) }
