@@ -1,9 +1,11 @@
 // What the player can choose: one of the five nights, or the Hoard, which strings them together.
-import ./night { Foothold, Night, plain_force }
+import ./night { Foothold, Night, plain_force, takes_nights_in_order }
 import ./sack
 
 pub type Choice = night(Night) | hoard
 
+// Each night comes once, in order. `Trip.new` and `sack.treasures_at` both count on that, and the
+// claims of `Choice.route` prove it.
 const hoard_route: List<Foothold> = Night.all.flat_map(night => night.route())
 
 // The sack starts empty and loses nothing. It gains one treasure at each turn for home, and only
@@ -17,7 +19,7 @@ pub spec fn fills_sack(route: [Foothold]) -> Bool {
 
 // Every foothold that she could tread on, in order.
 pub fn Choice.route(self) -> List<Foothold> {
-  claim not result.is_empty()
+  claim not result.is_empty() and takes_nights_in_order(result)
   claim if self == :hoard { fills_sack(result) }
 
   match self {

@@ -1,7 +1,7 @@
 // One attempt at one night, or at the Hoard. It changes in just three ways: the thief steps, she
 // chooses to climb, or time passes.
 import ./choice { Choice, fills_sack }
-import ./night { Foothold, Trip, Way }
+import ./night { Foothold, Trip, Way, takes_nights_in_order }
 import ./sack { Treasures }
 import ./sleep { Stir, calm_limit, stir_after, waking_point }
 import ./tremor { Region, Tremor, motion_at_ear }
@@ -45,6 +45,7 @@ pub type Heist {
   pub readonly climb_start: Int? = none,
 }
   claim @tremors.size <= @route.size
+  claim takes_nights_in_order(@route)
   // She's never stuck without a foothold to step to.
   claim if @stage.takes_steps() { @tremors.size < @route.size }
   // Nobody gets away without treading on every foothold, or in the Hoard from the middle of a trip.
@@ -75,7 +76,7 @@ pub type Heist {
   // The candle never holds more than it began with.
   claim candle_time <= @candle_end <= @time + candle_time
   claim if @choice == :hoard {
-    fills_sack(@route) and @candle_end <= candle_time + refill_time * @treasures()
+    fills_sack(@route) and @candle_end <= candle_time + refill_time * @treasures_in_sack()
   }
   claim @time % tick_time == 0 and @candle_end % tick_time == 0
   // So every time is within about 47 seconds, or 147 in the Hoard, far from where a tremor's
@@ -85,7 +86,7 @@ pub type Heist {
 
 pub fn Heist.new(choice: Choice) -> Heist {
   claim result.choice == choice and result.route == choice.route() and result.stage == :waiting
-  claim if choice == :hoard { result.treasures() == 0 }
+  claim if choice == :hoard { result.treasures_in_sack() == 0 }
 
   Heist { choice, route: choice.route() }
 }
@@ -102,12 +103,15 @@ pub fn Heist.steps_this_trip(self) -> Int { @steps_taken() - @trip().start }
 // Whether she has this trip's treasure.
 pub fn Heist.has_loot(self) -> Bool { @steps_taken() >= @trip().treasure_step() }
 
-// How many treasures are in her sack, if this is the Hoard.
-pub fn Heist.treasures(self) -> Treasures {
+// Only the Hoard has a sack, so on the five nights these two are always 0.
+pub fn Heist.treasures_in_sack(self) -> Treasures {
+  claim if @choice != :hoard { result == 0 }
+
+  if @choice != :hoard { return 0 }
   sack.treasures_at(@route[min(@steps_taken(), @route.size - 1)])
 }
 
-pub fn Heist.gold(self) -> Int { sack.gold(@treasures()) }
+pub fn Heist.gold_in_sack(self) -> Int { sack.gold(@treasures_in_sack()) }
 
 pub fn Heist.candle_left(self) -> Int { max(@candle_end - @time, 0) }
 
@@ -153,7 +157,7 @@ pub fn Heist.step(edit self) {
 
   // The sack gains a treasure with the step that takes one, and changes with no other.
   claim if @choice == :hoard and old @stage.takes_steps() {
-    @treasures() == old @treasures() + if turns(self, :out, :back) { 1 } else { 0 }
+    @treasures_in_sack() == old @treasures_in_sack() + if turns(self, :out, :back) { 1 } else { 0 }
   }
 
   // This covers the step alone, and not the clock and the sound that a press also runs.

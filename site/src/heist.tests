@@ -34,6 +34,12 @@ test "she has the loot from the last step out, on every night" {
   expect heist.has_loot()
 }
 
+test "the five nights have no sack, and so no gold, even once she has the loot" {
+  heist = played(each(Night.all), pause_before)
+  expect heist.has_loot() and (heist.treasures_in_sack(), heist.gold_in_sack()) == (0, 0)
+  expect Heist(heist.choice).gold_in_sack() == 0
+}
+
 // The motion at his head from one step, in plain floats, with none of the rules' own arithmetic.
 fn plain_motion(night: Night, foothold: Foothold, age: Int) -> F64 {
   (wobble, lag, reach) = match foothold.region {

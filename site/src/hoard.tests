@@ -8,16 +8,16 @@ import ./stars
 import ./thieves { climbed, hoarded, pass_time, waited_out }
 import ./tremor { Region }
 
-fn ending(heist: Heist) -> (Stage, Int, Int) { (heist.stage, heist.time, heist.gold()) }
+fn ending(heist: Heist) -> (Stage, Int, Int) { (heist.stage, heist.time, heist.gold_in_sack()) }
 
 fn peak(heist: Heist) -> Int { percent_awake(heist.worst_stir) }
 
 test "a treasure fills the candle, and she waits at the rope until she's told to climb" {
   var heist = hoarded(9)
   pass_time(edit heist, 360)
-  expect (heist.time, heist.candle_left(), heist.gold()) == (8540, 36_460, 0)
+  expect (heist.time, heist.candle_left(), heist.gold_in_sack()) == (8540, 36_460, 0)
   heist.step()
-  expect (heist.candle_left(), heist.gold()) == (45_000, 10)
+  expect (heist.candle_left(), heist.gold_in_sack()) == (45_000, 10)
 
   heist = hoarded(20)
   expect heist.stage == :at_rope and heist.candle_left() == 35_060
@@ -174,8 +174,13 @@ fn play_beside_model(seed: Int) -> Heist {
     model.tick(heist.meter())
     (motion, rounding) = model.motion()
     expect F64(heist.meter()).is_near(motion, rounding)
-    expect (heist.steps_taken(), heist.treasures(), heist.gold(), heist.candle_left(), heist.stir)
-      == (model.steps.size, model.treasures, model.gold, model.candle, model.stir)
+    expect (
+      heist.steps_taken(),
+      heist.treasures_in_sack(),
+      heist.gold_in_sack(),
+      heist.candle_left(),
+      heist.stir,
+    ) == (model.steps.size, model.treasures, model.gold, model.candle, model.stir)
     expect heist.stage == (model.ending else model.stage())
   }
 
@@ -190,7 +195,7 @@ test "the Hoard agrees with a plain model at every tick, in nights that end in e
   set_time_limit(120s)
   heists = List.filled_by(100, seed => play_beside_model(seed))
   for treasures in 1..=5 {
-    expect heists.any(heist => heist.stage == :escaped and heist.treasures() == treasures)
+    expect heists.any(heist => heist.stage == :escaped and heist.treasures_in_sack() == treasures)
   }
 
   expect heists.any(heist => heist.stage == :woken)

@@ -41,7 +41,7 @@ view Gauges() {
       is_urgent={@seconds_left <= 10}
     />
     if game.heist.choice == :hoard {
-      gold = game.heist.gold()
+      gold = game.heist.gold_in_sack()
       <Gauge label="Gold" reading="{gold}" percent={gold * 100 / sack.gold(5)} is_urgent={false}/>
     }
   </div>

@@ -52,6 +52,7 @@ table figures(night: Night, region: Region) -> List<Figure> {
 // Every foothold of the night in order: up to the loot at his throat, and then down again.
 pub fn Night.route(self) -> List<Foothold> {
   claim not result.is_empty()
+  claim every foothold in result { foothold.night == self }
 
   var route = List<Foothold>()
   for region in Region.all {
@@ -75,8 +76,15 @@ fn lay(night: Night, figure: Figure, region: Region, way: Way) -> List<Foothold>
 // how many steps come before it.
 pub data Trip { night: Night, start: Int, size: Int }
 
-// The trip that this step of the route belongs to.
+// Whether the route takes its nights in order, and never comes back to one that it has left.
+pub spec fn takes_nights_in_order(route: [Foothold]) -> Bool {
+  every step in 1..route.size { Int(route[step - 1].night) <= Int(route[step].night) }
+}
+
+// The trip that this step of the route belongs to. It's found by counting each night's footholds.
 pub fn Trip.new(route: [Foothold], step: Int) -> Trip {
+  proved require takes_nights_in_order(route)
+
   night = route[step].night
   Trip {
     night,

@@ -16,4 +16,6 @@ pub fn is_step_due(heist: Heist) -> Bool {
 }
 
 // Two trips of the Hoard are enough to show both sides of the choice at the rope.
-pub fn is_climb_due(heist: Heist) -> Bool { heist.stage == :at_rope and heist.treasures() == 2 }
+pub fn is_climb_due(heist: Heist) -> Bool {
+  heist.stage == :at_rope and heist.treasures_in_sack() == 2
+}

@@ -4,7 +4,8 @@ import ./night { Foothold, Night }
 
 pub type Treasures = Int where 0 <= it <= 5
 
-// What she's carrying as she steps onto this foothold.
+// What she's carrying as she steps onto this foothold of the Hoard. Every earlier night has given
+// her one treasure, which holds only because the Hoard has each night once, in order.
 pub fn treasures_at(foothold: Foothold) -> Treasures {
   Int(foothold.night) + if foothold.way == :back { 1 } else { 0 }
 }

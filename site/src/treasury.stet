@@ -10,12 +10,12 @@ pub Haul is Json
 pub fn haul_of(heist: Heist) -> Haul? {
   claim (result is not none) == (heist.choice == :hoard and heist.stage == :escaped)
   claim if result is some(haul) {
-    haul.treasures == heist.treasures()
+    haul.treasures == heist.treasures_in_sack()
       and haul.time == heist.tremors[heist.tremors.size - 1].at - heist.tremors[0].at
   }
 
   if heist.choice != :hoard or heist.stage != :escaped { return none }
-  Haul { treasures: heist.treasures(), time: heist.last_step_time() }
+  Haul { treasures: heist.treasures_in_sack(), time: heist.last_step_time() }
 }
 
 fn Haul.beats(self, other: Haul) -> Bool {
@@ -47,7 +47,8 @@ pub fn Treasury.add(edit self, haul: Haul) -> Receipt {
         and (haul.treasures > held.treasures
           or (haul.treasures == held.treasures and haul.time < held.time))))
 
-  // No escape, however poor, makes the best haul worse.
+  // This adds no rule, since it follows from the two claims above. It checks them: if they and the
+  // code ever shared a slip that let a poor escape replace a better haul, this would be refused.
   claim if old @best is some(held) {
     @best is some(kept)
       and kept.treasures >= held.treasures

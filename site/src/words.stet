@@ -38,7 +38,7 @@ fn advice_on_foot(heist: Heist, next: Foothold) -> Text {
 }
 
 fn advice_at_rope(heist: Heist, next: Foothold) -> Text {
-  "She has {heist.gold()} gold. Climb, or go for {sack.worth(next.night)} more. {timing(next)}"
+  "She has {heist.gold_in_sack()} gold. Climb, or go for {sack.worth(next.night)} more. {timing(next)}"
 }
 
 fn timing(next: Foothold) -> Text {
@@ -85,7 +85,7 @@ pub fn headline(heist: Heist) -> Text {
     :benighted => "The candle went out"
     else => match heist.choice {
       :night(night) => "{night.title} is yours"
-      :hoard => "Away with {treasures(heist.treasures())}"
+      :hoard => "Away with {treasures(heist.treasures_in_sack())}"
     }
   }
 }
@@ -93,7 +93,7 @@ pub fn headline(heist: Heist) -> Text {
 pub fn summary(heist: Heist) -> Text {
   (progress, feat) = match heist.choice {
     :night(_) => ("You took {heist.steps_taken()} of {heist.route.size} steps.", "There and back")
-    :hoard => ("She dropped {heist.gold()} gold.", "{heist.gold()} gold")
+    :hoard => ("She dropped {heist.gold_in_sack()} gold.", "{heist.gold_in_sack()} gold")
   }
 
   match heist.stage {

@@ -68,7 +68,7 @@ pub fn paint(pen: Pen, heist: Heist, pose: Pose, seconds: F64) {
       :night(night) => if heist.has_loot() {
         placed(pen, Point { x: -22.0, y: -52.0 }, () => loot.paint(pen, night), radians: -0.4)
       }
-      :hoard => swag.paint(pen, heist.treasures())
+      :hoard => swag.paint(pen, heist.treasures_in_sack())
     }
 
     paint_limbs(pen, pose)
