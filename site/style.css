@@ -29,14 +29,15 @@ body {
 
 .game > header {
   display: flex;
+  flex-wrap: var(--header-wrap);
   align-items: center;
-  gap: 0.5rem 1rem;
-  padding: 0.5rem 1rem;
+  gap: var(--header-gap);
+  padding: var(--header-padding);
 }
 
 h1 {
   margin: 0 auto 0 0;
-  font-size: 1.5rem;
+  font-size: var(--title-size);
   white-space: nowrap;
 }
 
@@ -60,15 +61,15 @@ h1 {
 
 .game > footer {
   display: grid;
-  grid-template: auto 8rem / 9rem minmax(0, 1fr) 13rem 12rem;
-  gap: 0.6rem;
-  padding: 0.6rem 1rem 1rem;
+  grid-template: var(--footer-grid);
+  gap: var(--footer-gap);
+  padding: var(--footer-padding);
 }
 
 #advice {
   grid-column: 1 / -1;
   margin: 0;
-  font: 1.2rem / 1.3 var(--font-heading);
+  font: var(--advice-size) / 1.3 var(--font-heading);
   text-align: center;
 }
 
@@ -89,11 +90,11 @@ h1 {
 }
 
 #step strong {
-  font: 700 1.75rem var(--font-heading);
+  font: 700 var(--step-size) var(--font-heading);
 }
 
 #step.wordy strong {
-  font-size: 1.5rem;
+  font-size: var(--wordy-step-size);
 }
 
 #step small {
@@ -118,9 +119,9 @@ h1 {
 .instrument {
   display: grid;
   grid-template: auto minmax(0, 1fr) / minmax(0, 1fr);
-  gap: 0.25rem;
+  gap: var(--instrument-gap);
   margin: 0;
-  padding: 0.5rem 0.75rem;
+  padding: var(--instrument-padding);
   border: 1px solid var(--edge);
   border-radius: 0.75rem;
   background: var(--panel);
@@ -136,6 +137,11 @@ h1 {
   color: var(--dim);
   font-size: 0.8rem;
   white-space: nowrap;
+}
+
+.instrument figcaption {
+  overflow: var(--caption-overflow);
+  text-overflow: ellipsis;
 }
 
 .trace { container: trace / inline-size }
@@ -166,6 +172,11 @@ figcaption .short {
   align-items: baseline;
   margin: 0 0 0.2rem;
   font-variant-numeric: tabular-nums;
+}
+
+/* The narrowest windows need this to fit "Stirring 100%". */
+@media (width <= 22rem) {
+  .gauge strong { font-size: 0.8rem }
 }
 
 .track {
@@ -199,7 +210,12 @@ figcaption .short {
   height: 0.25rem;
 }
 
-header nav, .tools {
+header nav {
+  display: flex;
+  gap: var(--nav-gap);
+}
+
+.tools {
   display: flex;
   gap: 0.35rem;
 }
@@ -210,8 +226,8 @@ header nav, .tools {
 }
 
 .night {
-  width: 2.9rem;
-  height: 2.5rem;
+  width: var(--night-width);
+  height: var(--night-height);
   border: 1px solid var(--edge);
   border-radius: 0.6rem;
   background: var(--panel);
@@ -320,6 +336,30 @@ kbd {
   text-shadow: 0 0 1rem rgb(255 190 92 / 0.6);
 }
 
+/* The cards and Climb are smaller on any phone. Where the briefing goes depends on its kind, below. */
+@media (width <= 36rem), (height <= 32rem) {
+  .overlay-card {
+    gap: 0.35rem;
+    padding: 0.6rem 0.75rem;
+    font-size: 0.82rem;
+  }
+
+  .briefing {
+    position: fixed;
+    width: auto;
+    translate: none;
+    border-radius: 0.75rem;
+    background: var(--panel);
+  }
+
+  .outcome { top: 0.4rem }
+  .overlay-card h2 { font-size: 1.25rem }
+  .briefing h2 small { display: inline }
+  .goals b { font-size: 1.5rem }
+  #climb { padding-inline: 0.7rem; font-size: 1.1rem }
+  #climb kbd { display: none }
+}
+
 .help {
   width: min(38rem, 100% - 1.5rem);
   max-width: none;
@@ -374,169 +414,153 @@ kbd {
   stroke-width: 2;
 }
 
-@media (max-width: 52rem) {
-  .game > header {
-    flex-wrap: wrap;
-    gap: 0.25rem;
-    padding: 0.35rem 0.6rem 0.5rem;
-  }
+/* Window sizes. Every window is of just one kind, so the blocks below never overlap. A large window
+   gets the sizes in the first, and any other gets those with the changes in its own block.
 
-  h1 {
-    font-size: 1.2rem;
-  }
+                            Up to 36rem wide    Up to 52rem      Wider
+   Over 32rem high          upright phone       medium window    large window
+   Lower, and portrait      upright phone
+   Lower, and landscape     small lying phone   lying phone      large lying phone
 
-  .game > footer {
-    grid-template-columns: 6rem minmax(0, 1fr) 9rem 8rem;
-    gap: 0.4rem;
-    padding: 0.4rem 0.6rem 0.6rem;
-  }
+   On a phone the briefing covers the trace, which is still empty, and not the thief. */
+:root {
+  --header-wrap: nowrap;
+  --header-gap: 0.5rem 1rem;
+  --header-padding: 0.5rem 1rem;
+  --title-size: 1.5rem;
+  --nav-gap: 0.35rem;
+  --night-width: 2.9rem;
+  --night-height: 2.5rem;
+  --footer-grid: auto 8rem / 9rem minmax(0, 1fr) 13rem 12rem;
+  --footer-gap: 0.6rem;
+  --footer-padding: 0.6rem 1rem 1rem;
+  --advice-size: 1.2rem;
+  --step-size: 1.75rem;
+  --wordy-step-size: 1.5rem;
+  --instrument-gap: 0.25rem;
+  --instrument-padding: 0.5rem 0.75rem;
+  --caption-overflow: visible;
+}
 
-  #advice {
-    font-size: 1rem;
-  }
-
-  #step strong {
-    font-size: 1.35rem;
-  }
-
-  #step.wordy strong {
-    font-size: 1rem;
-  }
-
-  .instrument figcaption {
-    overflow: hidden;
-    text-overflow: ellipsis;
+/* A medium window, such as 768 by 1024. */
+@media (36rem < width <= 52rem) and (height > 32rem) {
+  :root {
+    --header-wrap: wrap;
+    --header-gap: 0.25rem;
+    --header-padding: 0.35rem 0.6rem 0.5rem;
+    --title-size: 1.2rem;
+    --footer-grid: auto 8rem / 6rem minmax(0, 1fr) 9rem 8rem;
+    --footer-gap: 0.4rem;
+    --footer-padding: 0.4rem 0.6rem 0.6rem;
+    --advice-size: 1rem;
+    --step-size: 1.35rem;
+    --wordy-step-size: 1rem;
+    --caption-overflow: hidden;
   }
 }
 
-/* On an upright phone, the instruments stack up, and Step goes under the thumb. */
-@media (max-width: 36rem) and (orientation: portrait), (max-width: 36rem) and (height > 32rem) {
-  header nav {
-    order: 1;
-    width: 100%;
-  }
-
-  .night {
-    flex: 1;
-    height: 2.2rem;
-  }
-
-  .game > footer {
-    grid-template:
+/* An upright phone, such as 390 by 800. The instruments stack up, and Step goes under the thumb. */
+@media (width <= 36rem) and (height > 32rem), (width <= 36rem) and (orientation: portrait) {
+  :root {
+    --header-wrap: wrap;
+    --header-gap: 0.25rem;
+    --header-padding: 0.35rem 0.6rem 0.5rem;
+    --title-size: 1.2rem;
+    --night-height: 2.2rem;
+    --footer-grid:
       "advice advice advice" 2.7rem
       "trace trace trace" 5.5rem
       "meter gauges step" 6.25rem / minmax(0, 1.15fr) minmax(0, 1fr) minmax(0, 0.9fr);
+    --footer-gap: 0.4rem;
+    --footer-padding: 0.4rem 0.6rem 0.6rem;
+    --advice-size: 1rem;
+    --step-size: 1.35rem;
+    --wordy-step-size: 1rem;
+    --instrument-padding: 0.35rem 0.5rem;
+    --caption-overflow: hidden;
   }
 
+  header nav { order: 1; width: 100% }
+  .night { flex: 1 }
   #advice { grid-area: advice; align-self: center }
   #step { grid-area: step }
   .trace { grid-area: trace }
   .meter { grid-area: meter }
   .gauges { grid-area: gauges }
+  .briefing { inset: auto 0.6rem 7.25rem }
 
-  .instrument {
-    padding: 0.35rem 0.5rem;
-  }
-
-  .briefing {
-    --briefing-inset: auto 0.6rem 7.25rem;
+  /* On the narrowest, the gauges' words need the padding's room too. */
+  @media (width <= 22rem) {
+    .gauges { padding-inline: 0.35rem }
   }
 }
 
-/* The narrowest phones need this to fit "Stirring 100%". */
-@media (max-width: 22rem) {
-  .gauges { padding-inline: 0.35rem }
-  .gauge strong { font-size: 0.8rem }
+/* A small phone that's lying down, such as 568 by 320. The meter has no fixed width here, or the
+   trace would get only what's left. */
+@media (width <= 36rem) and (height <= 32rem) and (orientation: landscape) {
+  :root {
+    --header-wrap: wrap;
+    --header-gap: 0.25rem;
+    --header-padding: 0.15rem 0.6rem;
+    --title-size: 1.2rem;
+    --nav-gap: 0.2rem;
+    --night-width: 2.35rem;
+    --night-height: 2rem;
+    --footer-grid: auto 4.75rem / 5.5rem minmax(0, 1.4fr) minmax(0, 1fr) 7rem;
+    --footer-gap: 0.2rem 0.4rem;
+    --footer-padding: 0.2rem 0.6rem 0.4rem;
+    --advice-size: 0.9rem;
+    --step-size: 1.35rem;
+    --wordy-step-size: 1rem;
+    --instrument-gap: 0;
+    --instrument-padding: 0.15rem 0.5rem;
+    --caption-overflow: hidden;
+  }
+
+  .briefing { inset: auto 0.6rem 0.4rem 6.5rem }
 }
 
-@media (max-width: 36rem), (max-height: 32rem) {
-  .overlay-card {
-    top: 0.4rem;
-    gap: 0.35rem;
-    padding: 0.6rem 0.75rem;
-    font-size: 0.82rem;
+/* A phone that's lying down, such as 800 by 370. The picture gets nearly all the height. */
+@media (36rem < width <= 52rem) and (height <= 32rem) {
+  :root {
+    --header-wrap: wrap;
+    --header-gap: 0.25rem;
+    --header-padding: 0.15rem 0.6rem;
+    --title-size: 1.2rem;
+    --nav-gap: 0.2rem;
+    --night-width: 2.35rem;
+    --night-height: 2rem;
+    --footer-grid: auto 4.75rem / 6rem minmax(0, 1fr) 9rem 8rem;
+    --footer-gap: 0.2rem 0.4rem;
+    --footer-padding: 0.2rem 0.6rem 0.4rem;
+    --advice-size: 0.9rem;
+    --step-size: 1.35rem;
+    --wordy-step-size: 1rem;
+    --instrument-gap: 0;
+    --instrument-padding: 0.15rem 0.75rem;
+    --caption-overflow: hidden;
   }
 
-  .overlay-card h2 {
-    font-size: 1.25rem;
-  }
-
-  .goals b {
-    font-size: 1.5rem;
-  }
-
-  #climb {
-    padding-inline: 0.7rem;
-    font-size: 1.1rem;
-  }
-
-  #climb kbd {
-    display: none;
-  }
-
-  /* On a small screen the briefing covers the trace, which is still empty, and not the thief. */
-  .briefing {
-    position: fixed;
-    inset: var(--briefing-inset, auto 0.6rem 0.4rem 7rem);
-    width: auto;
-    translate: none;
-    border-radius: 0.75rem;
-    background: var(--panel);
-  }
-
-  .briefing h2 small {
-    display: inline;
-  }
+  .briefing { inset: auto 0.6rem 0.4rem 7rem }
 }
 
-/* On a phone that's lying down, the picture gets nearly all the height. */
-@media (max-height: 32rem) and (orientation: landscape) {
-  .game > header {
-    padding-block: 0.15rem;
+/* A large phone that's lying down, such as 844 by 390. */
+@media (width > 52rem) and (height <= 32rem) {
+  :root {
+    --header-padding: 0.15rem 1rem;
+    --nav-gap: 0.2rem;
+    --night-width: 2.35rem;
+    --night-height: 2rem;
+    --footer-grid: auto 4.75rem / 6rem minmax(0, 1fr) 9rem 8rem;
+    --footer-gap: 0.2rem 0.4rem;
+    --footer-padding: 0.2rem 1rem 0.4rem;
+    --advice-size: 0.9rem;
+    --wordy-step-size: 1rem;
+    --instrument-gap: 0;
+    --instrument-padding: 0.15rem 0.75rem;
   }
 
-  header nav {
-    gap: 0.2rem;
-  }
-
-  .night {
-    width: 2.35rem;
-    height: 2rem;
-  }
-
-  .game > footer {
-    grid-template: auto 4.75rem / 6rem minmax(0, 1fr) 9rem 8rem;
-    gap: 0.2rem 0.4rem;
-    padding-block: 0.2rem 0.4rem;
-  }
-
-  #advice {
-    font-size: 0.9rem;
-  }
-
-  #step.wordy strong {
-    font-size: 1rem;
-  }
-
-  .instrument {
-    gap: 0;
-    padding-block: 0.15rem;
-  }
-}
-
-/* On a small one, the meter gives up its fixed width, or the trace would get only what's left. */
-@media (max-width: 36rem) and (max-height: 32rem) and (orientation: landscape) {
-  .game > footer {
-    grid-template-columns: 5.5rem minmax(0, 1.4fr) minmax(0, 1fr) 7rem;
-  }
-
-  .instrument {
-    padding-inline: 0.5rem;
-  }
-
-  .briefing {
-    --briefing-inset: auto 0.6rem 0.4rem 6.5rem;
-  }
+  .briefing { inset: auto 0.6rem 0.4rem 7rem }
 }
 
 /* Forced colors wipe out backgrounds, except that a pressed button keeps the page's own colors. */
@@ -545,6 +569,8 @@ kbd {
     forced-color-adjust: auto;
   }
 
+  /* The browser puts a solid plate behind all words here. Being positioned lifts a track above those
+     plates, which would otherwise cut into it where the gauges are crowded. */
   .track {
     position: relative;
     outline: 1px solid;
