@@ -1,33 +1,23 @@
 import ./night { Night }
-import ./thieves { pass_time }
-
-fn after(night: Night, pauses: [Int]) -> Heist {
-  var heist = Heist(:night(night))
-  for pause in pauses {
-    pass_time(edit heist, pause)
-    heist.step()
-  }
-
-  heist
-}
+import ./thieves { pass_time, stepped_after }
 
 test "a step's verdict goes by where in the wobble it landed" {
-  expect last_verdict(after(:spoon, [])) is none
-  expect last_verdict(after(:spoon, [0])) is none
-  expect last_verdict(after(:spoon, [0, 600])) is some(:early)
-  expect last_verdict(after(:spoon, [0, 750])) is some(:hushed)
-  expect last_verdict(after(:spoon, [0, 900])) is some(:late)
-  expect last_verdict(after(:spoon, [0, 1500])) is some(:doubled)
-  expect last_verdict(after(:spoon, [0, 2250])) is some(:hushed)
-  expect last_verdict(after(:spoon, [0, 0, 0])) is some(:louder)
+  expect last_verdict(stepped_after(:spoon, [])) is none
+  expect last_verdict(stepped_after(:spoon, [0])) is none
+  expect last_verdict(stepped_after(:spoon, [0, 600])) is some(:early)
+  expect last_verdict(stepped_after(:spoon, [0, 750])) is some(:hushed)
+  expect last_verdict(stepped_after(:spoon, [0, 900])) is some(:late)
+  expect last_verdict(stepped_after(:spoon, [0, 1500])) is some(:doubled)
+  expect last_verdict(stepped_after(:spoon, [0, 2250])) is some(:hushed)
+  expect last_verdict(stepped_after(:spoon, [0, 0, 0])) is some(:louder)
 }
 
 test "the middle of a trio or a button is on the beat, and its last step hushes" {
-  expect last_verdict(after(:harp, [0, 500])) is some(:on_the_beat)
-  expect last_verdict(after(:harp, [0, 750])) is some(:late)
-  expect last_verdict(after(:harp, [0, 500, 500])) is some(:hushed)
-  expect last_verdict(after(:harp, [0, 500, 500, 1400, 750])) is some(:on_the_beat)
-  expect last_verdict(after(:harp, [0, 500, 500, 1400, 750, 750])) is some(:hushed)
+  expect last_verdict(stepped_after(:harp, [0, 500])) is some(:on_the_beat)
+  expect last_verdict(stepped_after(:harp, [0, 750])) is some(:late)
+  expect last_verdict(stepped_after(:harp, [0, 500, 500])) is some(:hushed)
+  expect last_verdict(stepped_after(:harp, [0, 500, 500, 1400, 750])) is some(:on_the_beat)
+  expect last_verdict(stepped_after(:harp, [0, 500, 500, 1400, 750, 750])) is some(:hushed)
 }
 
 // Steps when the dial says to, and rests for a while before each figure.
@@ -48,7 +38,7 @@ test "following the dial wins every night" {
 }
 
 test "following the dial through the next pair mops up a pair that was fumbled" {
-  var heist = after(:spoon, [0, each(500, 600, 900, 1000)])
+  var heist = stepped_after(:spoon, [0, each(500, 600, 900, 1000)])
   expect Ringing(heist.tremors, :belly, heist.time).size > 0.5
   follow_dial(edit heist, 4)
   expect Ringing(heist.tremors, :belly, heist.time).size < 0.15

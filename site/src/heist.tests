@@ -2,7 +2,7 @@ import math { tau }
 import random
 import ./night { Night }
 import ./rehearsal { pause_before }
-import ./thieves { pass_time, played }
+import ./thieves { pass_time, played, played_to }
 
 test "nothing happens, and the candle doesn't burn, until the first step" {
   var heist = Heist(:night(:spoon))
@@ -93,12 +93,7 @@ test "a whole night agrees with a plain model, however far off the beat she is" 
 }
 
 test "the climb takes two seconds" {
-  var heist = Heist(:night(:spoon))
-  for foothold in heist.choice.route() {
-    pass_time(edit heist, pause_before(foothold))
-    heist.step()
-  }
-
+  var heist = played_to(:night(:spoon), 20)
   pass_time(edit heist, 1990)
   expect heist.stage == :climbing
   heist.tick()

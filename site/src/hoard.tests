@@ -5,7 +5,7 @@ import ./heist { Heist, Stage }
 import ./rehearsal { pause_before }
 import ./sleep { percent_awake }
 import ./stars
-import ./thieves { climbed, hoarded, pass_time, waited_out }
+import ./thieves { climbed, hoarded, pass_time, play_to, waited_out }
 import ./tremor { Region }
 
 fn ending(heist: Heist) -> (Stage, Int, Int) { (heist.stage, heist.time, heist.gold_in_sack()) }
@@ -38,12 +38,11 @@ test "a treasure adds just 20 s to a candle that's low" {
 
 test "she can climb only at the end of trips 1 to 4, and only a whole trip brings her back" {
   var heist = Heist(:hoard)
-  for steps, foothold in heist.choice.route() {
+  for steps in 0..heist.route.size {
     var climber = copy heist
     climber.climb()
     expect (steps, climber != heist) == (steps, steps is 20 | 44 | 72 | 102)
-    pass_time(edit heist, pause_before(foothold))
-    heist.step()
+    play_to(edit heist, steps + 1)
   }
 }
 

@@ -1,8 +1,8 @@
 import ./rehearsal { pause_before }
-import ./thieves { pass_time, played }
+import ./thieves { pass_time, pause_in_time, play_to, played, played_to }
 
 fn with_rests(night: Night, rest: Int) -> Heist {
-  played(night, foothold => if foothold.place == 0 { rest } else { pause_before(foothold) })
+  played(night, foothold => pause_in_time(foothold, rest))
 }
 
 fn goals_met(night: Night, rest: Int) -> List<Goal> {
@@ -31,13 +31,10 @@ test "the star for softness is given at 40%, and not at 41%" {
 // The rehearsed steps, with the rest before the last figure drawn out to end at this time.
 fn finished_at(night: Night, time: Int) -> Heist {
   spare = time - played(night, pause_before).last_step_time()
-  var heist = Heist(:night(night))
-  for step, foothold in night.route() {
-    is_last_rest = foothold.place == 0 and step + foothold.figure.size == heist.route.size
-    pass_time(edit heist, pause_before(foothold) + if is_last_rest { spare } else { 0 })
-    heist.step()
-  }
-
+  route = night.route()
+  var heist = played_to(:night(night), route.size - route[route.size - 1].figure.size)
+  pass_time(edit heist, spare)
+  play_to(edit heist, route.size)
   pass_time(edit heist, 2000)
   heist
 }

@@ -1,11 +1,11 @@
 import ./night { Night }
-import ./thieves { hoarded, pass_time }
+import ./thieves { hoarded, pass_time, wait_for_beat }
 
 // Each piece of advice that a perfect thief is given, without the repeats.
 fn advice_through(night: Night) -> List<Text> {
   var heist = Heist(:night(night)), lines = List<Text>()
-  for foothold in night.route() {
-    pass_time(edit heist, pause_before(foothold))
+  for _ in night.route() {
+    wait_for_beat(edit heist)
     if lines.last() != some(advice(heist)) { lines.push(advice(heist)) }
     heist.step()
   }

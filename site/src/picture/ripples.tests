@@ -1,19 +1,15 @@
 import ../night { Night }
-import ../rehearsal { pause_before }
-import ../thieves { pass_time }
+import ../thieves { pass_time, play_to, played_to, stepped_after }
 import ./body { mattress_top }
 
-// How far the cloth has sunk under the thief, a quarter of a wobble after her last step.
-fn sunk_after(pauses: [Int]) -> F64 {
-  var heist = Heist(:night(:spoon))
-  for pause in pauses {
-    pass_time(edit heist, pause)
-    heist.step()
-  }
-
-  spot = footholds.spot_of(heist.route, pauses.size - 1)
-  Surface(heist, heist.time + 375).point(spot).y - spot.at_rest().y
+// How far the cloth under her has sunk, this long after her last step.
+fn sinking(heist: Heist, age: Int) -> F64 {
+  spot = footholds.spot_of(heist.route, heist.steps_taken() - 1)
+  Surface(heist, heist.last_step_time() + age).point(spot).y - spot.at_rest().y
 }
+
+// The same, a quarter of a wobble after her last step.
+fn sunk_after(pauses: [Int]) -> F64 { sinking(stepped_after(:spoon, pauses), 375) }
 
 test "the cloth sinks under a step, lies flat if it's canceled, and sinks more if it's doubled" {
   expect 18.0 < sunk_after([0]) < 21.0
@@ -30,8 +26,7 @@ fn expected_sinking(heist: Heist, region: Region, time: Int) -> F64 {
 test "after every step of every night, the cloth under her swings as that region does" {
   var heist = Heist(:night(each(Night.all)))
   for step, foothold in heist.choice.route() {
-    pass_time(edit heist, pause_before(foothold))
-    heist.step()
+    play_to(edit heist, step + 1)
     spot = footholds.spot_of(heist.route, step)
 
     // The rings take 250 ms to center on her.
@@ -67,22 +62,11 @@ test "each region's ripple starts at its latest footfall, and lasts until its ow
 
 // Plays in time up to this step, counting from 0, and takes it once all has died away.
 fn step_from_stillness(night: Night, step: Int) -> Heist {
-  var heist = Heist(:night(night))
-  for foothold in night.route()[..step] {
-    pass_time(edit heist, pause_before(foothold))
-    heist.step()
-  }
-
+  var heist = played_to(:night(night), step)
   pass_time(edit heist, 12_000)
   heist.step()
   expect heist.steps_taken() == step + 1
   heist
-}
-
-// How far the cloth under her has sunk, this long after her last step.
-fn sinking(heist: Heist, age: Int) -> F64 {
-  spot = footholds.spot_of(heist.route, heist.steps_taken() - 1)
-  Surface(heist, heist.last_step_time() + age).point(spot).y - spot.at_rest().y
 }
 
 test "a loaded step on the belly sinks the cloth further than the first step did" {

@@ -1,6 +1,6 @@
 import ../night { Night }
 import ../rehearsal { pause_before }
-import ../thieves { hoarded, pass_time }
+import ../thieves { hoarded, pass_time, played_to }
 import ./footholds
 
 fn pose_at(heist: Heist, time: Int) -> Pose {
@@ -10,12 +10,8 @@ fn pose_at(heist: Heist, time: Int) -> Pose {
 
 test "if he wakes while she's on the rope, that's where she stays" {
   // The last three steps come all at once.
-  var heist = Heist(:night(:harp))
-  for step, foothold in heist.choice.route() {
-    if step < 28 { pass_time(edit heist, pause_before(foothold)) }
-    heist.step()
-  }
-
+  var heist = played_to(:night(:harp), 28)
+  for _ in 0..2 { heist.step() }
   pass_time(edit heist, climb_time)
   expect heist.stage == :woken and heist.time - heist.last_step_time() > 750
   expect pose_at(heist, heist.time).is_on_rope

@@ -1,16 +1,12 @@
 import test_tabs { BoundingBox, BrowserTab, TestColor, css }
 import ../night { Night }
 import ../playing { Twins, open_game }
-import ../rehearsal { is_step_due, pause_before }
-import ../thieves { hoarded, pass_time, waited_out }
+import ../rehearsal { is_step_due }
+import ../thieves { hoarded, pass_time, played_to, waited_out }
 import ../tremor { Region }
 
 test "the trace scrolls on the way out, and has every tremor on the way back" {
-  var heist = Heist(:night(:moon))
-  for foothold in heist.choice.route()[..14] {
-    pass_time(edit heist, pause_before(foothold))
-    heist.step()
-  }
+  var heist = played_to(:night(:moon), 14)
 
   // That's 6 rests, 3 half wobbles of the belly, a half and 2 thirds of the ribs, and a half more.
   expect heist.time == 6 * 1400 + 3 * 750 + 540 + 2 * 360 + 360
