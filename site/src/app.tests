@@ -1,5 +1,7 @@
 import test_tabs { BrowserTab, css, wait }
-import ./playing { Twins, open_game, outcome, progress, small_windows, stamp, steal_spoon }
+import ./playing {
+  Twins, climb_to_card, has_focus, open_game, outcome, progress, small_windows, stamp, steal_spoon,
+}
 
 with test_tabs
 
@@ -187,15 +189,14 @@ test "everything is in view in any small window, before a night, after it and in
 
 test "the six choices and all of the Hoard are in view in any small window, from start to card" {
   set_time_limit(300s)
-  tab = open_game()
-  tab.set_frame_rate(1)
+  tab = open_game(frame_rate: 1)
   tab.store(:local, "hoard", `{"total":12340,"best":{"treasures":5,"time":116820}}`)
   var twins = Twins.hoard(tab)
   for shown in [".briefing", "#climb", ".outcome"] {
     if shown == "#climb" { twins.play_to(20) }
     if shown == ".outcome" {
       twins.climb()
-      twins.pass(3400)
+      twins.pass(climb_to_card)
     }
 
     expect tab.count(css(shown)) == 1 and tab.count(css("nav button")) == 6
@@ -214,9 +215,8 @@ test "the six choices and all of the Hoard are in view in any small window, from
 
 test "Take over fits its button in any window, and so does the card of the escape that follows" {
   set_time_limit(300s)
-  var twins = Twins(:spoon)
+  var twins = Twins(:spoon, frame_rate: 1)
   tab = twins.tab
-  tab.set_frame_rate(1)
   windows = small_windows[..] + [(390, 800), (1280, 800)]
   twins.watch(18_480)
   for (width, height) in windows {
@@ -231,7 +231,7 @@ test "Take over fits its button in any window, and so does the card of the escap
   }
 
   twins.step()
-  twins.pass(3400)
+  twins.pass(climb_to_card)
   expect outcome(tab).size == 3
   for (width, height) in windows {
     tab.resize(width, height)
@@ -256,12 +256,8 @@ test "nothing that's done at random breaks the page" {
   expect open_game().run_random_steps(40) succeeds
 }
 
-// A key that's pressed with nothing focused reaches the page as a copy, whose time stamp says when
-// it was handled. The test browser is never busy, so the focus is all that a test can see of that.
-fn hears_keys_directly(tab: BrowserTab) -> Bool { tab.count(css("main:focus-within")) == 1 }
-
 test "the page has the focus from the start, so that the first keys keep their own time stamps" {
-  expect hears_keys_directly(open_game())
+  expect has_focus(open_game())
 }
 
 test "wherever a click or a tap lands, the page keeps the focus" {
@@ -272,9 +268,9 @@ test "wherever a click or a tap lands, the page keeps the focus" {
     "#meter", ".gauges", "[aria-label=Sound]", "[aria-label='Start over']", ".briefing button",
   ] {
     tab.click(css(part))
-    expect (part, hears_keys_directly(tab)) == (part, true)
+    expect (part, has_focus(tab)) == (part, true)
     if tab.count(css(part)) == 0 { continue }
     tab.tap(css(part))
-    expect (part, hears_keys_directly(tab)) == (part, true)
+    expect (part, has_focus(tab)) == (part, true)
   }
 }

@@ -1,13 +1,11 @@
-import test_tabs { BoundingBox, BrowserTab, css, wait }
-import ./playing { briefing, open_game, outcome, progress, stamp, steal_spoon }
+import test_tabs { BrowserTab, css, wait }
+import ./playing {
+  briefing, night_stars, open_game, outcome, press_steadily, progress, stamp, steal_spoon,
+}
+import ./pointing { Press, middle, middle_of, slide_off }
+import ./screens { Screen }
 
 with test_tabs
-
-// The middle of a box, measured from the picture's corner.
-fn in_picture(tab: BrowserTab, box: BoundingBox) -> (F64, F64) {
-  picture = tab.bounding_box(css("#scene"))
-  (box.x + box.width / 2.0 - picture.x, box.y + box.height / 2.0 - picture.y)
-}
 
 test "Space that's still held from a step doesn't dismiss the outcome" {
   set_time_limit(120s)
@@ -23,69 +21,29 @@ test "Space that's still held from a step doesn't dismiss the outcome" {
 test "a tap during the show's climb ends it, even where Show me is about to appear" {
   set_time_limit(120s)
   tab = open_game()
-  (x, y) = in_picture(tab, tab.bounding_box("Show me"))
+  place = middle(tab, "Show me")
   tab.tap("Show me")
   wait(19s)
-  tab.finger_down(css("#scene"), x, y)
-  tab.finger_up()
+  Press.finger.begin(tab, css("#scene"), place)
+  Press.finger.end(tab)
   wait(1s)
   expect progress(tab) == "0 of 20"
 }
 
-type Press = space | enter | mouse | finger
-
-// Starts a press. A mouse or a finger goes down on the picture, at the middle of `box`.
-fn Press.begin(self, tab: BrowserTab, box: BoundingBox) {
-  (x, y) = in_picture(tab, box)
-  match self {
-    :space | :enter => tab.key_down(@name)
-    :mouse => {
-      tab.point_at(css("#scene"), x, y)
-      tab.pointer_down()
-    }
-    :finger => tab.finger_down(css("#scene"), x, y)
-  }
-}
-
-fn Press.end(self, tab: BrowserTab) {
-  match self {
-    :space | :enter => {
-      for _ in 0..2 { tab.key_repeat(@name) }
-      tab.key_up(@name)
-    }
-    :mouse => tab.pointer_up()
-    :finger => tab.finger_up()
-  }
-}
-
-// Plays to just before the outcome appears, or to where a press would bring the briefing back.
-fn come_to_card(tab: BrowserTab, card: Str) {
-  tab.press("r")
-  if card == ".briefing" {
-    tab.click("Show me")
-    wait(19s)
-  } else {
-    stamp(tab)
-    wait(1800ms)
-  }
-
-  expect tab.count(css(".overlay-card")) == 0
-}
-
 test "no press that began before a card appeared can work any of its buttons" {
   set_time_limit(300s)
-  (press, card) = (each(Press.all), each(".briefing", ".outcome"))
+  press = each(Press.all)
+  (before, card) = each((Screen.show_climbing, Screen.briefing), (Screen.just_woken, Screen.loss))
   tab = open_game()
-  if card == ".outcome" { stamp(tab) }
-  wait(3s)
-  for button in tab.bounding_boxes(css("{card} button")) {
-    come_to_card(tab, card)
-    press.begin(tab, button)
+  card.reach(tab)
+  for box in tab.bounding_boxes(css("{card.sign} button")) {
+    before.reach(tab)
+    press.begin(tab, css("#scene"), middle_of(box))
     wait(400ms)
-    expect tab.count(css(card)) == 1
+    expect tab.count(css(card.sign)) == 1
     press.end(tab)
     wait(400ms)
-    expect tab.count(css(card)) == 1
+    expect tab.count(css(card.sign)) == 1
   }
 }
 
@@ -125,12 +83,7 @@ fn Fidget.perform(self, tab: BrowserTab) {
     :click(part) => tab.click(css(part))
     :tap(part) => tab.tap(css(part))
     :right_click(part) => tab.right_click(css(part))
-    :slide_off_step => {
-      tab.hover(css("#step"))
-      tab.pointer_down()
-      tab.hover(css("#trace"))
-      tab.pointer_up()
-    }
+    :slide_off_step => slide_off(tab, css("#step"))
     :help(closing_key) => {
       tab.click("How to play")
       tab.press(closing_key)
@@ -141,8 +94,7 @@ fn Fidget.perform(self, tab: BrowserTab) {
 test "whatever the pointer has done, a fresh key works the first button and a held one doesn't" {
   set_time_limit(300s)
   key = each("space", "enter")
-  tab = open_game()
-  tab.set_frame_rate(1)
+  tab = open_game(frame_rate: 1)
   tab.click("Night 3")
   for fidget in fidgets() {
     // A key that's down already can't close the help.
@@ -168,11 +120,9 @@ test "whatever the pointer has done, a fresh key works the first button and a he
 
 test "after Show me, a fresh key plays the same night wherever the focus has been" {
   set_time_limit(300s)
-  tab = open_game()
-  tab.set_frame_rate(1)
+  tab = open_game(frame_rate: 1)
   for fidget in [Fidget.click("h1"), :click("[aria-label=Sound]"), :help("escape")] {
-    tab.click("Show me")
-    wait(23s)
+    Screen.end_of_show.reach(tab)
     fidget.perform(tab)
     expect tab.is_visible("Let me try")
     tab.press("enter")
@@ -183,8 +133,7 @@ test "after Show me, a fresh key plays the same night wherever the focus has bee
 test "while the outcome shows, each button that Tab reaches keeps its own keys" {
   set_time_limit(300s)
   key = each("space", "enter")
-  tab = open_game()
-  tab.set_frame_rate(1)
+  tab = open_game(frame_rate: 1)
 
   // From Try again: how many times to press Tab, or Shift and Tab, and what then shows.
   for (tabs, shown) in [
@@ -195,9 +144,7 @@ test "while the outcome shows, each button that Tab reaches keeps its own keys" 
     (-4, css(".briefing h2", text: "The Hoard")),
     (-5, css(".briefing h2", text: "Night 5 The Bottled Moon")),
   ] {
-    tab.click("Night 1")
-    stamp(tab)
-    wait(3s)
+    Screen.loss.reach(tab)
     for _ in 0..tabs.abs() {
       tab.press(if tabs > 0 { "tab" } else { "shift+tab" })
     }
@@ -223,15 +170,10 @@ test "a key that's still held from a step doesn't close the help" {
 
 test "a one-star escape shows one solid star and two outlines, and an unplayed night three outlines" {
   set_time_limit(120s)
-  tab = open_game()
-  tab.set_frame_rate(1)
-  for _ in 0..20 {
-    tab.press("space")
-    wait(1830ms)
-  }
-
-  wait(2s)
+  tab = open_game(frame_rate: 1)
+  press_steadily(tab, 20, 1830ms)
+  wait(3830ms)
   expect outcome(tab)[1] == "There and back in 34.77 s, and his stirring peaked at 87%."
   expect tab.texts(css(".goals b")) == ["★", "☆", "☆"]
-  expect tab.texts(css(".night:not(.hoard) small")) == ["★☆☆", "☆☆☆", "☆☆☆", "☆☆☆", "☆☆☆"]
+  expect night_stars(tab) == ["★☆☆", "☆☆☆", "☆☆☆", "☆☆☆", "☆☆☆"]
 }

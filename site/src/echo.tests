@@ -1,50 +1,25 @@
 // The second half of a double click on a button of a card or of the help.
 import test_tabs { BrowserTab, css, open_blank_tab, wait }
-import ./playing { briefing, button, gauges, open_game, outcome, progress, stamp, steal_spoon }
+import ./playing { briefing, button, gauges, open_game, outcome, progress, steal_spoon }
+import ./pointing { Place, Press, middle, pointers }
+import ./screens { Screen }
 
 with test_tabs
 
-// A point in the window, in whole pixels.
-data Spot { x: F64, y: F64 }
-
-fn middle(tab: BrowserTab, target: Str) -> Spot {
-  box = tab.bounding_box(target)
-  Spot { x: (box.x + box.width / 2.0).round(), y: (box.y + box.height / 2.0).round() }
-}
-
-type Pointer = mouse | finger
-
-// Clicks or taps whatever is at the spot.
-fn Pointer.click(self, tab: BrowserTab, spot: Spot, held_for: Duration = 0s) {
-  layer = css(if tab.count(css(".help")) == 1 { ".help" } else { "main" })
-  corner = tab.bounding_box(layer)
-  (x, y) = (spot.x - corner.x, spot.y - corner.y)
-  if self == :mouse {
-    tab.point_at(layer, x, y)
-    tab.pointer_down()
-  } else {
-    tab.finger_down(layer, x, y)
-  }
-
-  wait(held_for)
-  if self == :mouse { tab.pointer_up() } else { tab.finger_up() }
-}
-
-// Clicks Show me, and gives the spot.
-fn show_me(tab: BrowserTab) -> Spot {
+// Clicks Show me, and gives the place.
+fn click_show_me(tab: BrowserTab) -> Place {
   tab.resize(1200, 760)
-  spot = middle(tab, "Show me")
-  Pointer.mouse.click(tab, spot)
-  spot
+  place = middle(tab, "Show me")
+  Press.mouse.click(tab, place)
+  place
 }
 
 test "a double click on Show me shows the whole night" {
   set_time_limit(120s)
-  tab = open_game()
-  tab.set_frame_rate(1)
-  spot = show_me(tab)
+  tab = open_game(frame_rate: 1)
+  place = click_show_me(tab)
   wait(100ms)
-  Pointer.mouse.click(tab, spot)
+  Press.mouse.click(tab, place)
   wait(3900ms)
   expect button(tab) == "Take over: 4 of 20"
   wait(19s)
@@ -54,10 +29,10 @@ test "a double click on Show me shows the whole night" {
 test "a later click takes over from Show me, and so does a key at once" {
   set_time_limit(120s)
   tab = open_game()
-  spot = show_me(tab)
+  place = click_show_me(tab)
   if each(true, false) {
     wait(600ms)
-    Pointer.mouse.click(tab, spot)
+    Press.mouse.click(tab, place)
   } else {
     wait(100ms)
     tab.press("space")
@@ -75,54 +50,25 @@ test "a double tap on Next night leaves the briefing, and one on the picture is 
   tab.visit("/")
   tab.set_frame_rate(5)
   steal_spoon(tab, 1400ms)
-  spot = middle(tab, "Next night")
-  Pointer.finger.click(tab, spot)
+  place = middle(tab, "Next night")
+  Press.finger.click(tab, place)
   wait(150ms)
-  Pointer.finger.click(tab, spot)
+  Press.finger.click(tab, place)
   wait(3s)
   expect briefing(tab) == "Night 2 The Golden Egg" and progress(tab) == "0 of 24"
   expect gauges(tab)[1] == "Candle 45 s"
-  Pointer.finger.click(tab, spot)
+  Press.finger.click(tab, place)
   wait(150ms)
-  Pointer.finger.click(tab, spot)
+  Press.finger.click(tab, place)
   expect progress(tab) == "2 of 24"
-}
-
-type Card = briefing | loss | win | end_of_show | help
-
-fn Card.reach(self, tab: BrowserTab) {
-  wait(1s)
-  tab.press_in("Night 1", "enter")
-  match self {
-    :briefing => {}
-    :loss => {
-      stamp(tab)
-      wait(3s)
-    }
-    :win => {
-      for _ in 0..20 {
-        tab.press("space")
-        wait(500ms)
-      }
-
-      wait(3s)
-      expect tab.is_visible("Next night")
-    }
-    :end_of_show => {
-      tab.press_in("Show me", "enter")
-      wait(23s)
-    }
-    :help => tab.press_in("How to play", "enter")
-  }
 }
 
 test "on any card and in the help, a double click on any button does what one click does" {
   set_time_limit(300s)
-  card = each(Card.all)
-  (pointer, width, height) = each((Pointer.mouse, 900, 600), (Pointer.finger, 480, 320))
-  tab = open_game()
+  card = each(Screen.briefing, Screen.loss, Screen.win, Screen.end_of_show, Screen.help)
+  (pointer, width, height) = each((Press.mouse, 900, 600), (Press.finger, 480, 320))
+  tab = open_game(frame_rate: 1)
   tab.resize(width, height)
-  tab.set_frame_rate(1)
   card.reach(tab)
   buttons = if card == :help { ".help button" } else { ".overlay-card button" }
   labels = tab.texts(css(buttons))
@@ -132,9 +78,9 @@ test "on any card and in the help, a double click on any button does what one cl
     var results: List<Text> = []
     for clicks in [1, 2] {
       card.reach(tab)
-      spot = middle(tab, label)
+      place = middle(tab, label)
       for click in 0..2 {
-        if click < clicks { pointer.click(tab, spot) }
+        if click < clicks { pointer.click(tab, place) }
         wait(200ms)
       }
 
@@ -149,7 +95,7 @@ test "on any card and in the help, a double click on any button does what one cl
 
 test "a click is held back only within 0.5 s and 30 pixels of the one that worked the button" {
   set_time_limit(180s)
-  pointer = each(Pointer.all)
+  pointer = each(pointers)
   tab = open_game()
   tab.resize(900, 600)
   for (delay, across, down, counts) in [
@@ -161,13 +107,13 @@ test "a click is held back only within 0.5 s and 30 pixels of the one that worke
     (100ms, 22.0, 22.0, true),
     (100ms, 0.0, -31.0, true),
   ] {
-    Card.briefing.reach(tab)
-    spot = middle(tab, "Show me")
+    Screen.briefing.reach(tab)
+    place = middle(tab, "Show me")
 
     // The time runs from when the button worked, which is as the pointer lifts.
-    pointer.click(tab, spot, held_for: 200ms)
+    pointer.click(tab, place, held_for: 200ms)
     wait(delay)
-    pointer.click(tab, Spot { x: spot.x + across, y: spot.y + down })
+    pointer.click(tab, Place { x: place.x + across, y: place.y + down })
     expect (delay, across, down, button(tab) == "Step: 2 of 20") == (delay, across, down, counts)
   }
 }
@@ -175,29 +121,29 @@ test "a click is held back only within 0.5 s and 30 pixels of the one that worke
 test "a click that's held back doesn't hold back the next, and a key holds back none" {
   set_time_limit(120s)
   tab = open_game()
-  spot = show_me(tab)
+  place = click_show_me(tab)
   for _ in 0..2 {
     wait(300ms)
-    Pointer.mouse.click(tab, spot)
+    Press.mouse.click(tab, place)
   }
 
   expect button(tab) == "Step: 2 of 20"
   tab.press("r")
   tab.press_in("Show me", "enter")
   wait(100ms)
-  Pointer.mouse.click(tab, spot)
+  Press.mouse.click(tab, place)
   expect button(tab) == "Step: 2 of 20"
 }
 
 test "a second click works no button that has come under it, however long it's held" {
   set_time_limit(120s)
-  pointer = each(Pointer.all)
+  pointer = each(pointers)
   tab = open_game()
-  spot = middle(tab, "Show me")
-  pointer.click(tab, spot)
+  place = middle(tab, "Show me")
+  pointer.click(tab, place)
   tab.press("r")
   wait(400ms)
-  pointer.click(tab, spot, held_for: 200ms)
+  pointer.click(tab, place, held_for: 200ms)
   expect briefing(tab) == "Night 1 The Silver Spoon" and button(tab) == "Step: 0 of 20"
   tab.press_in("Show me", "enter")
   expect button(tab) == "Take over: 0 of 20"
@@ -206,8 +152,8 @@ test "a second click works no button that has come under it, however long it's h
 test "a click that was held back has no bearing on a later one in the help" {
   set_time_limit(120s)
   tab = open_game()
-  spot = show_me(tab)
-  Pointer.mouse.click(tab, spot)
+  place = click_show_me(tab)
+  Press.mouse.click(tab, place)
   tab.press_in("How to play", "enter")
   wait(1s)
   tab.click("Got it")

@@ -1,24 +1,16 @@
 // What Space and Enter do after a click that works nothing.
-import test_tabs { BoundingBox, BrowserTab, css, wait }
-import ./playing {
-  Twins, advice, briefing, button, gauges, open_game, progress, stamp, steal_spoon,
-}
+import test_tabs { BrowserTab, css }
+import ./playing { Twins, advice, briefing, button, gauges, open_game, progress, steal_spoon }
+import ./pointing { middle_of, point_at, slide_off, slide_to, top_layer }
+import ./screens { Screen }
 
 with test_tabs
 
-fn slide_off(tab: BrowserTab, target: Str) {
-  tab.hover(target)
-  tab.pointer_down()
-  tab.hover(css("#trace"))
-  tab.pointer_up()
-}
-
 test "after a click on the top bar is called off, a key at the rope begins the next trip" {
   set_time_limit(300s)
-  var twins = Twins.hoard(open_game())
+  var twins = Twins.hoard(open_game(frame_rate: 1))
   tab = twins.tab
   tab.resize(1200, 760)
-  tab.set_frame_rate(1)
   twins.play_to(44)
   expect button(tab) == "Step: 24 of 24" and gauges(tab)[2] == "Gold 30"
   for target in ["Night 3", "Sound", "How to play", "Start over"] {
@@ -51,54 +43,29 @@ test "a slide off a card's button doesn't give it Space, but Tab does" {
   expect briefing(tab) == "Night 3 The Fat Purse" and progress(tab) == "0 of 28"
 }
 
-type Screen = briefing | on_foot | rope | outcome | help
-
-// Stamping takes no time, so each of these is quick to reach.
-fn Screen.reach(self, tab: BrowserTab) {
-  tab.click("The Hoard")
-  match self {
-    :briefing => {}
-    :on_foot => tab.press("space")
-    :rope => for _ in 0..20 { tab.press("space") }
-    :outcome => {
-      stamp(tab)
-      wait(3s)
-    }
-    :help => tab.click("How to play")
-  }
-}
-
-fn point_at_middle(tab: BrowserTab, layer: Str, box: BoundingBox) {
-  corner = tab.bounding_box(layer)
-  tab.point_at(layer, box.x + box.width / 2.0 - corner.x, box.y + box.height / 2.0 - corner.y)
-}
-
 // Every click that works nothing, on whatever the screen has. `check` is called after each.
 fn click_idly(tab: BrowserTab, screen: Screen, check: fn(Str)) {
   (buttons, words, pictures) = match screen {
     :help => (".help button", ".help :is(h2, svg)", ".help ul")
-    :outcome => ("button", "h1, .outcome h2, #step, canvas", "#scene")
+    :loss => ("button", "h1, .outcome h2, #step, canvas", "#scene")
     else => ("button:not(#step)", "h1, #advice, #trace", "#scene, #step, .briefing h2")
   }
 
-  layer = css(if screen == :help { ".help" } else { "main" })
-  resting_place = tab.bounding_box(css(if screen == :help { ".help h2" } else { "h1" }))
+  layer = top_layer(tab)
   for box in tab.bounding_boxes(css(buttons)) {
-    point_at_middle(tab, layer, box)
-    tab.pointer_down()
-    point_at_middle(tab, layer, resting_place)
-    tab.pointer_up()
+    point_at(tab, layer, middle_of(box))
+    slide_to(tab, css(if screen == :help { ".help h2" } else { "h1" }))
     check("a slide off {box.x}, {box.y}")
   }
 
   for box in tab.bounding_boxes(css("{buttons}, {pictures}")) {
-    point_at_middle(tab, layer, box)
+    point_at(tab, layer, middle_of(box))
     tab.right_click(layer)
     check("a right click at {box.x}, {box.y}")
   }
 
   for box in tab.bounding_boxes(css(words)) {
-    point_at_middle(tab, layer, box)
+    point_at(tab, layer, middle_of(box))
     tab.double_click(layer)
     check("a double click at {box.x}, {box.y}")
   }
@@ -108,13 +75,13 @@ fn focused_button(tab: BrowserTab) -> List<Text> { tab.texts(css("button:focus")
 
 test "on any screen, after any click that works nothing, a key does what it would have done" {
   set_time_limit(300s)
-  (screen, (key, uses_tab)) = (each(Screen.all), each(("space", false), ("enter", true)))
-  tab = open_game()
+  screen = each(Screen.briefing, Screen.on_foot, Screen.rope, Screen.loss, Screen.help)
+  (key, uses_tab) = each(("space", false), ("enter", true))
+  tab = open_game(frame_rate: 1)
   tab.resize(800, 600)
-  tab.set_frame_rate(1)
   var results: List<Text> = []
   for is_fidgety in [false, true] {
-    screen.reach(tab)
+    screen.reach(tab, in_hoard: true)
     if uses_tab and screen != :help { tab.focus("Night 3") }
     (shown, focused) = (tab.screen(), focused_button(tab))
     if is_fidgety {

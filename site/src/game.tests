@@ -1,19 +1,12 @@
 import random
-import test_tabs { BrowserTab, css, open_blank_tab, wait }
+import test_tabs { BrowserTab, css, wait }
 import ./clock { Frames }
 import ./playing {
-  Twins, advice, briefing, night_stars, open_game, outcome, progress, stamp, steal_spoon,
+  Twins, advice, briefing, climb_to_card, night_stars, open_game, open_with, outcome,
+  press_steadily, progress, stamp, steal_spoon,
 }
 
 with test_tabs
-
-fn open_with(saved: Str) -> BrowserTab {
-  tab = open_blank_tab()
-  tab.store(:local, "stars", saved)
-  tab.visit("/")
-  tab.set_frame_rate(5)
-  tab
-}
 
 test "a slow escape earns two stars, which are still there after a reload" {
   set_time_limit(120s)
@@ -53,13 +46,13 @@ test "stars that another tab earns during a heist are kept, even if they're bett
 }
 
 test "a record that can't be read counts as no stars" {
-  tab = open_with(each("nonsense", `{"best":{"spoon":7}}`))
+  tab = open_with("stars", each("nonsense", `{"best":{"spoon":7}}`))
   expect tab.attribute("Night 1", "title") == some("The Silver Spoon, 0 of 3 stars")
   expect tab.texts(css(".briefing h2")) == ["Night 1 The Silver Spoon"]
 }
 
 test "someone who has won every night starts at the first, with all their stars" {
-  tab = open_with(`{"best":{"spoon":3,"egg":1,"purse":2,"harp":1,"moon":2}}`)
+  tab = open_with("stars", `{"best":{"spoon":3,"egg":1,"purse":2,"harp":1,"moon":2}}`)
   expect tab.texts(css(".briefing h2")) == ["Night 1 The Silver Spoon"]
   expect tab.attribute("Night 5", "title") == some("The Bottled Moon, 2 of 3 stars")
 }
@@ -148,8 +141,7 @@ test "a press takes over where Show me has got to by then, though no frame has c
 
 test "a screen that stalls between two steps doesn't spoil their timing" {
   set_time_limit(120s)
-  tab = open_game()
-  tab.set_frame_rate(1)
+  tab = open_game(frame_rate: 1)
   tab.press("space")
   wait(750ms)
   tab.press("space")
@@ -217,12 +209,11 @@ test "a gap of over two seconds with no frame counts as no time" with Frames = N
 
 test "the last night's card has no next night, so Space plays it again" {
   set_time_limit(180s)
-  var twins = Twins(:moon)
+  var twins = Twins(:moon, frame_rate: 1)
   tab = twins.tab
   tab.resize(1200, 760)
-  tab.set_frame_rate(1)
   twins.play_to(30)
-  twins.pass(3400)
+  twins.pass(climb_to_card)
   expect outcome(tab)
     == ["The Bottled Moon is yours", "There and back in 26.66 s, and his stirring peaked at 18%."]
   expect tab.texts(css(".goals b")) == ["★", "★", "★"]
@@ -233,17 +224,12 @@ test "the last night's card has no next night, so Space plays it again" {
 
 test "a worse escape shows its own stars, and leaves the night's best as it was" {
   set_time_limit(180s)
-  tab = open_game()
+  tab = open_game(frame_rate: 1)
   tab.resize(1200, 760)
-  tab.set_frame_rate(1)
   steal_spoon(tab, 1400ms)
   tab.click("Try again")
-  for _ in 0..20 {
-    tab.press("space")
-    wait(1830ms)
-  }
-
-  wait(2s)
+  press_steadily(tab, 20, 1830ms)
+  wait(3830ms)
   expect tab.texts(css(".goals b")) == ["★", "☆", "☆"] and night_stars(tab)[0] == "★★★"
   tab.reload()
   expect night_stars(tab)[0] == "★★★" and briefing(tab) == "Night 2 The Golden Egg"
@@ -251,16 +237,15 @@ test "a worse escape shows its own stars, and leaves the night's best as it was"
 
 test "the climb waits for the help, and its stars come only once she's away" {
   set_time_limit(180s)
-  var twins = Twins(:spoon)
+  var twins = Twins(:spoon, frame_rate: 1)
   tab = twins.tab
   tab.resize(1200, 760)
-  tab.set_frame_rate(1)
   twins.play_to(20)
   tab.click("How to play")
   wait(5s)
   expect advice(tab) == "Up the rope! Hold your breath…" and night_stars(tab)[0] == "☆☆☆"
   tab.press("escape")
-  twins.pass(3400)
+  twins.pass(climb_to_card)
   expect outcome(tab)[1].starts_with("There and back in 18.48 s")
   expect tab.texts(css(".goals b")) == ["★", "★", "★"]
   tab.press("space")
@@ -269,9 +254,8 @@ test "the climb waits for the help, and its stars come only once she's away" {
 
 test "Show me on the card of a loss plays that night, and earns no stars" {
   set_time_limit(180s)
-  tab = open_game()
+  tab = open_game(frame_rate: 1)
   tab.resize(1200, 760)
-  tab.set_frame_rate(1)
   tab.click("Night 3")
   stamp(tab)
   wait(3s)
@@ -286,9 +270,8 @@ test "Show me on the card of a loss plays that night, and earns no stars" {
 
 test "choosing another night stops Show me, and that night is the player's own" {
   set_time_limit(180s)
-  tab = open_game()
+  tab = open_game(frame_rate: 1)
   tab.resize(1200, 760)
-  tab.set_frame_rate(1)
   tab.click("Show me")
   wait(4s)
   tab.click("Night 2")
@@ -296,7 +279,7 @@ test "choosing another night stops Show me, and that night is the player's own" 
   expect briefing(tab) == "Night 2 The Golden Egg" and progress(tab) == "0 of 24"
   var twins = Twins { tab, heist: Heist(:night(:egg)) }
   twins.play_to(24)
-  twins.pass(3400)
+  twins.pass(climb_to_card)
   expect outcome(tab)[1] == "There and back in 19.34 s, and his stirring peaked at 12%."
   tab.reload()
   expect night_stars(tab)[..2] == ["☆☆☆", "★★★"] and briefing(tab) == "Night 1 The Silver Spoon"

@@ -1,26 +1,13 @@
 // What the Hoard's endings say, and what they leave in the browser.
-import test_tabs { BrowserTab, css, open_blank_tab, open_tab, wait }
-import ./playing { Twins, briefing, night_stars, open_game, outcome, progress }
+import test_tabs { BrowserTab, css, open_tab, wait }
+import ./playing {
+  Twins, briefing, climb_to_card, night_stars, open_game, open_with, outcome, press_steadily,
+  progress, wait_out_climb,
+}
 
 with test_tabs
 
-// The climb, and then the wait for the card.
-const until_card = 3400ms
-
 const nothing_won = "No best haul yet. Total: 0 gold."
-
-fn slow_tab() -> BrowserTab {
-  tab = open_game()
-  tab.set_frame_rate(1)
-  tab
-}
-
-// Plays the Hoard afresh in this tab, up to this step.
-fn play(tab: BrowserTab, steps: Int, rest: Int = 1400) -> Twins {
-  var twins = Twins.hoard(tab)
-  twins.play_to(steps, rest: rest)
-  twins
-}
 
 // What the briefing says has been won, after a reload.
 fn winnings(tab: BrowserTab) -> Text {
@@ -31,11 +18,11 @@ fn winnings(tab: BrowserTab) -> Text {
 
 test "each escape adds its gold, and only more treasures or less time make a new best" {
   set_time_limit(600s)
-  tab = slow_tab()
-  _ = play(tab, 20)
+  tab = open_game(frame_rate: 1)
+  _ = Twins.hoard(tab, steps: 20)
   wait(1s)
   tab.press("c")
-  wait(until_card)
+  wait_out_climb()
   expect outcome(tab) == [
     "Away with 1 treasure",
     "10 gold in 18.48 s, and his stirring peaked at 6%.",
@@ -52,11 +39,11 @@ test "each escape adds its gold, and only more treasures or less time make a new
     (1400, "39.22 s, and his stirring peaked at 11%", "Your total is now 70 gold."),
     (1000, "31.62 s, and his stirring peaked at 17%", "A new best! Your total is now 100 gold."),
   ] {
-    var twins = play(tab, 21, rest: rest)
+    var twins = Twins.hoard(tab, steps: 21, rest: rest)
     expect progress(tab) == "1 of 24"
     twins.play_to(44, rest: rest)
     tab.tap("Climb")
-    wait(until_card)
+    wait_out_climb()
     expect outcome(tab) == ["Away with 2 treasures", "30 gold in {summary}.", receipt]
   }
 
@@ -67,9 +54,9 @@ test "each escape adds its gold, and only more treasures or less time make a new
 
 test "all five trips end in a climb that nobody asked for, and 150 gold" {
   set_time_limit(400s)
-  tab = play(slow_tab(), 132).tab
+  tab = Twins.hoard(open_game(frame_rate: 1), steps: 132).tab
   expect progress(tab) == "30 of 30" and not tab.is_visible("Climb")
-  wait(until_card)
+  wait_out_climb()
   expect outcome(tab) == [
     "Away with 5 treasures",
     "150 gold in 116.82 s, and his stirring peaked at 67%.",
@@ -79,8 +66,8 @@ test "all five trips end in a climb that nobody asked for, and 150 gold" {
 
 test "a thief who waits out the candle at the rope keeps her gold, and keeps it only once" {
   set_time_limit(300s)
-  tab = play(slow_tab(), 20).tab
-  wait(35_060ms + until_card)
+  tab = Twins.hoard(open_game(frame_rate: 1), steps: 20).tab
+  wait(Duration.from_ms(35_060 + climb_to_card))
   expect outcome(tab)[1] == "10 gold in 18.48 s, and his stirring peaked at 6%."
   tab.press("c")
   tab.click(css("#scene"))
@@ -91,7 +78,7 @@ test "a thief who waits out the candle at the rope keeps her gold, and keeps it 
 test "if he wakes or the candle ends the night, she drops her gold" {
   set_time_limit(300s)
   (pause, headline) = each((0, "He's awake!"), (750, "The candle went out"))
-  var twins = play(slow_tab(), 19)
+  var twins = Twins.hoard(open_game(frame_rate: 1), steps: 19)
   twins.pass(pause)
   twins.step()
   if pause > 0 {
@@ -109,7 +96,7 @@ test "if he wakes or the candle ends the night, she drops her gold" {
 
 test "starting over or leaving during the climb adds nothing" {
   set_time_limit(300s)
-  tab = play(slow_tab(), 20).tab
+  tab = Twins.hoard(open_game(frame_rate: 1), steps: 20).tab
   tab.press("c")
   wait(1s)
   match each(0..3) {
@@ -118,14 +105,14 @@ test "starting over or leaving during the climb adds nothing" {
     else => tab.reload()
   }
 
-  wait(until_card)
+  wait_out_climb()
   expect winnings(tab) == nothing_won
 }
 
 test "two tabs that are played at once both add their gold, and a tie is no new best" {
   set_time_limit(300s)
-  var first = Twins.hoard(slow_tab())
-  var second = Twins.hoard(slow_tab())
+  var first = Twins.hoard(open_game(frame_rate: 1))
+  var second = Twins.hoard(open_game(frame_rate: 1))
   first.play_to(1)
   second.play_to(1)
   for _ in 1..20 {
@@ -136,7 +123,7 @@ test "two tabs that are played at once both add their gold, and a tie is no new 
   first.climb()
   wait(100ms)
   second.climb()
-  wait(until_card)
+  wait_out_climb()
   expect outcome(first.tab)[2] == "A new best! Your total is now 10 gold."
   expect outcome(second.tab)[2] == "Your total is now 20 gold."
   expect winnings(first.tab) == "Best: 1 treasure in 14.88 s. Total: 20 gold."
@@ -144,10 +131,10 @@ test "two tabs that are played at once both add their gold, and a tie is no new 
 
 test "gold and a better haul that another tab saved unheard are kept" {
   set_time_limit(300s)
-  tab = play(slow_tab(), 20).tab
+  tab = Twins.hoard(open_game(frame_rate: 1), steps: 20).tab
   tab.store(:local, "hoard", `{"total":60,"best":{"treasures":3,"time":70000}}`, is_heard: false)
   tab.press("c")
-  wait(until_card)
+  wait_out_climb()
   expect outcome(tab)[2] == "Your total is now 70 gold."
   expect winnings(tab) == "Best: 3 treasures in 70.00 s. Total: 70 gold."
 }
@@ -165,10 +152,7 @@ test "winnings that can't be read count as none" {
 test "stars from before the Hoard still open, and its Show me makes two trips and saves nothing" {
   set_time_limit(300s)
   stars = `{"best":{"spoon":3}}`
-  tab = open_blank_tab()
-  tab.store(:local, "stars", stars)
-  tab.visit("/")
-  tab.set_frame_rate(1)
+  tab = open_with("stars", stars, frame_rate: 1)
   expect tab.attribute("Night 1", "title") == some("The Silver Spoon, 3 of 3 stars")
   tab.click("The Hoard")
   expect tab.texts(css(".winnings, .hoard small")) == ["0 of 5", nothing_won]
@@ -180,7 +164,7 @@ test "stars from before the Hoard still open, and its Show me makes two trips an
   expect progress(tab) == "20 of 20" and tab.count(css("#climb")) == 0
   wait(21s)
   expect progress(tab) == "24 of 24" and tab.has_text(css("#advice"), "Up the rope!")
-  wait(until_card)
+  wait_out_climb()
   expect outcome(tab)[0] == "That's how it's done" and tab.has_text(css("#advice"), "She's away")
   tab.click("Let me try")
   expect tab.texts(css(".briefing :is(h2, .winnings)")) == ["The Hoard", nothing_won]
@@ -189,11 +173,11 @@ test "stars from before the Hoard still open, and its Show me makes two trips an
 
 test "three trips save 60 gold and no stars, and the page still opens on the first night" {
   set_time_limit(300s)
-  tab = slow_tab()
+  tab = open_game(frame_rate: 1)
   tab.resize(1200, 760)
-  _ = play(tab, 72)
+  _ = Twins.hoard(tab, steps: 72)
   tab.press("c")
-  wait(until_card)
+  wait_out_climb()
   expect outcome(tab) == [
     "Away with 3 treasures",
     "60 gold in 65.20 s, and his stirring peaked at 18%.",
@@ -211,15 +195,11 @@ test "a steady beat that loses the first night can get away with the Hoard's fir
     (310ms, "10 gold in 5.89 s, and his stirring peaked at 93%."),
     (2490ms, "10 gold in 47.31 s, and his stirring peaked at 32%."),
   )
-  tab = slow_tab()
+  tab = open_game(frame_rate: 1)
   tab.resize(1200, 760)
   tab.click("The Hoard")
-  for press in 0..20 {
-    if press > 0 { wait(beat) }
-    tab.press("space")
-  }
-
+  press_steadily(tab, 20, beat)
   tab.press("c")
-  wait(until_card)
+  wait_out_climb()
   expect outcome(tab)[1] == summary
 }

@@ -261,7 +261,7 @@ test "the captions are whole in small windows, out and back, and shorter only wh
     (1, "The latest tremors, and their sum in bold", "The latest tremors"),
     (10, "Every tremor of the {stretch}, and their sum in bold", "Every tremor"),
   ] {
-    for _ in 0..presses { tab.press("space") }
+    stamp(tab, steps: presses)
     for (width, height, trace, meter) in [
       (320, 460, full, "Head motion"),
       (640, 280, short, "Motion at his head"),
@@ -277,8 +277,7 @@ test "the captions are whole in small windows, out and back, and shorter only wh
 
 test "on a small phone that's lying down, the words are whole and the trace is the wider panel" {
   set_time_limit(120s)
-  tab = open_game()
-  tab.set_frame_rate(1)
+  tab = open_game(frame_rate: 1)
   tab.click(each("Night 1", "The Hoard"))
   tab.click("Show me")
   for time in [4s, 8s] {

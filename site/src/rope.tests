@@ -1,6 +1,8 @@
 // The choice at the rope, on the page.
-import test_tabs { BrowserTab, css, wait }
-import ./playing { Twins, advice, gauges, open_game, progress }
+import test_tabs { css, wait }
+import ./playing { Twins, advice, gauges, has_focus, open_game, progress, stamp }
+import ./pointing { middle, pointers, slide_off }
+import ./screens { Screen }
 
 with test_tabs
 
@@ -38,20 +40,11 @@ test "C does nothing on the way, and at the rope starts a two-second climb that 
   expect advice(tab) == "She's away, and he's still snoring."
 }
 
-// Stamps through the first trip in no time, so that nothing has reached his head yet.
-fn rush_to_rope(tab: BrowserTab) {
-  tab.click("The Hoard")
-  for _ in 0..20 { tab.press("space") }
-  expect tab.is_visible("Climb")
-}
-
-fn has_focus(tab: BrowserTab) -> Bool { tab.count(css("main:focus-within")) == 1 }
-
 test "no way of climbing is a step, and each leaves the page with the focus" {
   set_time_limit(120s)
   tab = open_game()
   for way in ["c", "shift+c", "click", "double click", "tap", "space", "enter"] {
-    rush_to_rope(tab)
+    Screen.rope.reach(tab)
     match way {
       "click" => tab.click("Climb")
       "double click" => tab.double_click("Climb")
@@ -68,11 +61,8 @@ test "any press at the rope begins the next trip, even after a pointer has slid 
   set_time_limit(120s)
   tab = open_game()
   for way in ["space", "enter", "Step", "picture"] {
-    rush_to_rope(tab)
-    tab.hover("Climb")
-    tab.pointer_down()
-    tab.hover(css("#trace"))
-    tab.pointer_up()
+    Screen.rope.reach(tab)
+    slide_off(tab, "Climb")
     match way {
       "Step" => tab.tap("Step")
       "picture" => tab.tap(css("#scene"))
@@ -88,38 +78,29 @@ test "any press at the rope begins the next trip, even after a pointer has slid 
 test "a press that began before Climb appeared doesn't climb" {
   set_time_limit(120s)
   tab = open_game()
-  rush_to_rope(tab)
-  (button, picture) = (tab.bounding_box("Climb"), tab.bounding_box(css("#scene")))
-  (x, y) = (button.x + 20.0 - picture.x, button.y + 15.0 - picture.y)
-  for way in ["finger", "mouse", "c"] {
+  Screen.rope.reach(tab)
+  place = middle(tab, "Climb")
+  for pointer in pointers {
     tab.press("r")
-    for _ in 0..19 { tab.press("space") }
-    match way {
-      "finger" => {
-        tab.finger_down(css("#scene"), x, y)
-        tab.finger_up()
-      }
-      "mouse" => {
-        tab.point_at(css("#scene"), x, y)
-        tab.pointer_down()
-        tab.pointer_up()
-      }
-      else => {
-        tab.key_down("c")
-        tab.tap("Step")
-        tab.key_repeat("c")
-        tab.key_up("c")
-      }
-    }
-
-    expect (way, tab.is_visible("Climb")) == (way, true)
+    stamp(tab, steps: 19)
+    pointer.begin(tab, css("#scene"), place)
+    pointer.end(tab)
+    expect (pointer, tab.is_visible("Climb")) == (pointer, true)
   }
+
+  tab.press("r")
+  stamp(tab, steps: 19)
+  tab.key_down("c")
+  tab.tap("Step")
+  tab.key_repeat("c")
+  tab.key_up("c")
+  expect tab.is_visible("Climb")
 }
 
 test "the candle and C wait while the help is open" {
   set_time_limit(120s)
   tab = open_game()
-  rush_to_rope(tab)
+  Screen.rope.reach(tab)
   tab.click("How to play")
   tab.press("c")
   wait(3s)
@@ -130,6 +111,6 @@ test "the candle and C wait while the help is open" {
 test "a night of the five has no Climb and no gold" {
   set_time_limit(120s)
   tab = open_game()
-  for _ in 0..20 { tab.press("space") }
+  stamp(tab, steps: 20)
   expect advice(tab) == climbing and not tab.is_visible("Climb") and gauges(tab).size == 2
 }

@@ -1,15 +1,15 @@
 // Taking over from Show me.
 import random
-import test_tabs { BrowserTab, css, wait }
+import test_tabs { css, wait }
 import ./heist { Heist }
 import ./night { Night }
-import ./playing { Twins, advice, button, gauges, open_game, outcome, progress, steal_spoon }
+import ./playing {
+  Twins, advice, button, climb_to_card, end_to_card, gauges, open_game, outcome, progress,
+  steal_spoon,
+}
 import ./sleep { percent_awake }
 
 with test_tabs
-
-// The wait for the card, once a night is over.
-const until_card = 1400
 
 // Stands for ten seconds, and gives the most that he has stirred. The page tells that only after an
 // escape, so this reads the gauge at the moment when the rules have him at his worst.
@@ -31,7 +31,7 @@ fn peak_while_standing(edit twins: Twins) -> Int {
 
 // Touches nothing until the night ends, which has to be at just this time, and its card shows.
 fn stand_until_end(edit twins: Twins, time: Int) {
-  twins.pass(time - twins.heist.time + until_card - 10)
+  twins.pass(time - twins.heist.time + end_to_card - 10)
   expect outcome(twins.tab).is_empty()
   twins.pass(10)
 }
@@ -125,9 +125,8 @@ test "a press just as Show me's step is due takes its place, and one just after 
 test "on any night, at any moment, he stirs as if the player had made every step" {
   set_time_limit(300s)
   night = each(Night.all)
-  var rng = random.new(night.number()), twins = Twins(night)
+  var rng = random.new(night.number()), twins = Twins(night, frame_rate: 1)
   tab = twins.tab
-  tab.set_frame_rate(1)
   for _ in 0..4 {
     twins.watch(10 + 10 * rng.below(1800))
     for _ in 0..4 {
@@ -193,8 +192,7 @@ test "the Hoard can be taken over until the very tick in which Show me climbs" {
     (39_230ms, "Take over: 24 of 24", "Step: 1 of 28"),
     (39_240ms, "My turn: 24 of 24", "Step: 0 of 20"),
   )
-  tab = open_game()
-  tab.set_frame_rate(1)
+  tab = open_game(frame_rate: 1)
   tab.click("The Hoard")
   tab.click("Show me")
   wait(time)
@@ -210,7 +208,7 @@ test "a night that's taken over for its last step saves no stars, but the next t
   tab = twins.tab
   twins.watch(18_480)
   twins.step()
-  twins.pass(2000 + until_card)
+  twins.pass(climb_to_card)
   expect outcome(tab) == [
     "The Silver Spoon is yours",
     "There and back in 18.48 s, and his stirring peaked at 8%.",
@@ -227,9 +225,8 @@ test "a night that's taken over for its last step saves no stars, but the next t
 
 test "a Hoard that's taken over saves no gold, whether C, Climb or the candle starts the climb" {
   set_time_limit(300s)
-  var twins = Twins.hoard(open_game())
+  var twins = Twins.hoard(open_game(frame_rate: 1))
   tab = twins.tab
-  tab.set_frame_rate(1)
   twins.watch(18_480)
   twins.step()
   match each(0..3) {
@@ -238,7 +235,7 @@ test "a Hoard that's taken over saves no gold, whether C, Climb or the candle st
     else => twins.pass(35_060)
   }
 
-  twins.pass(2000 + until_card)
+  twins.pass(climb_to_card)
   expect outcome(tab) == [
     "Away with 1 treasure",
     "10 gold in 18.48 s, and his stirring peaked at 6%.",
@@ -274,8 +271,7 @@ test "the help explains taking over, and Show me waits for it to close" {
 
 test "Take over and My turn have room on both sides, on a large phone that's lying down" {
   set_time_limit(120s)
-  tab = open_game()
-  tab.set_frame_rate(1)
+  tab = open_game(frame_rate: 1)
   tab.click("Show me")
   for (time, label) in [(4s, "Take over"), (15s, "My turn")] {
     wait(time)

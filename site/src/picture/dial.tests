@@ -77,8 +77,7 @@ fn shows_any_dial(twins: Twins) -> Bool {
 
 test "the Hoard has a dial after every step until the 102nd, and none from then on" {
   set_time_limit(400s)
-  var twins = Twins.hoard(open_game())
-  twins.tab.set_frame_rate(1)
+  var twins = Twins.hoard(open_game(frame_rate: 1))
   for step in 1..=132 {
     twins.step_in_time(1400)
     twins.pass(200)

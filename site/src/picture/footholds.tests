@@ -1,7 +1,7 @@
 import test_tabs { BrowserTab, TestColor, css }
 import ../choice { Choice }
 import ../night { Night }
-import ../playing { Twins }
+import ../playing { Twins, stamp }
 import ./camera { Camera }
 
 test "each foothold lies on its own region, and clearly further along than the one before" {
@@ -61,9 +61,7 @@ test "the buttons are drawn larger and with holes, and no other foothold is" wit
   tab.resize(1280, 800, pixel_ratio: 2.0)
   for step in 0..heist.route.size {
     // The way back is faint until she has the loot. No time passes, so the cloth stays at rest.
-    if step * 2 == heist.route.size {
-      for _ in 0..step { tab.press("space") }
-    }
+    if step * 2 == heist.route.size { stamp(tab, steps: step) }
 
     expected = if buttons(night).has(step + 1) { (true, 4) } else { (false, 0) }
     expect (step + 1, look_of(tab, spot_of(heist.route, step).at_rest())) == (step + 1, expected)

@@ -1,7 +1,7 @@
 import math { tau }
 import test_tabs { BrowserTab, TestColor, css, open_blank_tab, open_tab, wait }
 import ../night { Night }
-import ../playing { Twins, open_game, small_windows }
+import ../playing { Twins, open_game, small_windows, stamp }
 
 with test_tabs
 
@@ -137,8 +137,7 @@ test "a step on any region, out or back, darkens the cloth as it sinks and pales
 test "the candle on the wall is half gone at half time" {
   set_time_limit(120s)
   wax = TestColor { r: 243, g: 227, b: 189, a: 255 }
-  tab = open_tab("/")
-  tab.set_frame_rate(5)
+  tab = open_game()
   tab.press("space")
   wait(22_500ms)
 
@@ -149,9 +148,8 @@ test "the candle on the wall is half gone at half time" {
 
 test "he opens his eyes when he wakes" {
   set_time_limit(120s)
-  tab = open_tab("/")
-  tab.set_frame_rate(5)
-  for _ in 0..8 { tab.press("space") }
+  tab = open_game()
+  stamp(tab)
   wait(13s)
 
   // This is the outer corner of his further eye, once his head is up and has stopped shaking.
@@ -183,7 +181,7 @@ test "the spoon lies at his throat until the last step of the trip out" {
   tab = open_tab("/")
   bowl = Spot { x: 985.0, depth: 0.0 }.at_rest() + Point { x: 4.0, y: -31.0 }
   silver = TestColor { r: 180, g: 190, b: 221, a: 255 }
-  for _ in 0..9 { tab.press("space") }
+  stamp(tab, steps: 9)
   wait(20ms)
   expect color_of(tab, bowl) == silver
   tab.press("space")
@@ -270,7 +268,7 @@ test "an upright phone opens on the thief and has the dial in view at once, even
   check_opens_on_thief(tab)
 
   // His waking takes the camera to his face.
-  for _ in 0..8 { tab.press("space") }
+  stamp(tab)
   wait(3s)
   tab.click("Try again")
   check_opens_on_thief(tab)
@@ -326,9 +324,8 @@ test "in the Hoard the sack swells, the candle grows back, and the rope shows th
 
 test "in any window, Climb covers neither the thief, the dial, the next treasure, his face nor Step" {
   set_time_limit(300s)
-  var twins = Twins.hoard(open_game())
+  var twins = Twins.hoard(open_game(frame_rate: 1))
   tab = twins.tab
-  tab.set_frame_rate(1)
   twins.play_to(20)
   for (width, height) in small_windows[..]
       + [(360, 640), (390, 800), (320, 1100), (800, 370), (1280, 800)] {
