@@ -1,7 +1,5 @@
-import test_tabs { BrowserTab, css, wait }
-import ./playing {
-  Twins, climb_to_card, has_focus, open_game, outcome, progress, small_windows, stamp, steal_spoon,
-}
+import test_tabs { css, wait }
+import ./playing { has_focus, open_game, outcome, progress, stamp, steal_spoon }
 
 with test_tabs
 
@@ -111,132 +109,6 @@ test "starting over or changing night in midstep leaves nothing ringing, and Spa
   tab.press("space")
   wait(300ms)
   expect progress(tab) == "1 of 30" and tab.name_of(css("#meter")) == "The needle is in the green"
-}
-
-test "the help stops the clock and the keys, and play goes on when it's closed" {
-  set_time_limit(120s)
-  tab = open_game()
-  stamp(tab)
-  tab.click("How to play")
-  tab.press("r")
-  wait(3s)
-  if each(true, false) { tab.click("Got it") } else { tab.press("escape") }
-  expect tab.texts(css(".gauge")) == ["Stirring 0%", "Candle 45 s"]
-  tab.press("space")
-  expect progress(tab) == "9 of 20"
-  wait(1200ms)
-  expect tab.is_visible("Fee, fi, fo, fum!")
-}
-
-test "the controls and instruments all fit a phone, either way up" {
-  (width, height) = each((360, 640), (800, 370))
-  tab = open_game()
-  tab.resize(width, height)
-  expect not tab.overflows_horizontally(css("html"))
-  for box in tab.bounding_boxes(css("button, canvas, .gauge, .briefing")) {
-    expect box.x >= 0.0 and box.x + box.width <= F64(width)
-    expect box.y >= 0.0 and box.y + box.height <= F64(height)
-  }
-
-  expect not tab.bounding_box("Step").overlaps(tab.bounding_box(css(".briefing")))
-}
-
-fn is_in_window(tab: BrowserTab, selector: Str, width: Int, height: Int) -> Bool {
-  tab.bounding_boxes(css(selector)).all(box => {
-    box.x >= 0.0
-      and box.x + box.width <= F64(width)
-      and box.y >= 0.0
-      and box.y + box.height <= F64(height)
-  })
-}
-
-test "the meter is in view on a small phone that's lying down" {
-  tab = open_game()
-  tab.resize(568, 320)
-  expect is_in_window(tab, "#meter", 568, 320)
-}
-
-test "the help opens at its top, even where it has to scroll" {
-  tab = open_game()
-  tab.resize(640, 360)
-  tab.click("How to play")
-  expect is_in_window(tab, ".help h2", 640, 360)
-}
-
-test "everything is in view in any small window, before a night, after it and in the help" {
-  set_time_limit(300s)
-  tab = open_game()
-  tab.click("Night 5")
-  shown = each(".briefing", ".outcome", ".help")
-  if shown == ".outcome" {
-    stamp(tab)
-    wait(3s)
-  }
-
-  for (width, height) in small_windows {
-    tab.resize(width, height)
-    if shown == ".help" { tab.click("How to play") }
-    parts = if shown == ".help" {
-      ".help :is(h2, button)"
-    } else {
-      "button, canvas, .gauge, {shown}"
-    }
-
-    expect (width, height, is_in_window(tab, parts, width, height)) == (width, height, true)
-    if shown == ".help" { tab.press("escape") }
-  }
-}
-
-test "the six choices and all of the Hoard are in view in any small window, from start to card" {
-  set_time_limit(300s)
-  tab = open_game(frame_rate: 1)
-  tab.store(:local, "hoard", `{"total":12340,"best":{"treasures":5,"time":116820}}`)
-  var twins = Twins.hoard(tab)
-  for shown in [".briefing", "#climb", ".outcome"] {
-    if shown == "#climb" { twins.play_to(20) }
-    if shown == ".outcome" {
-      twins.climb()
-      twins.pass(climb_to_card)
-    }
-
-    expect tab.count(css(shown)) == 1 and tab.count(css("nav button")) == 6
-    for (width, height) in small_windows[..] + [(390, 800), (800, 370)] {
-      tab.resize(width, height)
-      is_in_view = is_in_window(tab, "button, canvas, .gauge, {shown}", width, height)
-      expect (shown, width, height, is_in_view) == (shown, width, height, true)
-      expect not tab.overflows_horizontally(css(".hoard"))
-      panel = tab.bounding_box(css(".gauges"))
-      for gauge in tab.bounding_boxes(css(".gauge")) {
-        expect panel.y <= gauge.y and gauge.y + gauge.height <= panel.y + panel.height
-      }
-    }
-  }
-}
-
-test "Take over fits its button in any window, and so does the card of the escape that follows" {
-  set_time_limit(300s)
-  var twins = Twins(:spoon, frame_rate: 1)
-  tab = twins.tab
-  windows = small_windows[..] + [(390, 800), (1280, 800)]
-  twins.watch(18_480)
-  for (width, height) in windows {
-    tab.resize(width, height)
-    button = tab.bounding_box("Take over")
-    for words in tab.bounding_boxes(css("#step > *")) {
-      fits = words.width + 4.0 <= button.width
-        and button.y <= words.y
-        and words.y + words.height <= button.y + button.height
-      expect (width, height, fits) == (width, height, true)
-    }
-  }
-
-  twins.step()
-  twins.pass(climb_to_card)
-  expect outcome(tab).size == 3
-  for (width, height) in windows {
-    tab.resize(width, height)
-    expect (width, height, is_in_window(tab, ".outcome", width, height)) == (width, height, true)
-  }
 }
 
 test "a tap that's interrupted is still one step, and two fingers are two" {

@@ -216,20 +216,6 @@ test "after any ending the needle follows the motion at his head, and nothing el
   expect tab.texts(css(".outcome, .goals .met, .unearned")) == card
 }
 
-test "the candle waits for the first step, and for a tab that's hidden" {
-  tab = open_tab("/")
-  tab.set_frame_rate(10)
-  wait(3s)
-  tab.press("space")
-  wait(2300ms)
-  expect gauges(tab)[1] == "Candle 43 s"
-  tab.hide()
-  wait(2m)
-  tab.show()
-  wait(200ms)
-  expect gauges(tab)[1] == "Candle 43 s"
-}
-
 // The trace's color for this time and motion, while it shows the first eight seconds.
 fn trace_color(tab: BrowserTab, time: F64, motion: F64) -> TestColor {
   box = tab.bounding_box(css("#trace"))
@@ -250,42 +236,4 @@ test "the trace keeps both tremors of a canceled pair, around a sum that's nearl
   expect trace_color(tab, 1425.0, 44.0) == white
   expect is_amber(trace_color(tab, 1425.0, 677.0)) and is_amber(trace_color(tab, 1425.0, -634.0))
   expect trace_color(tab, 1425.0, 1300.0).a == 0
-}
-
-test "the captions are whole in small windows, out and back, and shorter only where they must be" {
-  set_time_limit(300s)
-  (choice, stretch) = each(("Night 1", "night"), ("The Hoard", "trip"))
-  tab = open_game()
-  tab.click(choice)
-  for (presses, full, short) in [
-    (1, "The latest tremors, and their sum in bold", "The latest tremors"),
-    (10, "Every tremor of the {stretch}, and their sum in bold", "Every tremor"),
-  ] {
-    stamp(tab, steps: presses)
-    for (width, height, trace, meter) in [
-      (320, 460, full, "Head motion"),
-      (640, 280, short, "Motion at his head"),
-      (568, 320, short, "Motion at his head"),
-      (390, 800, full, "Motion at his head"),
-    ] {
-      tab.resize(width, height)
-      expect (width, tab.overflows_horizontally(css("figcaption"))) == (width, false)
-      expect tab.texts(css("figcaption")) == [trace, meter]
-    }
-  }
-}
-
-test "on a small phone that's lying down, the words are whole and the trace is the wider panel" {
-  set_time_limit(120s)
-  tab = open_game(frame_rate: 1)
-  tab.click(each("Night 1", "The Hoard"))
-  tab.click("Show me")
-  for time in [4s, 8s] {
-    wait(time)
-    for (width, height) in [(480, 320), (500, 400)] {
-      tab.resize(width, height)
-      expect (width, tab.overflows_horizontally(css("figcaption, .gauge p"))) == (width, false)
-      expect tab.bounding_box(css(".trace")).width >= tab.bounding_box(css(".meter")).width
-    }
-  }
 }

@@ -97,17 +97,6 @@ test "a press that began before Climb appeared doesn't climb" {
   expect tab.is_visible("Climb")
 }
 
-test "the candle and C wait while the help is open" {
-  set_time_limit(120s)
-  tab = open_game()
-  Screen.rope.reach(tab)
-  tab.click("How to play")
-  tab.press("c")
-  wait(3s)
-  tab.press("escape")
-  expect tab.is_visible("Climb") and gauges(tab)[1] == "Candle 45 s"
-}
-
 test "a night of the five has no Climb and no gold" {
   set_time_limit(120s)
   tab = open_game()

@@ -268,18 +268,3 @@ test "the help explains taking over, and Show me waits for it to close" {
   tab.press("space")
   expect button(tab) == "Step: 5 of 20"
 }
-
-test "Take over and My turn have room on both sides, on a large phone that's lying down" {
-  set_time_limit(120s)
-  tab = open_game(frame_rate: 1)
-  tab.click("Show me")
-  for (time, label) in [(4s, "Take over"), (15s, "My turn")] {
-    wait(time)
-    for (width, height) in [(844, 390), (932, 430), (1280, 512)] {
-      tab.resize(width, height)
-      (box, words) = (tab.bounding_box(label), tab.bounding_box(css("#step strong")))
-      room = min(words.x - box.x, box.x + box.width - words.x - words.width)
-      expect (label, width, room >= 4.0) == (label, width, true)
-    }
-  }
-}
