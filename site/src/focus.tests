@@ -1,6 +1,8 @@
-// What Space and Enter do after a click that works nothing.
-import test_tabs { BrowserTab, css }
-import ./playing { Twins, advice, briefing, button, gauges, open_game, progress, steal_spoon }
+// Which button Space and Enter work, after Tab and after whatever a pointer has done.
+import test_tabs { BrowserTab, css, wait }
+import ./playing {
+  Twins, advice, briefing, button, gauges, has_focus, open_game, progress, stamp, steal_spoon,
+}
 import ./pointing { middle_of, point_at, slide_off, slide_to, top_layer }
 import ./screens { Screen }
 
@@ -108,5 +110,132 @@ test "a press that steps takes the keys back from a button that Tab had reached"
     tab.click(css(part))
     tab.press("space")
     expect (part, progress(tab)) == (part, "{2 * index + 2} of 20")
+  }
+}
+
+test "the page has the focus from the start, so that the first keys keep their own time stamps" {
+  expect has_focus(open_game())
+}
+
+test "wherever a click or a tap lands, the page keeps the focus" {
+  set_time_limit(180s)
+  tab = open_game()
+  for part in [
+    ".hoard", "[aria-label='Night 5']", ".prompt", "#scene", "h1", "#advice", "#step", "#trace",
+    "#meter", ".gauges", "[aria-label=Sound]", "[aria-label='Start over']", ".briefing button",
+  ] {
+    tab.click(css(part))
+    expect (part, has_focus(tab)) == (part, true)
+    if tab.count(css(part)) == 0 { continue }
+    tab.tap(css(part))
+    expect (part, has_focus(tab)) == (part, true)
+  }
+}
+
+test "Space goes on to the next night after a click on the picture, on Sound or through the help" {
+  set_time_limit(300s)
+  tab = open_game()
+  steal_spoon(tab, 1400ms)
+  tab.click(each(css("#scene"), "Sound", "How to play"))
+  if tab.is_visible("Got it") { tab.click("Got it") }
+  tab.press("space")
+  expect briefing(tab) == "Night 2 The Golden Egg" and progress(tab) == "0 of 24"
+}
+
+test "Space on Try again, when Tab has reached it, plays the same night" {
+  set_time_limit(120s)
+  tab = open_game()
+  steal_spoon(tab, 1400ms)
+  tab.press("tab")
+  expect tab.is_focused("Try again")
+  tab.press("space")
+  expect briefing(tab) == "Night 1 The Silver Spoon"
+}
+
+test "while the outcome shows, each button that Tab reaches keeps its own keys" {
+  set_time_limit(300s)
+  key = each("space", "enter")
+  tab = open_game(frame_rate: 1)
+
+  // From Try again: how many times to press Tab, or Shift and Tab, and what then shows.
+  for (tabs, shown) in [
+    (1, css("#advice em")),
+    (2, css(".outcome")),
+    (-1, css(".help")),
+    (-2, css(".game:has(.outcome) [aria-label=Sound][aria-pressed=false]")),
+    (-4, css(".briefing h2", text: "The Hoard")),
+    (-5, css(".briefing h2", text: "Night 5 The Bottled Moon")),
+  ] {
+    Screen.loss.reach(tab)
+    for _ in 0..tabs.abs() {
+      tab.press(if tabs > 0 { "tab" } else { "shift+tab" })
+    }
+
+    tab.press(key)
+    expect (shown, tab.count(shown)) == (shown, 1)
+    tab.press("escape")
+  }
+}
+
+// Whatever a pointer can do while a card shows, short of beginning a night.
+type Fidget = click(Text) | tap(Text) | right_click(Text) | slide_off_step | help(Text)
+
+fn fidgets() -> List<Fidget> {
+  parts = ["#scene", "h1", ".outcome h2", "#step", "#trace", "[aria-label=Sound]"]
+  parts.map(part => Fidget.click(part))
+    + parts.map(part => Fidget.tap(part))
+    + [:right_click("#scene"), :right_click("#step"), :slide_off_step]
+    + [:help("escape"), :help("space"), :help("enter")]
+}
+
+fn Fidget.perform(self, tab: BrowserTab) {
+  match self {
+    :click(part) => tab.click(css(part))
+    :tap(part) => tab.tap(css(part))
+    :right_click(part) => tab.right_click(css(part))
+    :slide_off_step => slide_off(tab, css("#step"))
+    :help(closing_key) => {
+      tab.click("How to play")
+      tab.press(closing_key)
+    }
+  }
+}
+
+test "whatever the pointer has done, a fresh key works the first button and a held one doesn't" {
+  set_time_limit(300s)
+  key = each("space", "enter")
+  tab = open_game(frame_rate: 1)
+  tab.click("Night 3")
+  for fidget in fidgets() {
+    // A key that's down already can't close the help.
+    is_held = fidget != :help(key)
+    stamp(tab)
+    if is_held { tab.key_down(key) }
+    wait(3s)
+    fidget.perform(tab)
+    if is_held {
+      tab.key_repeat(key)
+      tab.key_up(key)
+    }
+
+    expect (fidget, tab.count(css(".outcome"))) == (fidget, 1)
+
+    // The fresh key is held for a moment too, which mustn't go on to take a step.
+    tab.key_down(key)
+    tab.key_repeat(key)
+    tab.key_up(key)
+    expect (fidget, briefing(tab), progress(tab)) == (fidget, "Night 3 The Fat Purse", "0 of 28")
+  }
+}
+
+test "after Show me, a fresh key plays the same night wherever the focus has been" {
+  set_time_limit(300s)
+  tab = open_game(frame_rate: 1)
+  for fidget in [Fidget.click("h1"), :click("[aria-label=Sound]"), :help("escape")] {
+    Screen.end_of_show.reach(tab)
+    fidget.perform(tab)
+    expect tab.is_visible("Let me try")
+    tab.press("enter")
+    expect (fidget, briefing(tab)) == (fidget, "Night 1 The Silver Spoon")
   }
 }

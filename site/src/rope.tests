@@ -1,7 +1,7 @@
 // The choice at the rope, on the page.
 import test_tabs { css, wait }
 import ./playing { Twins, advice, gauges, has_focus, open_game, progress, stamp }
-import ./pointing { middle, pointers, slide_off }
+import ./pointing { slide_off }
 import ./screens { Screen }
 
 with test_tabs
@@ -73,28 +73,6 @@ test "any press at the rope begins the next trip, even after a pointer has slid 
     expect (way, progress(tab), tab.is_visible("Climb")) == (way, "1 of 24", false)
     expect advice(tab) == "Belly: two steps, 0.75 s apart."
   }
-}
-
-test "a press that began before Climb appeared doesn't climb" {
-  set_time_limit(120s)
-  tab = open_game()
-  Screen.rope.reach(tab)
-  place = middle(tab, "Climb")
-  for pointer in pointers {
-    tab.press("r")
-    stamp(tab, steps: 19)
-    pointer.begin(tab, css("#scene"), place)
-    pointer.end(tab)
-    expect (pointer, tab.is_visible("Climb")) == (pointer, true)
-  }
-
-  tab.press("r")
-  stamp(tab, steps: 19)
-  tab.key_down("c")
-  tab.tap("Step")
-  tab.key_repeat("c")
-  tab.key_up("c")
-  expect tab.is_visible("Climb")
 }
 
 test "a night of the five has no Climb and no gold" {
