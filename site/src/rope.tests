@@ -1,6 +1,9 @@
-// The choice at the rope, on the page.
+// The Hoard's choice at the rope, and how each way out ends, on the page.
 import test_tabs { css, wait }
-import ./playing { Twins, advice, gauges, has_focus, open_game, progress, stamp }
+import ./playing {
+  Twins, advice, gauges, has_focus, open_game, outcome, press_steadily, progress, stamp,
+  wait_out_climb,
+}
 import ./pointing { slide_off }
 import ./screens { Screen }
 
@@ -80,4 +83,31 @@ test "a night of the five has no Climb and no gold" {
   tab = open_game()
   stamp(tab, steps: 20)
   expect advice(tab) == climbing and not tab.is_visible("Climb") and gauges(tab).size == 2
+}
+
+test "all five trips end in a climb that nobody asked for, and 150 gold" {
+  set_time_limit(400s)
+  tab = Twins.hoard(open_game(frame_rate: 1), steps: 132).tab
+  expect progress(tab) == "30 of 30" and not tab.is_visible("Climb")
+  wait_out_climb()
+  expect outcome(tab) == [
+    "Away with 5 treasures",
+    "150 gold in 116.82 s, and his stirring peaked at 67%.",
+    "A new best! Your total is now 150 gold.",
+  ]
+}
+
+test "a steady beat that loses the first night can get away with the Hoard's first treasure" {
+  set_time_limit(300s)
+  (beat, summary) = each(
+    (310ms, "10 gold in 5.89 s, and his stirring peaked at 93%."),
+    (2490ms, "10 gold in 47.31 s, and his stirring peaked at 32%."),
+  )
+  tab = open_game(frame_rate: 1)
+  tab.resize(1200, 760)
+  tab.click("The Hoard")
+  press_steadily(tab, 20, beat)
+  tab.press("c")
+  wait_out_climb()
+  expect outcome(tab)[1] == summary
 }

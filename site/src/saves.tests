@@ -1,16 +1,16 @@
-// What the Hoard's endings say, and what they leave in the browser.
+// What the browser keeps: gold, stars and whether the sound is on.
 import test_tabs { BrowserTab, css, open_tab, wait }
 import ./playing {
   Twins, briefing, climb_to_card, night_stars, open_game, open_with, outcome, press_steadily,
-  progress, wait_out_climb,
+  progress, steal_spoon, wait_out_climb,
 }
 
 with test_tabs
 
 const nothing_won = "No best haul yet. Total: 0 gold."
 
-// What the briefing says has been won, after a reload.
-fn winnings(tab: BrowserTab) -> Text {
+// What the briefing says has been won.
+fn winnings_after_reload(tab: BrowserTab) -> Text {
   tab.reload()
   tab.click("The Hoard")
   tab.texts(css(".winnings")).join("")
@@ -47,21 +47,9 @@ test "each escape adds its gold, and only more treasures or less time make a new
     expect outcome(tab) == ["Away with 2 treasures", "30 gold in {summary}.", receipt]
   }
 
-  expect winnings(tab) == "Best: 2 treasures in 31.62 s. Total: 100 gold."
+  expect winnings_after_reload(tab) == "Best: 2 treasures in 31.62 s. Total: 100 gold."
   expect tab.texts(css(".hoard small")) == ["2 of 5"]
   expect tab.texts(css(".night .unearned")) == ["☆☆☆", "☆☆☆", "☆☆☆", "☆☆☆", "☆☆☆"]
-}
-
-test "all five trips end in a climb that nobody asked for, and 150 gold" {
-  set_time_limit(400s)
-  tab = Twins.hoard(open_game(frame_rate: 1), steps: 132).tab
-  expect progress(tab) == "30 of 30" and not tab.is_visible("Climb")
-  wait_out_climb()
-  expect outcome(tab) == [
-    "Away with 5 treasures",
-    "150 gold in 116.82 s, and his stirring peaked at 67%.",
-    "A new best! Your total is now 150 gold.",
-  ]
 }
 
 test "a thief who waits out the candle at the rope keeps her gold, and keeps it only once" {
@@ -72,7 +60,7 @@ test "a thief who waits out the candle at the rope keeps her gold, and keeps it 
   tab.press("c")
   tab.click(css("#scene"))
   wait(5s)
-  expect winnings(tab) == "Best: 1 treasure in 18.48 s. Total: 10 gold."
+  expect winnings_after_reload(tab) == "Best: 1 treasure in 18.48 s. Total: 10 gold."
 }
 
 test "if he wakes or the candle ends the night, she drops her gold" {
@@ -91,7 +79,7 @@ test "if he wakes or the candle ends the night, she drops her gold" {
   expect outcome(tab).size == 2 and outcome(tab)[0] == headline
   expect outcome(tab)[1].starts_with("She dropped 10 gold.")
   expect tab.texts(css(".outcome button")) == ["Try again", "Show me"]
-  expect winnings(tab) == nothing_won
+  expect winnings_after_reload(tab) == nothing_won
 }
 
 test "starting over or leaving during the climb adds nothing" {
@@ -106,7 +94,7 @@ test "starting over or leaving during the climb adds nothing" {
   }
 
   wait_out_climb()
-  expect winnings(tab) == nothing_won
+  expect winnings_after_reload(tab) == nothing_won
 }
 
 test "two tabs that are played at once both add their gold, and a tie is no new best" {
@@ -126,7 +114,7 @@ test "two tabs that are played at once both add their gold, and a tie is no new 
   wait_out_climb()
   expect outcome(first.tab)[2] == "A new best! Your total is now 10 gold."
   expect outcome(second.tab)[2] == "Your total is now 20 gold."
-  expect winnings(first.tab) == "Best: 1 treasure in 14.88 s. Total: 20 gold."
+  expect winnings_after_reload(first.tab) == "Best: 1 treasure in 14.88 s. Total: 20 gold."
 }
 
 test "gold and a better haul that another tab saved unheard are kept" {
@@ -136,7 +124,7 @@ test "gold and a better haul that another tab saved unheard are kept" {
   tab.press("c")
   wait_out_climb()
   expect outcome(tab)[2] == "Your total is now 70 gold."
-  expect winnings(tab) == "Best: 3 treasures in 70.00 s. Total: 70 gold."
+  expect winnings_after_reload(tab) == "Best: 3 treasures in 70.00 s. Total: 70 gold."
 }
 
 test "winnings that can't be read count as none" {
@@ -146,7 +134,7 @@ test "winnings that can't be read count as none" {
     "hoard",
     each("nonsense", `{"total":-5}`, `{"total":5,"best":{"treasures":6,"time":1}}`),
   )
-  expect winnings(tab) == nothing_won
+  expect winnings_after_reload(tab) == nothing_won
 }
 
 test "stars from before the Hoard still open, and its Show me makes two trips and saves nothing" {
@@ -189,17 +177,74 @@ test "three trips save 60 gold and no stars, and the page still opens on the fir
   expect briefing(tab) == "Night 1 The Silver Spoon"
 }
 
-test "a steady beat that loses the first night can get away with the Hoard's first treasure" {
-  set_time_limit(300s)
-  (beat, summary) = each(
-    (310ms, "10 gold in 5.89 s, and his stirring peaked at 93%."),
-    (2490ms, "10 gold in 47.31 s, and his stirring peaked at 32%."),
-  )
+test "a slow escape earns two stars, which are still there after a reload" {
+  set_time_limit(120s)
+  tab = open_game()
+  steal_spoon(tab, 1500ms)
+  expect tab.texts(css(".goals .met span")) == ["Get away", "Keep him to 40%"]
+  tab.reload()
+  expect tab.attribute("Night 1", "title") == some("The Silver Spoon, 2 of 3 stars")
+  expect tab.texts(css(".night .unearned")) == ["☆", "☆☆☆", "☆☆☆", "☆☆☆", "☆☆☆"]
+  expect tab.texts(css(".briefing h2")) == ["Night 2 The Golden Egg"]
+}
+
+test "a later night's stars are saved under that night, and a loud escape misses one" {
+  set_time_limit(180s)
+  var twins = Twins(:egg)
+
+  // Rests this short stir him to 41%, which is just too much.
+  for _ in 0..24 { twins.step_in_time(250) }
+  twins.pass(3700)
+  tab = twins.tab
+  expect outcome(tab)
+    == ["The Golden Egg is yours", "There and back in 8.99 s, and his stirring peaked at 41%."]
+  expect tab.texts(css(".goals .met span")) == ["Get away", "Within 20 s"]
+  tab.reload()
+  expect tab.texts(css(".night .unearned")) == ["☆☆☆", "☆", "☆☆☆", "☆☆☆", "☆☆☆"]
+  expect tab.texts(css(".briefing h2")) == ["Night 1 The Silver Spoon"]
+}
+
+test "a worse escape shows its own stars, and leaves the night's best as it was" {
+  set_time_limit(180s)
   tab = open_game(frame_rate: 1)
   tab.resize(1200, 760)
-  tab.click("The Hoard")
-  press_steadily(tab, 20, beat)
-  tab.press("c")
-  wait_out_climb()
-  expect outcome(tab)[1] == summary
+  steal_spoon(tab, 1400ms)
+  tab.click("Try again")
+  press_steadily(tab, 20, 1830ms)
+  wait(3830ms)
+  expect tab.texts(css(".goals b")) == ["★", "☆", "☆"] and night_stars(tab)[0] == "★★★"
+  tab.reload()
+  expect night_stars(tab)[0] == "★★★" and briefing(tab) == "Night 2 The Golden Egg"
+}
+
+test "stars that another tab earns during a heist are kept, even if they're better" {
+  set_time_limit(120s)
+  tab = open_game()
+  tab.store(:local, "stars", `{"best":{"spoon":3,"harp":1}}`, is_heard: false)
+  steal_spoon(tab, 1500ms)
+  tab.reload()
+  expect tab.attribute("Night 1", "title") == some("The Silver Spoon, 3 of 3 stars")
+  expect tab.attribute("Night 4", "title") == some("The Singing Harp, 1 of 3 stars")
+}
+
+test "a record that can't be read counts as no stars" {
+  tab = open_with("stars", each("nonsense", `{"best":{"spoon":7}}`))
+  expect tab.attribute("Night 1", "title") == some("The Silver Spoon, 0 of 3 stars")
+  expect tab.texts(css(".briefing h2")) == ["Night 1 The Silver Spoon"]
+}
+
+test "someone who has won every night starts at the first, with all their stars" {
+  tab = open_with("stars", `{"best":{"spoon":3,"egg":1,"purse":2,"harp":1,"moon":2}}`)
+  expect tab.texts(css(".briefing h2")) == ["Night 1 The Silver Spoon"]
+  expect tab.attribute("Night 5", "title") == some("The Bottled Moon, 2 of 3 stars")
+}
+
+test "turning the sound off takes no step, leaves Space stepping, and is remembered" {
+  tab = open_game()
+  expect tab.attribute("Sound", "aria-pressed") == some("true")
+  tab.click("Sound")
+  tab.press("space")
+  expect progress(tab) == "1 of 20"
+  tab.reload()
+  expect tab.attribute("Sound", "aria-pressed") == some("false")
 }

@@ -1,15 +1,75 @@
-// Taking over from Show me.
+// Watching Show me, and taking over from it.
 import random
 import test_tabs { css, wait }
 import ./heist { Heist }
 import ./night { Night }
 import ./playing {
-  Twins, advice, button, climb_to_card, end_to_card, gauges, open_game, outcome, progress,
-  steal_spoon,
+  Twins, advice, briefing, button, climb_to_card, end_to_card, gauges, night_stars, open_game,
+  outcome, progress, stamp, steal_spoon,
 }
 import ./sleep { percent_awake }
 
 with test_tabs
+
+test "Show me plays the night through, and earns no stars" {
+  set_time_limit(120s)
+  tab = open_game()
+  tab.click("Show me")
+  wait(23s)
+  expect progress(tab) == "20 of 20" and outcome(tab)[0] == "That's how it's done"
+  expect tab.has_text(css("#advice"), "She's away")
+  tab.click("Let me try")
+  expect progress(tab) == "0 of 20"
+  expect tab.attribute("Night 1", "title") == some("The Silver Spoon, 0 of 3 stars")
+}
+
+test "Show me on the card of a loss plays that night, and earns no stars" {
+  set_time_limit(180s)
+  tab = open_game(frame_rate: 1)
+  tab.resize(1200, 760)
+  tab.click("Night 3")
+  stamp(tab)
+  wait(3s)
+  expect outcome(tab)[0] == "He's awake!" and outcome(tab)[1].starts_with("You took 8 of 28 steps.")
+  tab.click("Show me")
+  wait(29s)
+  expect progress(tab) == "28 of 28" and outcome(tab)[0] == "That's how it's done"
+  tab.press("enter")
+  expect briefing(tab) == "Night 3 The Fat Purse" and progress(tab) == "0 of 28"
+  expect night_stars(tab) == ["☆☆☆", "☆☆☆", "☆☆☆", "☆☆☆", "☆☆☆"]
+}
+
+test "choosing another night stops Show me, and that night is the player's own" {
+  set_time_limit(180s)
+  tab = open_game(frame_rate: 1)
+  tab.resize(1200, 760)
+  tab.click("Show me")
+  wait(4s)
+  tab.click("Night 2")
+  wait(3s)
+  expect briefing(tab) == "Night 2 The Golden Egg" and progress(tab) == "0 of 24"
+  var twins = Twins { tab, heist: Heist(:night(:egg)) }
+  twins.play_to(24)
+  twins.pass(climb_to_card)
+  expect outcome(tab)[1] == "There and back in 19.34 s, and his stirring peaked at 12%."
+  tab.reload()
+  expect night_stars(tab)[..2] == ["☆☆☆", "★★★"] and briefing(tab) == "Night 1 The Silver Spoon"
+}
+
+test "a press during the show's climb starts the night afresh, with none of the show's steps" {
+  set_time_limit(120s)
+  tab = open_game()
+  tab.click("Show me")
+  wait(19s)
+  expect progress(tab) == "20 of 20" and tab.texts(css("#step strong")) == ["My turn"]
+  expect tab.has_text(css("#advice"), "Up the rope!")
+  if each(true, false) { tab.click("My turn") } else { tab.press("space") }
+  wait(2s)
+  expect progress(tab) == "0 of 20" and tab.count(css(".briefing")) == 1
+  tab.press("space")
+  wait(1s)
+  expect progress(tab) == "1 of 20"
+}
 
 // Stands for ten seconds, and gives the most that he has stirred. The page tells that only after an
 // escape, so this reads the gauge at the moment when the rules have him at his worst.
