@@ -1,13 +1,11 @@
 import random
 import test_tabs { BrowserTab, TestColor, css, open_tab, wait }
+import ./picture/swatch
 import ./playing { Twins, gauges, open_game, outcome, stamp }
 import ./rehearsal { pause_before }
 import ./thieves { played }
 
 with test_tabs
-
-const red = TestColor { r: 255, g: 107, b: 107, a: 255 }
-const white = TestColor { r: 243, g: 239, b: 255, a: 255 }
 
 // The meter's color where its needle would be for this reading, by default halfway along it.
 fn meter_color(tab: BrowserTab, reading: F64, along: F64 = 55.0) -> TestColor {
@@ -22,25 +20,24 @@ test "the needle swings both ways with a step's tremor, once that reaches his he
   tab = open_tab("/")
   tab.press("space")
   wait(250ms)
-  expect meter_color(tab, 0.0) == white
+  expect meter_color(tab, 0.0) == swatch.moonlight
     and tab.name_of(css("#meter")) == "The needle is in the green"
   expect gauges(tab) == ["Stirring 0%", "Candle 45 s"]
 
   // It takes 300 ms to arrive, and 375 ms more to peak at 70% of 968.
   wait(425ms)
-  expect meter_color(tab, 677.0) == red and meter_color(tab, 0.0) != white
+  expect meter_color(tab, 677.0) == swatch.alarm and meter_color(tab, 0.0) != swatch.moonlight
   expect tab.name_of(css("#meter")) == "The needle is in the red"
   wait(750ms)
-  expect meter_color(tab, -634.0) == red and meter_color(tab, 677.0) != red
+  expect meter_color(tab, -634.0) == swatch.alarm and meter_color(tab, 677.0) != swatch.alarm
 }
 
 test "the meter's rim turns from green to red at the motion that begins to stir him" {
   tab = open_tab("/")
   wait(50ms)
   for side in [-1.0, 1.0] {
-    expect meter_color(tab, side * 450.0, along: 96.0)
-      == TestColor { r: 127, g: 240, b: 192, a: 255 }
-    expect meter_color(tab, side * 550.0, along: 96.0) == red
+    expect meter_color(tab, side * 450.0, along: 96.0) == swatch.calm
+    expect meter_color(tab, side * 550.0, along: 96.0) == swatch.alarm
   }
 }
 
@@ -50,7 +47,7 @@ test "a second step half a wobble later stills the needle" {
   wait(750ms)
   tab.press("space")
   wait(675ms)
-  expect meter_color(tab, 44.0) == white
+  expect meter_color(tab, 44.0) == swatch.moonlight
   expect gauges(tab) == ["Stirring 0%", "Candle 44 s"]
 }
 
@@ -60,7 +57,7 @@ test "a second step a full wobble later doubles the needle's swing, and he stirs
   wait(1500ms)
   tab.press("space")
   wait(675ms)
-  expect meter_color(tab, 677.0 + 590.0) == red
+  expect meter_color(tab, 677.0 + 590.0) == swatch.alarm
 
   // The swings past the calm limit, less his settling, come to 26,650 of the 150,000 that wake him.
   wait(375ms)
@@ -73,7 +70,7 @@ test "a second step a full wobble later doubles the needle's swing, and he stirs
 // Checks the needle and its spoken label against this motion.
 fn check_needle(tab: BrowserTab, motion: Int) {
   is_red = motion.abs() > 500
-  expect meter_color(tab, F64(motion)) == if is_red { red } else { white }
+  expect meter_color(tab, F64(motion)) == if is_red { swatch.alarm } else { swatch.moonlight }
   expect tab.name_of(css("#meter")) == "The needle is in the {if is_red { "red" } else { "green" }}"
 }
 
@@ -205,7 +202,7 @@ test "after any ending the needle follows the motion at his head, and nothing el
     // The show leaves little ringing, so this finds both edges of the needle.
     for edge in [-20, 20] {
       color = meter_color(tab, F64(motion.clamp(-2000, 2000) + edge), along: 75.0)
-      expect color == red or color == white
+      expect color == swatch.alarm or color == swatch.moonlight
     }
 
     if card.is_empty() { card = tab.texts(css(".outcome, .goals .met, .unearned")) }
@@ -232,8 +229,8 @@ test "the trace keeps both tremors of a canceled pair, around a sum that's nearl
   tab.press("space")
   wait(1500ms)
   expect tab.name_of(css("#trace")) == "A trace of 2 tremors"
-  expect trace_color(tab, 675.0, 677.0) == red
-  expect trace_color(tab, 1425.0, 44.0) == white
+  expect trace_color(tab, 675.0, 677.0) == swatch.alarm
+  expect trace_color(tab, 1425.0, 44.0) == swatch.moonlight
   expect is_amber(trace_color(tab, 1425.0, 677.0)) and is_amber(trace_color(tab, 1425.0, -634.0))
   expect trace_color(tab, 1425.0, 1300.0).a == 0
 }

@@ -1,33 +1,24 @@
-import test_tabs { TestColor, css }
+import test_tabs
 import ../coach
 import ../night { Night }
 import ../playing { Twins, open_game }
-import ./body { Spot }
-import ./camera { Camera }
-import ./footholds
+import ./pixels { dial_color, dial_over }
+import ./swatch
 
 with test_tabs
 
-const white = TestColor { r: 255, g: 255, b: 255, a: 255 }
-const green = TestColor { r: 127, g: 240, b: 192, a: 255 }
-
-// The color this far round the dial and this far from its middle, once she's on her foothold.
-fn dial_color(twins: Twins, phase: F64, distance: F64 = 46.0) -> TestColor {
-  x = footholds.spot_of(twins.heist.route, twins.heist.steps_taken() - 1).x
-  middle = Spot { x: max(x, 232.0), depth: 0.0 }.at_rest() - Point { y: 145.0 }
-  point = middle + Point { x: (phase * tau).sin(), y: -(phase * tau).cos() } * distance
-  box = twins.tab.bounding_box(css("#scene"))
-  camera = Camera(box.width, box.height, 0.0)
-  at = camera.offset + point * camera.scale
-  twins.tab.color_at(css("#scene"), at.x, at.y)
+// The middle of the dial, once she's on her foothold.
+fn dial_center(twins: Twins) -> Point {
+  dial_over(twins.heist.route, twins.heist.steps_taken() - 1)
 }
 
 // Checks all round the rim that the green, bright or faint, is at this phase and nowhere else.
 fn check_green(twins: Twins, aim: F64) {
+  (tab, center) = (twins.tab, dial_center(twins))
   bead = coach.next_cue(twins.heist)?.ringing.phase else panic("no cue")
   for place in 0..25 {
     phase = F64(place) / 25.0
-    color = dial_color(twins, phase, distance: 51.5)
+    color = dial_color(tab, center, phase, distance: 51.5)
     is_green = color.g > color.r + 40 and color.g > color.b
     if phase_gap(phase, aim) > 0.085 { expect (place, is_green) == (place, false) }
     if phase_gap(phase, aim) < 0.055 and phase_gap(phase, bead) > 0.05 {
@@ -43,10 +34,12 @@ test "in a three, the green is a third of the way round, and the bead is in it o
   var twins = Twins(:egg)
   for _ in 0..3 { twins.step_in_time(1400) }
   twins.pass(150)
-  expect dial_color(twins, 1.0 / 3.0) == green and dial_color(twins, 0.5) != green
+  (tab, center) = (twins.tab, dial_center(twins))
+  expect dial_color(tab, center, 1.0 / 3.0) == swatch.calm
+    and dial_color(tab, center, 0.5) != swatch.calm
   check_green(twins, 1.0 / 3.0)
   twins.pass(350)
-  expect dial_color(twins, 1.0 / 3.0) == white
+  expect dial_color(tab, center, 1.0 / 3.0) == swatch.bead
 }
 
 test "after each step out and back, on or off the beat, the green is where the next should land" {
@@ -65,14 +58,11 @@ test "after each step out and back, on or off the beat, the green is where the n
 
 // The dial is darker than anything on the wall, and has a bead or a red mark at its top.
 fn shows_any_dial(twins: Twins) -> Bool {
-  marks = [
-    white,
-    TestColor { r: 255, g: 107, b: 107, a: 255 },
-    TestColor { r: 169, g: 174, b: 214, a: 255 },
-  ]
-  marks.has(dial_color(twins, 0.0))
-    or [0.0, 0.25, 0.5].all(phase => dial_color(twins, phase, distance: 58.0).b < 50)
-    or [1.0 / 3.0, 0.5].any(phase => dial_color(twins, phase) == green)
+  (tab, center) = (twins.tab, dial_center(twins))
+  marks = [swatch.bead, swatch.alarm, swatch.muted]
+  marks.has(dial_color(tab, center, 0.0))
+    or [0.0, 0.25, 0.5].all(phase => dial_color(tab, center, phase, distance: 58.0).b < 50)
+    or [1.0 / 3.0, 0.5].any(phase => dial_color(tab, center, phase) == swatch.calm)
 }
 
 test "the Hoard has a dial after every step until the 102nd, and none from then on" {

@@ -1,8 +1,10 @@
-import test_tabs { BrowserTab, TestColor, css }
+import test_tabs { BrowserTab }
 import ../choice { Choice }
 import ../night { Night }
 import ../playing { Twins, stamp }
-import ./camera { Camera }
+import ../tremor { Region }
+import ./pixels { color_of }
+import ./swatch
 
 test "each foothold lies on its own region, and clearly further along than the one before" {
   route = each(Night.all).route()
@@ -25,25 +27,13 @@ test "each trip of the Hoard has its footholds just where its night has them" {
   )
 }
 
-fn color_of(tab: BrowserTab, point: Point) -> TestColor {
-  box = tab.bounding_box(css("#scene"))
-  camera = Camera(box.width, box.height, 0.0)
-  at = camera.offset + point * camera.scale
-  tab.color_at(css("#scene"), at.x, at.y)
-}
-
 // Whether the foothold here is wider than a patch, and how many holes it has.
 fn look_of(tab: BrowserTab, middle: Point) -> (Bool, Int) {
-  ink = TestColor { r: 20, g: 22, b: 46, a: 255 }
-  patch_colors = [
-    TestColor { r: 255, g: 190, b: 92, a: 255 },
-    TestColor { r: 98, g: 205, b: 255, a: 255 },
-    TestColor { r: 227, g: 155, b: 255, a: 255 },
-  ]
+  patch_colors = Region.all.map(swatch.of_region)
   holes = [(-5.0, -2.5), (5.0, -2.5), (-5.0, 2.5), (5.0, 2.5)]
   (
     [-16.5, 16.5].any(x => patch_colors.has(color_of(tab, middle + Point { x }))),
-    holes.count(((x, y)) => color_of(tab, middle + Point { x, y }) == ink),
+    holes.count(((x, y)) => color_of(tab, middle + Point { x, y }) == swatch.ink),
   )
 }
 

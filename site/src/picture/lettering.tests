@@ -1,24 +1,18 @@
 // The words in the picture, read back from its pixels.
 import test_tabs { BrowserTab, TestColor, css, wait }
-import ../heist { Heist }
 import ../night { Night }
 import ../playing { open_game, small_windows }
 import ../tremor { Region }
-import ./body { Spot, span }
+import ./body { span }
 import ./camera { Camera }
-import ./footholds
 import ./pen { Point }
+import ./pixels { camera_in, dial_over, on_screen, scene_pixel }
+import ./swatch
 
 with test_tabs
 
 // Capitals and tall letters that are set at 10 pixels stand at least this high.
 const least_height = 7
-
-table ink(region: Region) -> TestColor {
-  :belly      => TestColor { r: 255, g: 190, b: 92 }
-  :ribs       => TestColor { r: 98, g: 205, b: 255 }
-  :collarbone => TestColor { r: 227, g: 155, b: 255 }
-}
 
 // The picture in a window of some size, while the thief is on the belly.
 data Picture { tab: BrowserTab, camera: Camera, width: Int, height: Int }
@@ -28,22 +22,20 @@ fn Picture.new(tab: BrowserTab, width: Int, height: Int) -> Picture {
   box = tab.bounding_box(css("#scene"))
   Picture {
     tab,
-    camera: Camera(box.width, box.height, 0.0),
+    camera: camera_in(tab),
     width: box.width.floor().to_int_clamped(),
     height: box.height.floor().to_int_clamped(),
   }
 }
 
 fn Picture.pixel_of(self, point: Point) -> (Int, Int) {
-  at = @camera.offset + point * @camera.scale
+  at = on_screen(@camera, point)
   (at.x.to_int_clamped(0, @width), at.y.to_int_clamped(0, @height))
 }
 
-fn Picture.color(self, x: Int, y: Int) -> TestColor { @tab.color_at(css("#scene"), F64(x), F64(y)) }
+fn Picture.color(self, x: Int, y: Int) -> TestColor { scene_pixel(@tab, F64(x), F64(y)) }
 
-fn is_like(a: TestColor, b: TestColor) -> Bool {
-  (a.r - b.r).abs() + (a.g - b.g).abs() + (a.b - b.b).abs() < 90
-}
+fn is_like(a: TestColor, b: TestColor) -> Bool { swatch.distance(a, b) < 90 }
 
 // How many rows have this ink between two columns, going up and down from `y` until one has none.
 fn Picture.ink_height(self, ink: TestColor, from: Int, to: Int, y: Int) -> Int {
@@ -71,7 +63,12 @@ fn Picture.word(self, ink: TestColor, from: Point, to: F64, lead: Int = 40) -> W
 fn Picture.labels(self) -> List<Word> {
   Region.all.filter_map(region => {
     (left, right) = span(region)
-    @word(ink(region), Point { x: max(left - 100.0, 160.0), y: 620.0 }, right + 150.0, lead: 7)
+    @word(
+      swatch.of_region(region),
+      Point { x: max(left - 100.0, 160.0), y: 620.0 },
+      right + 150.0,
+      lead: 7,
+    )
   })
 }
 
@@ -101,8 +98,7 @@ test "in any window, each word in the picture is legible and clear of the rest, 
   wait(750ms)
   tab.press("space")
   wait(400ms)
-  x = footholds.spot_of(Heist(:night(:spoon)).route, 1).x
-  dial = Spot { x, depth: 0.0 }.at_rest() - Point { y: 145.0 }
+  dial = dial_over(Night.spoon.route(), 1)
   for (width, height) in small_windows[..] + [(800, 370), (320, 620), (360, 640), (390, 800)] {
     picture = Picture(tab, width, height)
     labels = picture.labels()
@@ -111,7 +107,7 @@ test "in any window, each word in the picture is legible and clear of the rest, 
     // Only the very smallest picture has no room for labels.
     expect labels.is_empty() == (picture.camera.scale < 0.2)
 
-    still = picture.word(ink(:belly), dial - Point { x: 90.0 }, dial.x + 90.0)
+    still = picture.word(swatch.of_region(:belly), dial - Point { x: 90.0 }, dial.x + 90.0)
     expect still is not none or picture.camera.scale < 0.35
     if still is some(word) {
       expect word.height >= least_height
@@ -119,8 +115,7 @@ test "in any window, each word in the picture is legible and clear of the rest, 
     }
 
     // This stops short of the portrait, whose nightcap can blend with its rim to a like green.
-    green = TestColor { r: 127, g: 240, b: 192 }
-    verdict = picture.word(green, Point { y: dial.y - 14.0 }, 570.0) else panic("no verdict")
+    verdict = picture.word(swatch.calm, Point { y: dial.y - 14.0 }, 570.0) else panic("no verdict")
     expect verdict.height >= least_height and verdict.left > 3
     expect verdict.right < picture.pixel_of(dial - Point { x: 60.0 }).0
       or verdict.left > picture.pixel_of(dial + Point { x: 60.0 }).0
@@ -141,7 +136,8 @@ test "on an upright phone, a briefing leaves the belly's label whole or not ther
     tab.click(choice)
     wait(400ms)
     card = tab.bounding_box(css(".briefing"))
-    inked = rows.filter(y => columns.any(x => is_like(picture.color(x, y), ink(:belly))))
+    inked =
+      rows.filter(y => columns.any(x => is_like(picture.color(x, y), swatch.of_region(:belly))))
     expect (choice, inked.all(y => top + F64(y + 1) <= card.y)) == (choice, true)
     expect (choice, inked.size >= least_height) == (choice, choice != "The Hoard")
   }

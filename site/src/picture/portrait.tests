@@ -1,9 +1,9 @@
-import test_tabs { BoundingBox, BrowserTab, TestColor, css, wait }
+import test_tabs { BoundingBox, BrowserTab, css, wait }
 import ../playing { Twins, open_game, progress }
+import ./pixels { scene_pixel }
+import ./swatch
 
 with test_tabs
-
-const beard = TestColor { r: 194, g: 96, b: 47, a: 255 }
 
 // Some of his beard in a corner of the picture, in pixels from the picture's own corner.
 fn beard_in_corner(tab: BrowserTab) -> (F64, F64)? {
@@ -14,7 +14,7 @@ fn beard_in_corner(tab: BrowserTab) -> (F64, F64)? {
       (across, down) = (reach * F64(cell % 14 + 1) / 14.0, reach * F64(cell / 14 + 1) / 14.0)
       x = if is_right { box.width - across } else { across }
       y = if is_low { box.height - down } else { down }
-      if tab.color_at(css("#scene"), x, y) == beard { return (x, y) }
+      if scene_pixel(tab, x, y) == swatch.beard { return (x, y) }
     }
   }
 
@@ -42,22 +42,20 @@ test "a wide window has no portrait" {
   tab.press("space")
 
   // The portrait's rim would cross this short line, which runs down from the top near the right.
-  rim = TestColor { r: 243, g: 239, b: 255, a: 255 }
   for (width, has_portrait) in [(1280, false), (390, true)] {
     tab.resize(width, 800, pixel_ratio: 2.0)
-    edges = List.filled_by(40, y => tab.color_at(css("#scene"), F64(width - 55), F64(y) / 2.0))
-    expect edges.has(rim) == has_portrait
+    edges = List.filled_by(40, y => scene_pixel(tab, F64(width - 55), F64(y) / 2.0))
+    expect edges.has(swatch.moonlight) == has_portrait
   }
 }
 
 // Whether there's any white of an eye in the portrait, around the eye that's nearer the thief.
 fn is_peeking(tab: BrowserTab) -> Bool {
-  white = TestColor { r: 255, g: 250, b: 240, a: 255 }
   List
     .filled_by(16 * 16, cell => {
-      tab.color_at(css("#scene"), 328.0 + F64(cell % 16), 32.0 + F64(cell / 16))
+      scene_pixel(tab, 328.0 + F64(cell % 16), 32.0 + F64(cell / 16))
     })
-    .has(white)
+    .has(swatch.white_of_eye)
 }
 
 test "the portrait shows him asleep after a canceled pair, and peeking as he stirs" {

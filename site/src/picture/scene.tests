@@ -1,36 +1,25 @@
-import math { tau }
 import test_tabs { BrowserTab, TestColor, css, open_blank_tab, open_tab, wait }
 import ../night { Night }
 import ../playing { Twins, open_game, small_windows, stamp }
+import ./pixels { camera_in, color_of, dial_color, dial_over, on_screen }
+import ./swatch
 
 with test_tabs
 
-const white = TestColor { r: 255, g: 255, b: 255, a: 255 }
-const green = TestColor { r: 127, g: 240, b: 192, a: 255 }
-
-fn color_of(tab: BrowserTab, point: Point) -> TestColor {
-  box = tab.bounding_box(css("#scene"))
-  camera = Camera(box.width, box.height, 0.0)
-  at = camera.offset + point * camera.scale
-  tab.color_at(css("#scene"), at.x, at.y)
-}
-
 // The color on the dial's rim, this far round, while the thief is on the first foothold.
 fn rim_color(tab: BrowserTab, phase: F64) -> TestColor {
-  spot = footholds.spot_of(Heist(:night(:spoon)).route, 0)
-  middle = Spot { ..spot, depth: 0.0 }.at_rest() - Point { y: 145.0 }
-  color_of(tab, middle + Point { x: (phase * tau).sin(), y: -(phase * tau).cos() } * 46.0)
+  dial_color(tab, dial_over(Night.spoon.route(), 0), phase)
 }
 
 test "the dial's bead is in the green half a wobble after a step, and at the top after a whole one" {
   tab = open_tab("/")
   tab.press("space")
   wait(380ms)
-  expect rim_color(tab, 0.25) == white and rim_color(tab, 0.5) == green
+  expect rim_color(tab, 0.25) == swatch.bead and rim_color(tab, 0.5) == swatch.calm
   wait(380ms)
-  expect rim_color(tab, 0.5) == white and rim_color(tab, 0.25) != white
+  expect rim_color(tab, 0.5) == swatch.bead and rim_color(tab, 0.25) != swatch.bead
   wait(750ms)
-  expect rim_color(tab, 0.0) == white and rim_color(tab, 0.5) == green
+  expect rim_color(tab, 0.0) == swatch.bead and rim_color(tab, 0.5) == swatch.calm
 }
 
 test "the thief is drawn on the foothold that she has reached" {
@@ -41,7 +30,7 @@ test "the thief is drawn on the foothold that she has reached" {
   wait(750ms)
   for index in 0..3 {
     hat = footholds.spot_of(Heist(:night(:spoon)).route, index).at_rest() - Point { y: 75.0 }
-    expect (color_of(tab, hat) == TestColor { r: 255, g: 93, b: 93, a: 255 }) == (index == 1)
+    expect (color_of(tab, hat) == swatch.hat) == (index == 1)
   }
 }
 
@@ -54,13 +43,12 @@ test "all the way out and back, she's drawn on her foothold, under a dial at tha
     twins.pass(foothold.region.wobble / 4 / 10 * 10)
     spot = footholds.spot_of(route, step)
     hat = Surface(twins.heist, twins.heist.time).point(spot) - Point { y: 75.0 }
-    expect (step, color_of(twins.tab, hat)) == (step, TestColor { r: 255, g: 93, b: 93, a: 255 })
+    expect (step, color_of(twins.tab, hat)) == (step, swatch.hat)
     if foothold.place > 0 { continue }
 
     // The bead has gone a quarter of the way round, and the green is at the bottom.
-    middle = Spot { x: max(spot.x, 232.0), depth: 0.0 }.at_rest() - Point { y: 145.0 }
-    expect color_of(twins.tab, middle + Point { x: 46.0 }) == white
-    expect color_of(twins.tab, middle + Point { y: 46.0 }) == green
+    expect dial_color(twins.tab, dial_over(route, step), 0.25) == swatch.bead
+    expect dial_color(twins.tab, dial_over(route, step), 0.5) == swatch.calm
   }
 }
 
@@ -69,13 +57,12 @@ test "the last night has no dial" {
   tab.click("Night 5")
   tab.press("space")
   wait(100ms)
-  spot = footholds.spot_of(Heist(:night(:moon)).route, 0)
-  middle = Spot { x: max(spot.x, 232.0), depth: 0.0 }.at_rest() - Point { y: 145.0 }
-  expect color_of(tab, middle + Point { y: 46.0 }) != green
+  middle = dial_over(Night.moon.route(), 0)
+  expect dial_color(tab, middle, 0.5) != swatch.calm
   tab.click("Night 1")
   tab.press("space")
   wait(100ms)
-  expect color_of(tab, middle + Point { y: 46.0 }) == green
+  expect dial_color(tab, middle, 0.5) == swatch.calm
 }
 
 // The wall is dark, and the top of the nightshirt is pale.
@@ -136,14 +123,13 @@ test "a step on any region, out or back, darkens the cloth as it sinks and pales
 
 test "the candle on the wall is half gone at half time" {
   set_time_limit(120s)
-  wax = TestColor { r: 243, g: 227, b: 189, a: 255 }
   tab = open_game()
   tab.press("space")
   wait(22_500ms)
 
   // Its top goes down from 94 to 162.
-  expect color_of(tab, Point { x: 1054.0, y: 132.0 }) == wax
-  expect color_of(tab, Point { x: 1054.0, y: 124.0 }) != wax
+  expect color_of(tab, Point { x: 1054.0, y: 132.0 }) == swatch.wax
+  expect color_of(tab, Point { x: 1054.0, y: 124.0 }) != swatch.wax
 }
 
 test "he opens his eyes when he wakes" {
@@ -155,19 +141,18 @@ test "he opens his eyes when he wakes" {
   // This is the outer corner of his further eye, once his head is up and has stopped shaking.
   corner = head_center
     + Point { x: 57.0 * 0.45.cos() + 25.0 * 0.45.sin(), y: 57.0 * 0.45.sin() - 25.0 * 0.45.cos() }
-  expect color_of(tab, corner) == TestColor { r: 255, g: 250, b: 240, a: 255 }
+  expect color_of(tab, corner) == swatch.white_of_eye
 }
 
 // Whether some of the lettering beside the dial has this color.
 fn is_verdict_in(tab: BrowserTab, color: TestColor) -> Bool {
-  spot = footholds.spot_of(Heist(:night(:spoon)).route, 1)
-  middle = Spot { ..spot, depth: 0.0 }.at_rest() - Point { x: 132.0, y: 159.0 }
-  List.filled_by(20, x => middle + Point { x: F64(x) * 1.5 }).any(at => color_of(tab, at) == color)
+  start = dial_over(Night.spoon.route(), 1) - Point { x: 132.0, y: 14.0 }
+  List.filled_by(20, x => start + Point { x: F64(x) * 1.5 }).any(at => color_of(tab, at) == color)
 }
 
 test "a good step's verdict is green, and a bad one's is red" {
   set_time_limit(120s)
-  (gap, color) = each((750ms, green), (1500ms, TestColor { r: 255, g: 107, b: 107, a: 255 }))
+  (gap, color) = each((750ms, swatch.calm), (1500ms, swatch.alarm))
   tab = open_tab("/")
   tab.press("space")
   wait(gap)
@@ -180,13 +165,12 @@ test "a good step's verdict is green, and a bad one's is red" {
 test "the spoon lies at his throat until the last step of the trip out" {
   tab = open_tab("/")
   bowl = Spot { x: 985.0, depth: 0.0 }.at_rest() + Point { x: 4.0, y: -31.0 }
-  silver = TestColor { r: 180, g: 190, b: 221, a: 255 }
   stamp(tab, steps: 9)
   wait(20ms)
-  expect color_of(tab, bowl) == silver
+  expect color_of(tab, bowl) == swatch.spoon
   tab.press("space")
   wait(20ms)
-  expect color_of(tab, bowl) != silver
+  expect color_of(tab, bowl) != swatch.spoon
 }
 
 fn view_of(width: F64, height: F64, camera_x: F64) -> Area {
@@ -244,19 +228,16 @@ test "while the camera keeps within a stride of her, a phone's portrait stays at
 fn check_opens_on_thief(tab: BrowserTab) {
   wait(50ms)
   hat = Point { x: 156.0, y: 260.0 }
-  expect color_of(tab, hat) == TestColor { r: 255, g: 93, b: 93, a: 255 }
+  expect color_of(tab, hat) == swatch.hat
   picture = tab.bounding_box(css("#scene"))
-  camera = Camera(picture.width, picture.height, 0.0)
-  feet = camera.offset + Point { x: 165.0, y: 345.0 } * camera.scale
+  feet = on_screen(camera_in(tab), Point { x: 165.0, y: 345.0 })
   expect picture.y + feet.y < tab.bounding_box(css(".briefing")).y
 
   tab.press("space")
   wait(100ms)
-  expect rim_color(tab, 0.5) == green
-  expect rim_color(tab, 0.95) == TestColor { r: 255, g: 107, b: 107, a: 255 }
-  for phase in [0.25, 0.75] {
-    expect rim_color(tab, phase) == TestColor { r: 58, g: 63, b: 115, a: 255 }
-  }
+  expect rim_color(tab, 0.5) == swatch.calm
+  expect rim_color(tab, 0.95) == swatch.alarm
+  for phase in [0.25, 0.75] { expect rim_color(tab, phase) == swatch.dial_rim }
 }
 
 test "an upright phone opens on the thief and has the dial in view at once, even after he woke" {
@@ -279,10 +260,9 @@ fn sack_width(twins: Twins) -> Int {
   heist = twins.heist
   feet = Surface(heist, heist.time).point(footholds.spot_of(heist.route, heist.steps_taken() - 1))
   behind = if heist.has_loot() { 1.0 } else { -1.0 }
-  burlap = TestColor { r: 201, g: 154, b: 91, a: 255 }
   List
     .filled_by(60, x => feet + Point { x: behind * F64(x), y: -36.0 })
-    .count(at => color_of(twins.tab, at) == burlap)
+    .count(at => color_of(twins.tab, at) == swatch.sack)
 }
 
 test "in the Hoard the sack swells, the candle grows back, and the rope shows the next trip" {
@@ -290,15 +270,15 @@ test "in the Hoard the sack swells, the candle grows back, and the rope shows th
   var twins = Twins.hoard(open_game()), widths = List<Int>()
   tab = twins.tab
   tab.set_frame_rate(1)
-  (wax, candle_top) = (TestColor { r: 243, g: 227, b: 189, a: 255 }, Point { x: 1054.0, y: 100.0 })
+  candle_top = Point { x: 1054.0, y: 100.0 }
   twins.play_to(9)
   twins.pass(300)
   widths.push(sack_width(twins))
-  expect color_of(tab, candle_top) != wax
+  expect color_of(tab, candle_top) != swatch.wax
   twins.play_to(10)
   twins.pass(300)
   widths.push(sack_width(twins))
-  expect color_of(tab, candle_top) == wax
+  expect color_of(tab, candle_top) == swatch.wax
 
   // Night 2 has a foothold of the belly here, and night 1 doesn't. Its egg is at his throat.
   patch = footholds.spot_of(Night.egg.route(), 3)
@@ -307,9 +287,8 @@ test "in the Hoard the sack swells, the candle grows back, and the rope shows th
     twins.pass(300)
     surface = Surface(twins.heist, twins.heist.time)
     egg = surface.point(Spot { x: 985.0, depth: 0.0 }) - Point { y: 16.0 }
-    expect (color_of(tab, egg) == TestColor { r: 255, g: 210, b: 87, a: 255 }) == (steps == 20)
-    expect (color_of(tab, surface.point(patch)) == TestColor { r: 255, g: 190, b: 92, a: 255 })
-      == (steps == 20)
+    expect (color_of(tab, egg) == swatch.egg) == (steps == 20)
+    expect (color_of(tab, surface.point(patch)) == swatch.of_region(:belly)) == (steps == 20)
   }
 
   for steps in [32, 58] {
@@ -332,7 +311,7 @@ test "in any window, Climb covers neither the thief, the dial, the next treasure
     tab.resize(width, height)
     (button, picture) = (tab.bounding_box("Climb"), tab.bounding_box(css("#scene")))
     (left, top) = (button.x - picture.x, button.y - picture.y)
-    covered = Camera(picture.width, picture.height, 0.0)
+    covered = camera_in(tab)
       .sees(Area { left, top, right: left + button.width, bottom: top + button.height })
     var kept_clear: List<Area> = [
       around(head_center, 90.0),

@@ -3,7 +3,7 @@ import ../night { Night }
 import ../playing { Twins, open_game }
 import ../rehearsal { is_step_due }
 import ../thieves { hoarded, pass_time, played_to, waited_out }
-import ../tremor { Region }
+import ./swatch
 
 test "the trace scrolls on the way out, and has every tremor on the way back" {
   var heist = played_to(:night(:moon), 14)
@@ -37,12 +37,6 @@ test "in the Hoard the paper keeps to the trip, on the way out and back, at the 
   expect times_shown(hoarded(44)) == (19_880, 39_620)
   expect times_shown(waited_out(hoarded(44))) == (19_880, 75_940)
   expect times_shown(waited_out(hoarded(21))) == (19_880, 53_940)
-}
-
-table ink(region: Region) -> TestColor {
-  :belly      => TestColor { r: 255, g: 190, b: 92, a: 255 }
-  :ribs       => TestColor { r: 98, g: 205, b: 255, a: 255 }
-  :collarbone => TestColor { r: 227, g: 155, b: 255, a: 255 }
 }
 
 // The trace once it has unrolled, worked out afresh: the whole trip across, and 1800 each way.
@@ -85,9 +79,7 @@ fn Chart.lone_point(self, step: Int) -> Point {
 
 // A thin line seldom covers a whole pixel, which then has its ink's hue, give or take some
 // rounding.
-fn has_hue(seen: TestColor, wanted: TestColor) -> Bool {
-  (seen.r - wanted.r).abs() + (seen.g - wanted.g).abs() + (seen.b - wanted.b).abs() < 20
-}
+fn has_hue(seen: TestColor, wanted: TestColor) -> Bool { swatch.distance(seen, wanted) < 20 }
 
 // The canvas has a whole number of pixels, which are stretched a little to fill its box.
 fn pixel(tab: BrowserTab, box: BoundingBox, at: Point) -> TestColor {
@@ -101,9 +93,9 @@ fn check_every_tremor(twins: Twins) {
   chart = Chart { heist, width: box.width.round(), height: box.height.round() }
   for step, tremor in heist.tremors {
     mark = pixel(tab, box, Point { ..chart.point(tremor.at, 0), y: chart.height - 4.0 })
-    expect (step, mark) == (step, ink(tremor.region))
+    expect (step, mark) == (step, swatch.of_region(tremor.region))
     faint = pixel(tab, box, chart.lone_point(step))
-    expect has_hue(faint, ink(tremor.region)) and 20 < faint.a < 128
+    expect has_hue(faint, swatch.of_region(tremor.region)) and 20 < faint.a < 128
   }
 
   // The first step of each pair swings the sum into the red, until the second cancels it.
@@ -111,7 +103,7 @@ fn check_every_tremor(twins: Twins) {
     tremor = heist.tremors[step]
     time = tremor.at + tremor.region.lag + tremor.region.wobble / 4
     sum = pixel(tab, box, chart.point(time, motion_at_ear(heist.tremors, time)))
-    expect has_hue(sum, TestColor { r: 255, g: 107, b: 107 }) and sum.a > 200
+    expect has_hue(sum, swatch.alarm) and sum.a > 200
   }
 
   expect tab.name_of(css("#trace")) == "A trace of {heist.steps_taken()} tremors"
@@ -141,7 +133,7 @@ test "at the rope it has a mark for each step of this trip, and lines that ring 
   chart = Chart { heist, width: box.width.round(), height: box.height.round(), start: 19_880 }
   for tremor in heist.tremors[20..] {
     mark = pixel(tab, box, Point { ..chart.point(tremor.at, 0), y: chart.height - 4.0 })
-    expect mark == ink(tremor.region)
+    expect mark == swatch.of_region(tremor.region)
   }
 
   strip = List.filled_by(
@@ -153,7 +145,9 @@ test "at the rope it has a mark for each step of this trip, and lines that ring 
   // These are the first crests of steps 19 and 20 on the paper, before step 21 has reached him.
   for tremor in heist.tremors[18..20] {
     line = pixel(tab, box, chart.point(19_900, tremor.at_ear(19_900)))
-    expect tremor.at_ear(19_900).abs() > 600 and has_hue(line, ink(:belly)) and line.a > 20
+    expect tremor.at_ear(19_900).abs() > 600
+      and has_hue(line, swatch.of_region(:belly))
+      and line.a > 20
   }
 
   expect tab.name_of(css("#trace")) == "A trace of 24 tremors"
