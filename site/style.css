@@ -336,7 +336,7 @@ kbd {
   text-shadow: 0 0 1rem rgb(255 190 92 / 0.6);
 }
 
-/* The cards and Climb are smaller on any phone. Where the briefing goes depends on its kind, below. */
+/* The cards and Climb are smaller on any phone. Each kind places its own briefing, below. */
 @media (width <= 36rem), (height <= 32rem) {
   .overlay-card {
     gap: 0.35rem;
@@ -569,8 +569,8 @@ kbd {
     forced-color-adjust: auto;
   }
 
-  /* The browser puts a solid plate behind all words here. Being positioned lifts a track above those
-     plates, which would otherwise cut into it where the gauges are crowded. */
+  /* The browser puts a solid plate behind all words here. Being positioned lifts a track above
+     those plates, which would otherwise cut into it where the gauges are crowded. */
   .track {
     position: relative;
     outline: 1px solid;
